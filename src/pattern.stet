@@ -1,0 +1,54 @@
+// What a knitting pattern is made of. `N` is the type of its numbers: a `Graded` list with one for
+// each size in the designer's pattern, or a single `Number` once a size has been picked out.
+import json { Json }
+
+pub const max_number = 10_000
+pub const max_sizes = 20
+
+pub type Number = Int where 0 <= it <= max_number
+pub type Graded = List<Number> where it.size <= max_sizes
+
+// The name of a size or a piece, or the id of an instruction. A size's name goes in a URL's path.
+pub type Name = Text
+  where 1 <= it.size <= 40 and not it.contains("/") and it != "." and it != "..",
+    "must have 1 to 40 bytes and no slash, and can't be one or two dots"
+
+pub type Title = Text where 1 <= it.size <= 200
+
+// What the knitter reads. The service keeps it as it is.
+pub type Wording = Text where it.size <= 1_000
+
+pub data Pattern is Json { title: Title, sizes: List<Name>, pieces: List<Piece<Graded>> }
+
+// A piece begins with an empty needle.
+pub data Piece<N> { name: Name, instructions: List<Instruction<N>> }
+
+pub type Instruction<N> =
+  | cast_on(CastOn<N>)
+  | bind_off(BindOff<N>)
+  | work(Work<N>)
+  | repeat(Repeat<N>)
+
+pub Instruction<N: Json> is Json { tag = :member("do") }
+
+pub data CastOn<N> { id: Name, text: Wording = "", stitches: N }
+
+// Without `stitches`, this binds off all that are left.
+pub data BindOff<N> { id: Name, text: Wording = "", stitches: N? }
+
+// Some rows that are all worked alike. `increase` and `decrease` count stitches in each stitch
+// repeat if the rows have one, and otherwise in each row.
+pub data Work<N> {
+  id: Name,
+  text: Wording = "",
+  rows: N,
+  increase: N?,
+  decrease: N?,
+  across: StitchRepeat<N>?,
+}
+
+// As in "a multiple of 4 stitches, plus 2".
+pub data StitchRepeat<N> { multiple: N, plus: N }
+
+// A group of rows, worked a number of `times` or else `until` so many stitches are on the needle.
+pub data Repeat<N> { id: Name, text: Wording = "", group: List<Work<N>>, times: N?, until: N? }
