@@ -3,6 +3,7 @@ import json { Json }
 import server/http { Created, Reply, Request, Response, SignedIn }
 import server/private_rows { Private }
 import server/verbs { Verbs }
+import ./drafts
 import ./pattern { Pattern }
 import ./state { database }
 
@@ -14,6 +15,7 @@ pub fn add_routes(edit router: http.Router<Text>) {
 data Listing is Json { id: Text, title: Text }
 
 fn create(caller: SignedIn<Text>, request: Request, draft: Pattern) -> Response {
+  drafts.check_shape(draft)
   database.write(request, caller, (state, tx) => {
     id = tx.new_id()
     state.patterns.insert(id, Private(tx.user_id, draft))

@@ -27,6 +27,19 @@ test "a pattern is saved once for each idempotency key, even across a crash" wit
   })
 }
 
+test "a malformed pattern is refused, with the number that's wrong" with scenarios {
+  with_server(() => {
+    ann = sign_up("ann")
+    short = ann.post("/patterns", pullover_json().replace("[90, 98, 106]", "[90, 98]"))
+    expect short.status() == 400 and short.text_at("field") == "body-start.stitches"
+    for bad in ["-1", "10001", "1.5"] {
+      expect ann.post("/patterns", pullover_json().replace("106", bad)).status() == 400
+    }
+
+    expect ann.post("/patterns", pullover_json().replace("increase", "increse")).status() == 400
+  })
+}
+
 test "an old session needs the password to delete the account" with scenarios {
   with_server(() => {
     ann = sign_up("ann")

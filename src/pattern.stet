@@ -52,3 +52,69 @@ pub data StitchRepeat<N> { multiple: N, plus: N }
 
 // A group of rows, worked a number of `times` or else `until` so many stitches are on the needle.
 pub data Repeat<N> { id: Name, text: Wording = "", group: List<Work<N>>, times: N?, until: N? }
+
+// Which of an instruction's numbers is meant.
+pub type Field = stitches | rows | increase | decrease | multiple | plus | times | until
+
+// Where a number stands in the pattern. It's the same place in every size.
+pub data Place { instruction: Name, number: Field }
+
+pub fn Instruction.id(self) -> Name {
+  match self {
+    :cast_on(cast_on) => cast_on.id
+    :bind_off(bind_off) => bind_off.id
+    :work(work) => work.id
+    :repeat(repeat) => repeat.id
+  }
+}
+
+// Returns the same piece, with each number replaced by what `f` makes of it.
+pub fn Piece.map<N, M: Owned>(self, f: fn(Place, N) -> M) -> Piece<M> {
+  Piece { name: @name, instructions: @instructions.map(instruction => instruction.map(f)) }
+}
+
+fn Instruction.map<N, M: Owned>(self, f: fn(Place, N) -> M) -> Instruction<M> {
+  match self {
+    :cast_on(CastOn { id, text, stitches }) =>
+      :cast_on(CastOn { id, text, stitches: f(at(id, :stitches), stitches) })
+    :bind_off(BindOff { id, text, stitches }) =>
+      :bind_off(BindOff { id, text, stitches: stitches.map(n => f(at(id, :stitches), n)) })
+    :work(work) => :work(work.map(f))
+    :repeat(Repeat { id, text, group, times, until }) => :repeat(Repeat {
+      id,
+      text,
+      group: group.map(work => work.map(f)),
+      times: times.map(n => f(at(id, :times), n)),
+      until: until.map(n => f(at(id, :until), n)),
+    })
+  }
+}
+
+fn Work.map<N, M: Owned>(self, f: fn(Place, N) -> M) -> Work<M> {
+  Work {
+    id: @id,
+    text: @text,
+    rows: f(at(@id, :rows), @rows),
+    increase: @increase.map(n => f(at(@id, :increase), n)),
+    decrease: @decrease.map(n => f(at(@id, :decrease), n)),
+    across: @across.map(across => StitchRepeat {
+      multiple: f(at(@id, :multiple), across.multiple),
+      plus: f(at(@id, :plus), across.plus),
+    }),
+  }
+}
+
+fn at(instruction: Name, number: Field) -> Place { Place { instruction, number } }
+
+// Every number that the designer printed, with its place.
+pub fn Pattern.numbers(self) -> List<(Place, Graded)> {
+  var found = List<(Place, Graded)>()
+  for piece in @pieces {
+    _ = piece.map((place, graded) => {
+      found.push((place, graded))
+      true
+    })
+  }
+
+  found
+}

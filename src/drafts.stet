@@ -1,0 +1,58 @@
+// What a pattern needs before it's stored. Its arithmetic may still be wrong, since that's what
+// test knitting is for.
+import error { Sentence }
+import ./pattern { Graded, Name, Pattern, Repeat, max_sizes }
+
+const max_pieces = 20
+const max_instructions = 500
+const max_group = 50
+
+// Fails with 400 unless every name means one thing, and every number is given for every size.
+pub fn check_shape(draft: Pattern) {
+  demand(1 <= draft.sizes.size <= max_sizes, "sizes", "must list 1 to {max_sizes} sizes")
+  demand(1 <= draft.pieces.size <= max_pieces, "pieces", "must list 1 to {max_pieces} pieces")
+  check_unique(draft.sizes, "is the name of two sizes")
+  check_unique(draft.pieces.map(piece => piece.name), "is the name of two pieces")
+
+  var ids = List<Name>()
+  for piece in draft.pieces {
+    demand(piece.instructions.first() is some(:cast_on(_)), piece.name, "must begin with cast_on")
+    for instruction in piece.instructions {
+      ids.push(instruction.id())
+      if instruction is :repeat(repeat) {
+        check_repeat(repeat)
+        ids.append(repeat.group.map(work => work.id))
+      }
+    }
+  }
+
+  demand(
+    ids.size <= max_instructions,
+    "pieces",
+    "must have at most {max_instructions} instructions",
+  )
+  check_unique(ids, "is the id of two instructions")
+
+  for (place, graded) in draft.numbers() {
+    field = "{place.instruction}.{place.number.name}"
+    demand(graded.size == draft.sizes.size, field, "must have one number for each size")
+  }
+}
+
+fn check_repeat(repeat: Repeat<Graded>) {
+  has_one_end = (repeat.times is none) != (repeat.until is none)
+  demand(has_one_end, repeat.id, "must have either times or until")
+  demand(1 <= repeat.group.size <= max_group, repeat.id, "must have a group of 1 to {max_group}")
+}
+
+fn check_unique(names: [Name], reason: Sentence) {
+  var seen = Set<Text>()
+  for name in names {
+    demand(not seen.has(name), name, reason)
+    seen.add(name)
+  }
+}
+
+fn demand(holds: Bool, field: Str, reason: Sentence) {
+  if not holds { fail error.with_field(error.bad_request(reason), field) }
+}
