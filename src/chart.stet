@@ -1,6 +1,7 @@
 // Follows the running stitch count through one piece in one size, a row at a time.
 import json { Json }
 import ./failure { Failure, Problem }
+import ./fit
 import ./pattern { Instruction, Name, Number, Piece, Repeat, Work, max_number }
 
 const max_rows = 5_000
@@ -23,8 +24,14 @@ pub data Count is Json { instruction: Name, starts: Number, leaves: Number, rows
 pub data Knitted { chart: Chart, counts: List<Count>, failure: Failure? }
 
 pub fn knit(piece: Piece<Number>) -> Knitted {
+  claim fit.fits_so_far(piece, result.counts)
+  claim (result.failure is none) == (result.counts.size == piece.instructions.size)
+
   var chart = Chart {}, counts = List<Count>()
   for at, instruction in piece.instructions {
+    invariant counts.size == at and fit.fits_so_far(piece, counts)
+    invariant chart.stitches() == if at == 0 { 0 } else { counts[at - 1].leaves }
+
     count = chart.follow(instruction, is_last: at == piece.instructions.size - 1) catch failure {
       return Knitted { chart, counts, failure }
     }
@@ -51,6 +58,12 @@ fn Chart.add_row(edit self, instruction: Name, leaves: Int) {
 }
 
 fn Chart.follow(edit self, instruction: Instruction<Number>, is_last: Bool) -> Count {
+  claim if succeeds {
+    result.starts == (old self).stitches()
+      and result.leaves == @stitches()
+      and fit.fits(instruction, result)
+  }
+
   (id, starts, first_row) = (instruction.id(), @stitches(), @rows.size)
   match instruction {
     :cast_on(cast_on) => @add_row(id, starts + cast_on.stitches)
@@ -77,7 +90,15 @@ fn Chart.bind_off(edit self, instruction: Name, stitches: Number, is_last: Bool)
 }
 
 fn Chart.work(edit self, work: Work<Number>) {
-  for _ in 0..work.rows {
+  claim if succeeds {
+    fit.after_rows(work, (old self).stitches(), work.rows) == @stitches()
+      and @rows.size == (old @rows).size + work.rows
+  }
+
+  for done in 0..work.rows {
+    invariant fit.after_rows(work, (old self).stitches(), done) == @stitches()
+    invariant @rows.size == (old @rows).size + done
+
     leaves = work_row(work, @stitches()) catch problem {
       fail Failure { instruction: work.id, problem }
     }
@@ -89,6 +110,12 @@ fn Chart.work(edit self, work: Work<Number>) {
 // Returns the stitches that one row leaves. A row with no stitch repeat counts as a single repeat
 // that's as wide as the row.
 fn work_row(work: Work<Number>, has: Number) -> Int {
+  claim if succeeds { fit.after_row(work, has) == result } else { fit.after_row(work, has) is none }
+
+  // No stitch is left over by a repeat, and none is owed.
+  claim if succeeds and work.across is some(across) { (has - across.plus) % across.multiple == 0 }
+  claim if succeeds { result >= 0 }
+
   (increase, decrease) = (work.increase else 0, work.decrease else 0)
   (width, plus) = match work.across {
     some(across) => (across.multiple, across.plus)
@@ -111,19 +138,47 @@ fn Chart.repeat(edit self, repeat: Repeat<Number>) {
 }
 
 fn Chart.work_group(edit self, group: [Work<Number>]) {
-  for work in group { @work(work) }
+  claim if succeeds {
+    fit.after_group(group, (old self).stitches()) == @stitches()
+      and @rows.size == (old @rows).size + group.sum(work => work.rows)
+  }
+
+  for at, work in group {
+    invariant fit.after_group(group[..at], (old self).stitches()) == @stitches()
+    invariant @rows.size == (old @rows).size + group[..at].sum(each => each.rows)
+
+    @work(work)
+  }
+}
+
+spec fn Chart.has_repeated(self, before: Chart, group: [Work<Number>], passes: Int) -> Bool {
+  fit.repeats_to(group, passes, before.stitches(), @stitches(), @rows.size - before.rows.size)
 }
 
 fn Chart.repeat_times(edit self, group: [Work<Number>], times: Number) {
-  for _ in 0..times { @work_group(group) }
+  claim if succeeds { @has_repeated(old self, group, times) }
+
+  for passes in 0..times {
+    invariant @has_repeated(old self, group, passes)
+
+    @work_group(group)
+  }
 }
 
 // A group always moves the count the same way, so once it's past the target, or no nearer to it,
 // more passes wouldn't help.
 fn Chart.repeat_until(edit self, instruction: Name, group: [Work<Number>], target: Number) {
+  claim if succeeds {
+    @stitches() == target and any passes: Int { @has_repeated(old self, group, passes) }
+  }
+
+  spec var done = 0
   while @stitches() != target {
+    invariant @has_repeated(old self, group, done)
+
     from = @stitches()
     @work_group(group)
+    spec done += 1
     to = @stitches()
     if from < target < to or to < target < from {
       fail Failure { instruction, problem: :overshoots(from, to, target) }
