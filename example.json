@@ -1,6 +1,7 @@
 {
   "title": "Harbour Pullover",
   "sizes": ["S", "M", "L"],
+  "gauge": {"stitches": 20, "rows": 28},
   "pieces": [
     {"name": "body", "instructions": [
       {"do": "cast_on", "id": "body-start", "text": "Make a front and a back.", "stitches": [90, 98, 106]},
@@ -20,5 +21,9 @@
       ]},
       {"do": "bind_off", "id": "sleeve-top"}
     ]}
+  ],
+  "seams": [
+    {"id": "set-in", "text": "Sew each sleeve to the front and back armholes.",
+     "edge": ["sleeve-top"], "to": ["armhole", "armhole"]}
   ]
 }

@@ -61,6 +61,7 @@ fn Chart.follow(edit self, instruction: Instruction<Number>, is_last: Bool) -> C
   claim if succeeds {
     result.starts == (old self).stitches()
       and result.leaves == @stitches()
+      and result.instruction == instruction.id()
       and fit.fits(instruction, result)
   }
 

@@ -6,6 +6,7 @@ import ./pattern { Graded, Name, Pattern, Repeat, max_sizes }
 const max_pieces = 20
 const max_instructions = 500
 const max_group = 50
+const max_seams = 50
 
 // Fails with 400 unless every name means one thing, and every number is given for every size.
 pub fn check_shape(draft: Pattern) {
@@ -31,7 +32,9 @@ pub fn check_shape(draft: Pattern) {
     "pieces",
     "must have at most {max_instructions} instructions",
   )
-  check_unique(ids, "is the id of two instructions")
+  demand(draft.seams.size <= max_seams, "seams", "must list at most {max_seams} seams")
+  check_unique(ids + draft.seams.map(seam => seam.id), "is the id of two instructions")
+  check_edges(draft)
 
   for (place, graded) in draft.numbers() {
     field = "{place.instruction}.{place.number.name}"
@@ -43,6 +46,14 @@ fn check_repeat(repeat: Repeat<Graded>) {
   has_one_end = (repeat.times is none) != (repeat.until is none)
   demand(has_one_end, repeat.id, "must have either times or until")
   demand(1 <= repeat.group.size <= max_group, repeat.id, "must have a group of 1 to {max_group}")
+}
+
+fn check_edges(draft: Pattern) {
+  ids = Set.of(draft.pieces.flat_map(piece => piece.instructions.map(each => each.id())))
+  for seam in draft.seams {
+    is_known = (seam.edge + seam.to).all(id => ids.has(id))
+    demand(is_known, seam.id, "must join instructions of the pieces, and not rows inside a group")
+  }
 }
 
 fn check_unique(names: [Name], reason: Sentence) {

@@ -30,6 +30,12 @@ test "a repeat ends in one way" {
   expect refusal_after(`"until": [60, 70, 80],`, ending).contains("either times or until")
 }
 
+test "a seam joins whole instructions that exist" {
+  edge = each(`["collar"]`, `["widen"]`, `["set-in"]`)
+  expect refusal_after(`["sleeve-top"]`, edge).contains("must join instructions")
+  expect refusal_after(`"set-in"`, `"hem"`).contains("two instructions")
+}
+
 test "a pattern has sizes and pieces, and a piece begins by casting on" {
   expect refusal(Pattern { ..pullover(), sizes: [] }).contains("1 to 20 sizes")
   expect refusal(Pattern { ..pullover(), pieces: [] }).contains("1 to 20 pieces")

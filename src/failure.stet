@@ -2,6 +2,8 @@
 import json { Json }
 import ./pattern { Name }
 
+pub type Millimetres = Decimal(1)
+
 pub data Failure { instruction: Name, problem: Problem }
 
 pub type Problem =
@@ -14,6 +16,7 @@ pub type Problem =
   | stitches_left(Int)
   | too_many_stitches(limit: Int)
   | too_many_rows(limit: Int)
+  | edges_differ(edge: Millimetres, to: Millimetres, ease_mm: Int)
 
 // A failure as the API shows it, with a code for programs and a message for people.
 pub data Explained is Json { instruction: Text, problem: Text, message: Text }
@@ -45,6 +48,8 @@ fn Problem.code_and_message(self) -> (Text, Text) {
     :too_many_stitches(limit) =>
       ("too_many_stitches", "This puts more than {stitches(limit)} on the needle.")
     :too_many_rows(limit) => ("too_many_rows", "This takes the piece past {limit} rows.")
+    :edges_differ(edge, to, ease_mm) =>
+      ("edges_differ", "An edge of {edge} mm is sewn to one of {to} mm, with {ease_mm} mm of ease.")
   }
 }
 

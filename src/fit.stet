@@ -1,8 +1,8 @@
-// What it means for instructions to fit their stitch counts. Only claims use this, and it shares no
-// code with chart.stet, which is proved against it. Each `after_` function gives the stitches that
-// are left, or none if something on the way doesn't fit.
+// What it means for instructions to fit their stitch counts, and for edges to match. Only claims
+// use this, and it shares no code with chart.stet and seams.stet, which are proved against it. Each
+// `after_` function gives the stitches that are left, or none if something on the way doesn't fit.
 import ./chart { Count }
-import ./pattern { Instruction, Number, Piece, Work }
+import ./pattern { Gauge, Name, Seam, Instruction, Number, Piece, Work }
 
 pub spec fn after_row(work: Work<Number>, has: Int) -> Int? {
   (increase, decrease) = (work.increase else 0, work.decrease else 0)
@@ -63,10 +63,38 @@ pub spec fn fits(instruction: Instruction<Number>, count: Count) -> Bool {
 pub spec fn fits_so_far(piece: Piece<Number>, counts: [Count]) -> Bool {
   counts.size <= piece.instructions.size and every at, count in counts {
     count.starts == (if at == 0 { 0 } else { counts[at - 1].leaves })
+      and count.instruction == piece.instructions[at].id()
       and fits(piece.instructions[at], count)
   }
 }
 
 pub spec fn all_fits(piece: Piece<Number>, counts: [Count]) -> Bool {
   counts.size == piece.instructions.size and fits_so_far(piece, counts)
+}
+
+pub spec fn is_made(edge: [Name], counts: [Count]) -> Bool {
+  every id in edge {
+    any count in counts { count.instruction == id }
+  }
+}
+
+pub spec fn stitches_along(edge: [Name], counts: [Count]) -> Int {
+  edge.sum(id => match counts.first_where(count => count.instruction == id) {
+    some(count) if count.rows == 0 =>
+      max(count.starts, count.leaves) - min(count.starts, count.leaves)
+    else => 0
+  })
+}
+
+pub spec fn rows_along(edge: [Name], counts: [Count]) -> Int {
+  edge.sum(id => counts.first_where(count => count.instruction == id)?.rows else 0)
+}
+
+// A stitch is mm / stitches wide and a row is mm / rows high. This is that, without the fractions.
+pub spec fn edges_match(seam: Seam, gauge: Gauge, counts: [Count]) -> Bool {
+  more_stitches = stitches_along(seam.edge, counts) - stitches_along(seam.to, counts)
+  more_rows = rows_along(seam.edge, counts) - rows_along(seam.to, counts)
+  gap = more_stitches * gauge.mm * gauge.rows + more_rows * gauge.mm * gauge.stitches
+  ease = seam.ease_mm * gauge.stitches * gauge.rows
+  -ease <= gap <= ease
 }

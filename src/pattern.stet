@@ -18,7 +18,24 @@ pub type Title = Text where 1 <= it.size <= 200
 // What the knitter reads. The service keeps it as it is.
 pub type Wording = Text where it.size <= 1_000
 
-pub data Pattern is Json { title: Title, sizes: List<Name>, pieces: List<Piece<Graded>> }
+pub data Pattern is Json {
+  title: Title,
+  sizes: List<Name>,
+  gauge: Gauge,
+  pieces: List<Piece<Graded>>,
+  seams: List<Seam> = [],
+}
+
+pub type Measure = Int where 1 <= it <= 1_000
+
+// The stitches and rows in a square of knitting whose sides are `mm` long.
+pub data Gauge { stitches: Measure, rows: Measure, mm: Measure = 100 }
+
+// The ids of the instructions that make up an edge. An id that's listed twice counts twice.
+pub type Edge = List<Name> where 1 <= it.size <= 50
+
+// `edge` is sewn to `to`. Their lengths may differ by `ease_mm`.
+pub data Seam { id: Name, text: Wording = "", edge: Edge, to: Edge, ease_mm: Number = 0 }
 
 // A piece begins with an empty needle.
 pub data Piece<N> { name: Name, instructions: List<Instruction<N>> }

@@ -1,5 +1,6 @@
 // These tests break each rule in `State.rules` on purpose. The routes never do, so nothing else
 // would notice if a rule were weakened or removed.
+import ./samples { pullover }
 
 // Returns whether the rules let `user_id` make this edit to the State from `anns_pattern`.
 fn is_allowed(user_id: Str, make_edit: fn(edit State)) -> Bool {
@@ -17,7 +18,7 @@ fn anns_pattern() -> State {
 }
 
 fn put_pattern(edit state: State, designer: Str, id: Str, title: pattern.Title = "Vest") {
-  state.patterns.put(id, Private(designer, Pattern { title, sizes: ["S", "M"], pieces: [] }))
+  state.patterns.put(id, Private(designer, Pattern { ..pullover(), title }))
 }
 
 test "only its designer adds or removes a pattern, and nobody edits it" {
