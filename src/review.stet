@@ -38,6 +38,8 @@ pub fn Opinions.compete(self) -> Bool {
 pub type Review { pub readonly opinions: Map<Place, Opinions> = Map() }
 pub Review is store.Row
 
+pub fn Review.new() -> Review { Review {} }
+
 pub fn Review.about(self, place: Place) -> Opinions { @opinions.get(place) else Opinions {} }
 
 pub fn Review.number(self, place: Place, printed: Number) -> Number {
