@@ -98,3 +98,7 @@ pub spec fn edges_match(seam: Seam, gauge: Gauge, counts: [Count]) -> Bool {
   ease = seam.ease_mm * gauge.stitches * gauge.rows
   -ease <= gap <= ease
 }
+
+pub spec fn is_sewn(seam: Seam, gauge: Gauge, counts: [Count]) -> Bool {
+  is_made(seam.edge, counts) and is_made(seam.to, counts) and edges_match(seam, gauge, counts)
+}

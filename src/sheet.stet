@@ -1,0 +1,61 @@
+// Works through a whole pattern in one size, and says whether that size is sound.
+import ./chart { Count, Knitted }
+import ./failure { Failure }
+import ./fit
+import ./master
+import ./pattern { Number, Pattern, Piece }
+import ./review { Review }
+import ./seams { Join }
+
+pub type Verdict = sound | disputed | failing
+
+// `knitted` has an item for each of `pieces`. `joins` leaves out a seam whose edges weren't
+// reached.
+pub data Sheet {
+  pieces: List<Piece<Number>>,
+  knitted: List<Knitted>,
+  joins: List<Join>,
+  first_failure: Failure?,
+  verdict: Verdict,
+}
+
+pub fn work_out(draft: Pattern, size: Size, review: Review) -> Sheet {
+  claim result.pieces == master.pieces_in(draft, size, review)
+  claim result.knitted.size == result.pieces.size
+  claim (result.verdict is :sound) == (result.first_failure is none and not review.is_disputed())
+  claim (result.first_failure is none)
+    == ((every at, piece in result.pieces { fit.all_fits(piece, result.knitted[at].counts) })
+      and every seam in draft.seams { fit.is_sewn(seam, draft.gauge, all_counts(result.knitted)) })
+
+  pieces = master.pieces_in(draft, size, review)
+  knitted = pieces.map(piece => chart.knit(piece))
+  counts = all_counts(knitted)
+
+  // The pieces are knitted in order, and then the seams are sewn in order.
+  var first_failure = knitted.first_where(piece => piece.failure is not none)?.failure
+  var joins = List<Join>()
+  for seam in draft.seams {
+    joined = seams.join(seam, draft.gauge, counts) else {
+      if first_failure is none { panic("drafts.check_shape finds each edge in the pieces") }
+      continue
+    }
+
+    if first_failure is none and seams.mismatch(seam, joined) is some(problem) {
+      first_failure = Failure { instruction: seam.id, problem }
+    }
+
+    joins.push(joined)
+  }
+
+  verdict: Verdict = if first_failure is not none {
+    :failing
+  } else if review.is_disputed() {
+    :disputed
+  } else {
+    :sound
+  }
+
+  Sheet { pieces, knitted, joins, first_failure, verdict }
+}
+
+pub fn all_counts(knitted: [Knitted]) -> List<Count> { knitted.flat_map(piece => piece.counts) }
