@@ -3,13 +3,19 @@ import json { Json }
 import server/http { Created, Reply, Request, Response, SignedIn }
 import server/private_rows { Private }
 import server/verbs { Verbs }
+import ./access
 import ./drafts
 import ./pattern { Pattern }
+import ./reports { MasterReport }
+import ./review { Review }
 import ./state { database }
 
 pub fn add_routes(edit router: http.Router<Text>) {
   // allow(mass-assignment): a Pattern has only what its designer writes.
   router.with(http.Options { max_body: 1 << 20 }, group => group.write("POST /patterns", create))
+  router.read("GET /patterns", list)
+  router.read("GET /patterns/:id", show)
+  router.write("DELETE /patterns/:id", delete)
 }
 
 data Listing is Json { id: Text, title: Text }
@@ -20,5 +26,32 @@ fn create(caller: SignedIn<Text>, request: Request, draft: Pattern) -> Response 
     id = tx.new_id()
     state.patterns.insert(id, Private(tx.user_id, draft))
     Created(Listing { id, title: draft.title }).respond()
+  })
+}
+
+data Listings is Json { patterns: List<Listing> }
+
+fn list(caller: SignedIn<Text>, request: Request) -> Listings {
+  database.read(request, state => {
+    viewer = access.viewer_for(caller)
+    ids = state.patterns.all_with_key(it => it.designer, viewer.id).keys()
+    Listings {
+      patterns: ids.map(id => Listing { id, title: access.designed(state, viewer, id).title }),
+    }
+  })
+}
+
+fn show(caller: SignedIn<Text>, request: Request, id: Str) -> MasterReport {
+  database.read(request, state => {
+    draft = access.designed(state, access.viewer_for(caller), id)
+    reports.master_report(id, draft, draft.sizes.map(_ => Review()))
+  })
+}
+
+fn delete(caller: SignedIn<Text>, request: Request, id: Str) -> Response {
+  database.write(request, caller, (state, tx) => {
+    _ = access.designed(state, access.writer_for(tx), id)
+    state.remove_pattern(id)
+    http.empty(204)
   })
 }

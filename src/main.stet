@@ -7,10 +7,15 @@ import server/auth
 import server/config
 import server/http
 import server/members
+import server/private_rows
 import server/saved_state
+import ./access
 import ./accounts
 import ./designing
 import ./state { database }
+
+// A stored pattern can only be opened through these, whose claims say for whom.
+claim never uses private_rows.read_as except [access.designed]
 
 fn add_routes(edit router: http.Router<Text>) {
   accounts.add_routes(edit router)

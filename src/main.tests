@@ -2,6 +2,7 @@
 import server/access_test { Customer }
 import server/request_search
 import server/scenarios { TestClient, anonymous, as_user, day, kill, start, wait }
+import server/two_worlds
 import ./samples { pullover_json }
 
 fn with_server(scenario: fn()) { scenarios.run(main, scenario) }
@@ -24,6 +25,39 @@ test "a pattern is saved once for each idempotency key, even across a crash" wit
     kill()
     start([])
     expect ann.post("/patterns", pullover_json()).text_at("id") == first.text_at("id")
+  })
+}
+
+// Saves the sample pullover, and returns its path.
+fn publish(designer: TestClient, draft: Str = pullover_json()) -> Text {
+  "/patterns/{designer.post("/patterns", draft).text_at("id")}"
+}
+
+test "the designer gets each size's stitch counts and first failing instruction" with scenarios {
+  with_server(() => {
+    ann = sign_up("ann")
+    report = ann.get(publish(ann, pullover_json().replace("[60, 70, 80]", "[60, 71, 82]")))
+    expect report.json_at("pattern.pieces.1.instructions.2.until") == "[60,71,82]"
+    expect report.json_at("stitch_counts.7") == `{"instruction":"taper","leaves":[60,null,82]}`
+    expect report.text_at("sizes.0.verdict") == "sound"
+    expect report.json_at("sizes.0.first_failure") == "null"
+    expect report.text_at("sizes.1.verdict") == "failing"
+    expect report.text_at("sizes.1.first_failure.instruction") == "taper"
+    expect report.text_at("sizes.1.first_failure.problem") == "overshoots"
+    expect report.text_at("sizes.2.first_failure.instruction") == "set-in"
+    expect report.text_at("sizes.2.first_failure.message")
+      == "An edge of 410.0 mm is sewn to one of 400.0 mm, with 0 mm of ease."
+  })
+}
+
+test "only its designer can list, read or delete a pattern" with scenarios {
+  with_server(() => {
+    (ann, bo) = (sign_up("ann"), sign_up("bo"))
+    path = publish(ann)
+    expect ann.get("/patterns").text_at("patterns.0.title") == "Harbour Pullover"
+    expect bo.get("/patterns").int_at("patterns.size") == 0
+    expect bo.get(path).status() == 404 and bo.delete(path).status() == 404
+    expect ann.delete(path).status() == 204 and ann.get(path).status() == 404
   })
 }
 
@@ -65,4 +99,17 @@ test "each route keeps customers apart" with scenarios {
 // a panic or gets a 500.
 test "no sequence of requests breaks a rule" (seed: request_search.Seed) with scenarios {
   request_search.run(with_server, seed, set_up_customer)
+}
+
+// Ann saves her pattern in only one of two worlds. Then Bo and a guest try every route, and the
+// test fails if they're sent anything different.
+test "nobody else can tell that Ann has another pattern" with scenarios {
+  two_worlds.run(with_server, worlds => {
+    (ann, bo) = (set_up_customer("ann").people[0], set_up_customer("bo").people[0])
+    _ = worlds.secretly(
+      owner: ann,
+      outsiders: [bo, anonymous()],
+      () => ann.post("/patterns", pullover_json()),
+    )
+  })
 }
