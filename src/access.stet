@@ -21,3 +21,9 @@ pub fn designed(state: State, viewer: Viewer, id: Str) -> Pattern {
   stored = error.found(state.patterns.get(id))
   error.found(stored.read(private_rows.read_as(viewer.id)))
 }
+
+// The designer may remove any of a pattern's knitters, and a knitter may remove themselves.
+pub fn permit_removal(state: State, viewer: Viewer, id: Str, member: Str) {
+  may_remove = member == viewer.id or state.is_designer(id, viewer.id)
+  if not (may_remove and state.knitters.has((id, member))) { fail error.not_found() }
+}

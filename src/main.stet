@@ -12,6 +12,7 @@ import server/saved_state
 import ./access
 import ./accounts
 import ./designing
+import ./knitters
 import ./state { database }
 
 // A stored pattern can only be opened through these, whose claims say for whom.
@@ -20,6 +21,7 @@ claim never uses private_rows.read_as except [access.designed]
 fn add_routes(edit router: http.Router<Text>) {
   accounts.add_routes(edit router)
   designing.add_routes(edit router)
+  knitters.add_routes(edit router)
   router.health("/healthz", () => true)
 }
 

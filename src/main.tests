@@ -1,7 +1,8 @@
 // These tests run the real server on a simulated network, disk and clock.
+import json
 import server/access_test { Customer }
 import server/request_search
-import server/scenarios { TestClient, anonymous, as_user, day, kill, start, wait }
+import server/scenarios { Reply, TestClient, anonymous, as_user, day, kill, start, wait }
 import server/two_worlds
 import ./samples { pullover_json }
 
@@ -61,6 +62,30 @@ test "only its designer can list, read or delete a pattern" with scenarios {
   })
 }
 
+fn assign(designer: TestClient, path: Str, name: Str, size: Str) -> Reply {
+  designer.post("{path}/knitters", json.object().put("name", name).put("size", size).finish())
+}
+
+test "the designer gives each knitter one size, and either of them can end that" with scenarios {
+  with_server(() => {
+    (ann, bo, cy) = (sign_up("ann"), sign_up("bo"), sign_up("cy"))
+    path = publish(ann)
+    expect assign(ann, path, "bo", "XL").text_at("field") == "size"
+    expect assign(ann, path, "nobody", "M").text_at("field") == "name"
+    expect assign(ann, path, "bo", "S").status() == 200
+    member = assign(ann, path, "bo", "M").text_at("member")
+    listed = ann.get("{path}/knitters")
+    expect listed.int_at("knitters.size") == 1 and listed.text_at("knitters.0.size") == "M"
+
+    expect assign(bo, path, "bo", "L").status() == 404 and bo.get("{path}/knitters").status() == 404
+    expect assign(ann, path, "cy", "M").status() == 200
+    expect cy.delete("{path}/knitters/{member}").status() == 404
+    remover = if each(true, false) { ann } else { bo }
+    expect remover.delete("{path}/knitters/{member}").status() == 204
+    expect ann.get("{path}/knitters").int_at("knitters.size") == 1
+  })
+}
+
 test "a malformed pattern is refused, with the number that's wrong" with scenarios {
   with_server(() => {
     ann = sign_up("ann")
@@ -83,16 +108,29 @@ test "an old session needs the password to delete the account" with scenarios {
   })
 }
 
-// For the tests that try every route, a customer is a designer.
+// For the tests that try every route, a customer is a designer and their test knitters.
 fn set_up_customer(name: Str) -> Customer {
-  (designer, spare) = (sign_up(name), log_in(name))
-  expect designer.post("/patterns", pullover_json().replace("Harbour", name)).status() == 201
-  Customer { people: [designer], leavers: [(spare, spare.new_request("POST", "/logout", ""))] }
+  (designer, knitter, spare) = (sign_up(name), sign_up("{name}-m"), sign_up("{name}-spare"))
+  path = publish(designer, pullover_json().replace("Harbour", name))
+  expect assign(designer, path, "{name}-m", "M").status() == 200
+  spare_id = assign(designer, path, "{name}-spare", "M").text_at("member")
+  second_session = log_in(name)
+  Customer {
+    people: [designer, knitter],
+    leavers: [
+      (spare, designer.new_request("DELETE", "{path}/knitters/{spare_id}", "")),
+      (second_session, second_session.new_request("POST", "/logout", "")),
+    ],
+  }
 }
 
 test "each route keeps customers apart" with scenarios {
   set_time_limit(5m)
-  access_test.run(with_server, set_up_customer)
+
+  // Names are public, and a knitter may test for many designers, so a designer may name any member.
+  access_test.run(with_server, set_up_customer, [
+    :shared_input("POST /patterns/:id/knitters", "name"),
+  ])
 }
 
 // This sends thousands of generated requests, and fails if one breaks a rule in state.stet, causes

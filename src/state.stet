@@ -5,6 +5,7 @@ import server/store
 import ./pattern { Pattern }
 
 const max_patterns = 100
+const max_knitters = 200
 
 pub data PatternIndexes { designer: store.Index<Text> }
 
@@ -12,10 +13,23 @@ pub PatternIndexes is store.Indexes<Text, Private<Pattern>> {
   fn add_keys(edit self, _id: Text, row: Private<Pattern>) { @designer.add(row.owner) }
 }
 
+// `size` is a position in the pattern's sizes.
+pub data Assignment { size: Size }
+
+pub data KnitterIndexes { member: store.Index<Text> }
+
+pub KnitterIndexes is store.Indexes<(Text, Text), Assignment> {
+  fn add_keys(edit self, key: (Text, Text), _row: Assignment) { @member.add(key.1) }
+}
+
 // A `Private` row is owned by its pattern's designer, and can only be opened in access.stet.
 pub type State {
   // Each pattern as its designer wrote it, by id.
   pub patterns: store.Table<Text, Private<Pattern>, store.InMemory, PatternIndexes> = store.Table(),
+
+  // The size that each test knitter has, by pattern and member.
+  pub knitters: store.Table<(Text, Text), Assignment, store.InMemory, KnitterIndexes> =
+    store.Table(),
 }
 
 pub State is store.Tables
@@ -23,20 +37,24 @@ pub State is store.Tables
 pub const database = saved_state.Database<State>.new()
 
 pub fn State.remove_pattern(edit self, id: Str) {
-  State { patterns: _ } = self  // A new table won't compile until it's listed here.
+  State { patterns: _, knitters: _ } = self  // A new table won't compile until it's listed here.
   @patterns.remove(id)
+  _ = @knitters.remove_range(:under(id))
 }
 
-// Deletes a removed member's patterns. The library calls it as that member.
+// Deletes a removed member's patterns and assignments. The library calls it as that member.
 pub fn State.remove_member(edit self, edit tx: Tx, _member_id: Str) {
   for id in @patterns.all_with_key(it => it.designer, tx.user_id).keys() { @remove_pattern(id) }
+  for key in @knitters.all_with_key(it => it.member, tx.user_id).keys() { @knitters.remove(key) }
 }
+
+pub fn State.is_designer(self, id: Str, member: Str) -> Bool { @patterns.get(id)?.owner == member }
 
 pub State is saved_state.Stored {
   keeps_members = true
 
   fn rules(before: State, after: State, edit tx: Tx) {
-    State { patterns } = after  // A new table won't compile until it's listed here.
+    State { patterns, knitters } = after  // A new table won't compile until it's listed here.
 
     by_designer = patterns.all_changes(before.patterns, (_, was, now) => match (was, now) {
       (none, some(row)) | (some(row), none) => row.owner == tx.user_id
@@ -44,6 +62,31 @@ pub State is saved_state.Stored {
     })
 
     tx.guard_rule("only its designer adds or removes a pattern, and nobody edits it", by_designer)
+
+    assigned_by_designer = knitters.all_changes(before.knitters, ((id, member), _, now) => {
+      if now is not none { return after.is_designer(id, tx.user_id) }
+      member == tx.user_id or before.is_designer(id, tx.user_id)
+    })
+
+    tx.guard_rule(
+      "only the designer assigns sizes, though a knitter may leave",
+      assigned_by_designer,
+    )
+
+    nothing_left = patterns.all_changes(before.patterns, (id, _, now) => {
+      now is not none or knitters.count_under(id) == 0
+    })
+
+    tx.guard_rule("nothing of a deleted pattern is kept", nothing_left)
+
+    tx.guard_rule(
+      "a pattern has at most 200 knitters",
+      knitters.all_changes(
+        before.knitters,
+        ((id, _), _, _) => knitters.count_under(id) <= max_knitters,
+      ),
+      message: "This pattern has too many test knitters.",
+    )
 
     tx.guard_rule(
       "a designer has at most 100 patterns",

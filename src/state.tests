@@ -11,14 +11,20 @@ fn is_allowed(user_id: Str, make_edit: fn(edit State)) -> Bool {
   tx.broken_rule is none
 }
 
+// Bo knits its first size.
 fn anns_pattern() -> State {
   var state = State {}
   put_pattern(edit state, "ann", "p")
+  assign(edit state, "bo", 0)
   state
 }
 
 fn put_pattern(edit state: State, designer: Str, id: Str, title: pattern.Title = "Vest") {
   state.patterns.put(id, Private(designer, Pattern { ..pullover(), title }))
+}
+
+fn assign(edit state: State, member: Str, size: Size, id: Str = "p") {
+  state.knitters.put((id, member), Assignment { size })
 }
 
 test "only its designer adds or removes a pattern, and nobody edits it" {
@@ -29,14 +35,31 @@ test "only its designer adds or removes a pattern, and nobody edits it" {
   expect not is_allowed("ann", state => put_pattern(edit state, "ann", "p", "Coat"))
 }
 
+test "only the designer assigns sizes, though a knitter may leave" {
+  expect is_allowed("ann", state => assign(edit state, "bo", 1))
+  expect not is_allowed("bo", state => assign(edit state, each("bo", "cy"), 1))
+  expect is_allowed(each("ann", "bo"), state => state.knitters.remove(("p", "bo")))
+  expect not is_allowed("cy", state => state.knitters.remove(("p", "bo")))
+}
+
+test "nothing of a deleted pattern is kept" {
+  expect not is_allowed("ann", state => state.patterns.remove("p"))
+}
+
+test "a pattern has at most 200 knitters" {
+  expect is_allowed("ann", state => for i in 1..200 { assign(edit state, "{i}", 0) })
+  expect not is_allowed("ann", state => for i in 0..200 { assign(edit state, "{i}", 0) })
+}
+
 test "a designer has at most 100 patterns" {
   expect is_allowed("ann", state => for i in 1..100 { put_pattern(edit state, "ann", "{i}") })
   expect not is_allowed("ann", state => for i in 0..100 { put_pattern(edit state, "ann", "{i}") })
 }
 
-test "a removed member's patterns are deleted, and nobody else's are" {
+test "a removed member's patterns and assignments are deleted, and nobody else's are" {
   var state = anns_pattern(), tx = saved_state.fake_tx("ann", Moment.epoch())
   put_pattern(edit state, "bo", "q")
+  for member in ["ann", "cy"] { assign(edit state, member, 0, "q") }
   state.remove_member(edit tx, "ann")
-  expect state.patterns.all().keys() == ["q"]
+  expect state.patterns.all().keys() == ["q"] and state.knitters.all().keys() == [("q", "cy")]
 }

@@ -1,0 +1,51 @@
+// The routes that give each test knitter a size.
+import error
+import json { Json }
+import server/http { Request, Response, SignedIn }
+import server/verbs { Verbs }
+import ./access
+import ./pattern { Name }
+import ./state { Assignment, database }
+
+pub fn add_routes(edit router: http.Router<Text>) {
+  router.write("POST /patterns/:id/knitters", assign)
+  router.read("GET /patterns/:id/knitters", list)
+  router.write("DELETE /patterns/:id/knitters/:member", remove)
+}
+
+data NewKnitter is Json { name: Text, size: Name }
+data Knitter is Json { member: Text, name: Text, size: Text }
+data Knitters is Json { knitters: List<Knitter> }
+
+// A knitter who already has a size is moved to this one.
+fn assign(caller: SignedIn<Text>, request: Request, id: Str, new: NewKnitter) -> Response {
+  database.write(request, caller, (state, tx) => {
+    draft = access.designed(state, access.writer_for(tx), id)
+    size = error.check_field("size", draft.sizes.find(new.size), "isn't one of this pattern's")
+    member = error.check_field("name", tx.members.by_name(new.name), "isn't a member's")
+    state.knitters.put((id, member.id), Assignment { size })
+    http.json_of(200, Knitter { member: member.id, name: member.name, size: new.size })
+  })
+}
+
+fn list(caller: SignedIn<Text>, request: Request, id: Str) -> Knitters {
+  members = database.members()
+  database.read(request, state => {
+    draft = access.designed(state, access.viewer_for(caller), id)
+    knitters = state.knitters.all().under(id).to_list().filter_map((((_, member), assigned)) => {
+      // Someone who has just deleted their account is still in the table for a moment.
+      name = (try members.get(member)).name
+      Knitter { member, name, size: draft.sizes[assigned.size] }
+    })
+
+    Knitters { knitters }
+  })
+}
+
+fn remove(caller: SignedIn<Text>, request: Request, id: Str, member: Str) -> Response {
+  database.write(request, caller, (state, tx) => {
+    access.permit_removal(state, access.writer_for(tx), id, member)
+    state.knitters.remove((id, member))
+    http.empty(204)
+  })
+}
