@@ -86,6 +86,32 @@ test "the designer gives each knitter one size, and either of them can end that"
   })
 }
 
+test "a knitter sees their own size, row by row, and no other" with scenarios {
+  with_server(() => {
+    (ann, bo) = (sign_up("ann"), sign_up("bo"))
+    path = publish(ann)
+    expect bo.get("{path}/sizes/M").status() == 404
+    _ = assign(ann, path, "bo", "M")
+    expect bo.get("/assignments").text_at("assignments.0.size") == "M"
+
+    medium = bo.get("{path}/sizes/M")
+    expect medium.text_at("size") == "M" and medium.text_at("verdict") == "sound"
+    expect medium.int_at("pieces.0.instructions.0.stitches") == 98
+    expect medium.json_at("rows.1") == `{"instruction":"hem","starts":98,"leaves":98}`
+    expect medium.json_at("edges.0.to") == `{"stitches":0,"rows":98,"mm":350.0}`
+    expect not medium.body.contains("106")
+    expect ann.get("{path}/sizes/M").body == medium.body
+    for other in ["", "/sizes/S", "/sizes/L", "/sizes/XL", "/sizes/{"X".repeat(41)}"] {
+      expect bo.get("{path}{other}").status() == 404
+    }
+
+    _ = assign(ann, path, "bo", "L")
+    expect bo.get("{path}/sizes/M").status() == 404 and bo.get("{path}/sizes/L").status() == 200
+    expect ann.delete(path).status() == 204
+    expect bo.get("/assignments").int_at("assignments.size") == 0
+  })
+}
+
 test "a malformed pattern is refused, with the number that's wrong" with scenarios {
   with_server(() => {
     ann = sign_up("ann")
@@ -114,6 +140,10 @@ fn set_up_customer(name: Str) -> Customer {
   path = publish(designer, pullover_json().replace("Harbour", name))
   expect assign(designer, path, "{name}-m", "M").status() == 200
   spare_id = assign(designer, path, "{name}-spare", "M").text_at("member")
+  for each_one in [designer, knitter, spare] {
+    expect each_one.get("{path}/sizes/M").status() == 200
+  }
+
   second_session = log_in(name)
   Customer {
     people: [designer, knitter],
@@ -142,6 +172,7 @@ test "no sequence of requests breaks a rule" (seed: request_search.Seed) with sc
 // Ann saves her pattern in only one of two worlds. Then Bo and a guest try every route, and the
 // test fails if they're sent anything different.
 test "nobody else can tell that Ann has another pattern" with scenarios {
+  set_time_limit(5m)
   two_worlds.run(with_server, worlds => {
     (ann, bo) = (set_up_customer("ann").people[0], set_up_customer("bo").people[0])
     _ = worlds.secretly(

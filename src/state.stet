@@ -50,6 +50,10 @@ pub fn State.remove_member(edit self, edit tx: Tx, _member_id: Str) {
 
 pub fn State.is_designer(self, id: Str, member: Str) -> Bool { @patterns.get(id)?.owner == member }
 
+pub fn State.is_knitter(self, id: Str, member: Str, size: Int) -> Bool {
+  @knitters.get((id, member))?.size == size
+}
+
 pub State is saved_state.Stored {
   keeps_members = true
 
