@@ -2,9 +2,9 @@
 // caller themselves. What a caller may not see gets 404, as if it didn't exist.
 import error
 import server/http
-import server/private_rows
+import server/private_rows { Private, Reader }
 import server/saved_state { Tx }
-import ./pattern { Gauge, Name, Pattern, Seam }
+import ./pattern { Gauge, Name, Number, Pattern, Place, Seam }
 import ./review { Review }
 import ./sheet { Sheet }
 import ./state { State }
@@ -30,8 +30,27 @@ pub fn permit_removal(state: State, viewer: Viewer, id: Str, member: Str) {
   if not (may_remove and state.knitters.has((id, member))) { fail error.not_found() }
 }
 
+// The reviews of that pattern, in the order of its sizes.
+pub fn reviews(state: State, viewer: Viewer, id: Str) -> List<Review> {
+  claim if succeeds { state.patterns.get(id)?.owner == viewer.id }
+
+  reader = private_rows.read_as(viewer.id)
+  List.filled_by(designed(state, viewer, id).sizes.size, size => review_of(state, reader, id, size))
+}
+
+fn review_of(state: State, reader: Reader, id: Str, size: Size) -> Review {
+  stored = state.reviews.get((id, size)) else return Review()
+  stored.read(reader) else panic("State.rules gives a review to its pattern's designer")
+}
+
 // One size of a pattern. The draft is private, so that a handler can't show another size's numbers.
-pub check OneSize { draft: Pattern, pub readonly size: Size }
+pub check OneSize {
+  id: Text,
+  designer: Text,
+  draft: Pattern,
+  pub readonly size: Size,
+  pub readonly review: Review,
+}
 
 // Returns none unless the viewer is the pattern's designer, or has been given this size.
 pub fn size_at(state: State, viewer: Viewer, id: Str, size: Size) -> OneSize? {
@@ -41,9 +60,22 @@ pub fn size_at(state: State, viewer: Viewer, id: Str, size: Size) -> OneSize? {
 }
 
 pub fn size_named(state: State, viewer: Viewer, id: Str, name: Name) -> OneSize {
-  claim if succeeds { may_see(state, viewer, id, result.size) }
+  claim if succeeds { result.id == id and may_see(state, viewer, id, result.size) }
 
   error.found(open_size(state, viewer, id, draft => draft.sizes.find(name)))
+}
+
+pub fn size_to_correct(state: State, viewer: Viewer, id: Str, name: Name) -> OneSize {
+  claim if succeeds {
+    result.id == id and state.knitters.get((id, viewer.id))?.size == result.size
+  }
+
+  one = size_named(state, viewer, id, name)
+  if not state.is_knitter(id, viewer.id, one.size) {
+    fail error.forbidden("only this size's test knitters correct it")
+  }
+
+  one
 }
 
 spec fn may_see(state: State, viewer: Viewer, id: Str, size: Int) -> Bool {
@@ -52,10 +84,11 @@ spec fn may_see(state: State, viewer: Viewer, id: Str, size: Int) -> Bool {
 
 fn open_size(state: State, viewer: Viewer, id: Str, pick: fn(Pattern) -> Size?) -> OneSize? {
   stored = try state.patterns.get(id)
-  draft = try stored.read(private_rows.read_as(stored.owner))
+  reader = private_rows.read_as(stored.owner)
+  draft = try stored.read(reader)
   size = try pick(draft)
   if stored.owner != viewer.id and not state.is_knitter(id, viewer.id, size) { return none }
-  OneSize { draft, size }
+  OneSize { id, designer: stored.owner, draft, size, review: review_of(state, reader, id, size) }
 }
 
 pub fn OneSize.title(self) -> Str { @draft.title }
@@ -66,4 +99,18 @@ pub fn OneSize.gauge(self) -> Gauge { @draft.gauge }
 
 pub fn OneSize.seams(self) -> [Seam] { @draft.seams }
 
-pub fn OneSize.work_out(self) -> Sheet { sheet.work_out(@draft, @size, Review()) }
+pub fn OneSize.work_out(self) -> Sheet { sheet.work_out(@draft, @size, @review) }
+
+// The numbers that the designer first gave this size.
+pub fn OneSize.printed(self) -> Map<Place, Number> {
+  Map.of(@draft.numbers(), ((place, graded)) => (place, graded[@size]))
+}
+
+pub fn OneSize.save(self, edit state: State, review: Review) {
+  // No other size's review changes, in this pattern or any other.
+  claim every key: (Text, Int) {
+    key == (@id, @size) or identical(state.reviews.get(key), (old state).reviews.get(key))
+  }
+
+  state.reviews.put((@id, @size), Private(@designer, review))
+}

@@ -7,7 +7,6 @@ import ./access
 import ./drafts
 import ./pattern { Pattern }
 import ./reports { MasterReport }
-import ./review { Review }
 import ./state { database }
 
 pub fn add_routes(edit router: http.Router<Text>) {
@@ -43,8 +42,8 @@ fn list(caller: SignedIn<Text>, request: Request) -> Listings {
 
 fn show(caller: SignedIn<Text>, request: Request, id: Str) -> MasterReport {
   database.read(request, state => {
-    draft = access.designed(state, access.viewer_for(caller), id)
-    reports.master_report(id, draft, draft.sizes.map(_ => Review()))
+    viewer = access.viewer_for(caller)
+    reports.master_report(id, access.designed(state, viewer, id), access.reviews(state, viewer, id))
   })
 }
 

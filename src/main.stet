@@ -11,19 +11,26 @@ import server/private_rows
 import server/saved_state
 import ./access
 import ./accounts
+import ./corrections
 import ./designing
 import ./knitters
 import ./sizes
 import ./state { database }
 
 // A stored pattern can only be opened through these, whose claims say for whom.
-claim never uses private_rows.read_as except [access.designed, access.size_at, access.size_named]
+claim never uses private_rows.read_as except [
+  access.designed,
+  access.reviews,
+  access.size_at,
+  access.size_named,
+]
 
 fn add_routes(edit router: http.Router<Text>) {
   accounts.add_routes(edit router)
   designing.add_routes(edit router)
   knitters.add_routes(edit router)
   sizes.add_routes(edit router)
+  corrections.add_routes(edit router)
   router.health("/healthz", () => true)
 }
 

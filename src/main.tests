@@ -4,7 +4,7 @@ import server/access_test { Customer }
 import server/request_search
 import server/scenarios { Reply, TestClient, anonymous, as_user, day, kill, start, wait }
 import server/two_worlds
-import ./samples { pullover_json }
+import ./samples { pullover_json, swatch_json }
 
 fn with_server(scenario: fn()) { scenarios.run(main, scenario) }
 
@@ -112,6 +112,54 @@ test "a knitter sees their own size, row by row, and no other" with scenarios {
   })
 }
 
+fn change(instruction: Str, number: Str, value: Int) -> Text {
+  json.object().put("instruction", instruction).put("number", number).put("value", value).finish()
+}
+
+// Ann's pullover is at `path`. Bo and Cy knit size M.
+data TestKnit { ann: TestClient, bo: TestClient, cy: TestClient, path: Text }
+
+fn test_knit() -> TestKnit {
+  (ann, bo, cy) = (sign_up("ann"), sign_up("bo"), sign_up("cy"))
+  path = publish(ann)
+  for name in ["bo", "cy"] { _ = assign(ann, path, name, "M") }
+  TestKnit { ann, bo, cy, path }
+}
+
+test "a correction is folded into its own size, and followed through it" with scenarios {
+  with_server(() => {
+    TestKnit { ann, bo, cy, path } = test_knit()
+    corrections = "{path}/sizes/M/corrections"
+    expect bo.post(corrections, change("body-start", "stitches", 102)).int_at("merged") == 102
+    master = ann.get(path)
+    expect master.json_at("pattern.pieces.0.instructions.0.stitches") == "[90,102,106]"
+    expect master.json_at("stitch_counts.3.leaves") == "[90,102,106]"
+    expect master.text_at("sizes.1.verdict") == "sound"
+
+    id = bo.post(corrections, change("body-start", "stitches", 100)).text_at("id")
+    expect cy.get("{path}/sizes/M").text_at("first_failure.instruction") == "hem"
+    expect ann.get(path).json_at("stitch_counts.3.leaves") == "[90,null,106]"
+
+    expect cy.delete("{corrections}/{id}").status() == 404
+    expect bo.delete("{corrections}/{id}").status() == 204
+    expect ann.get(path).json_at("stitch_counts.3.leaves") == "[90,98,106]"
+  })
+}
+
+test "a knitter corrects only the printed numbers of their own size" with scenarios {
+  with_server(() => {
+    TestKnit { ann, bo, path, .. } = test_knit()
+    before = ann.get(path).body
+    expect bo.post("{path}/sizes/L/corrections", change("hem", "rows", 1)).status() == 404
+    expect ann.post("{path}/sizes/M/corrections", change("hem", "rows", 1)).status() == 403
+    for bad in [change("hem", "times", 1), change("collar", "rows", 1), change("hem", "rows", -1)] {
+      expect bo.post("{path}/sizes/M/corrections", bad).status() == 400
+    }
+
+    expect ann.get(path).body == before
+  })
+}
+
 test "a malformed pattern is refused, with the number that's wrong" with scenarios {
   with_server(() => {
     ann = sign_up("ann")
@@ -137,13 +185,15 @@ test "an old session needs the password to delete the account" with scenarios {
 // For the tests that try every route, a customer is a designer and their test knitters.
 fn set_up_customer(name: Str) -> Customer {
   (designer, knitter, spare) = (sign_up(name), sign_up("{name}-m"), sign_up("{name}-spare"))
-  path = publish(designer, pullover_json().replace("Harbour", name))
+  path = publish(designer, swatch_json(name))
   expect assign(designer, path, "{name}-m", "M").status() == 200
   spare_id = assign(designer, path, "{name}-spare", "M").text_at("member")
   for each_one in [designer, knitter, spare] {
     expect each_one.get("{path}/sizes/M").status() == 200
   }
 
+  note = `{"instruction":"hem","number":"rows","value":16,"note":"NAME"}`.replace("NAME", name)
+  expect knitter.post("{path}/sizes/M/corrections", note).status() == 201
   second_session = log_in(name)
   Customer {
     people: [designer, knitter],
@@ -169,16 +219,21 @@ test "no sequence of requests breaks a rule" (seed: request_search.Seed) with sc
   request_search.run(with_server, seed, set_up_customer)
 }
 
-// Ann saves her pattern in only one of two worlds. Then Bo and a guest try every route, and the
-// test fails if they're sent anything different.
-test "nobody else can tell that Ann has another pattern" with scenarios {
+// In only one of two worlds, Ann corrects size M and saves another pattern. Then Bo, who knits
+// size S, and a guest try every route, and the test fails if they're sent anything different. They
+// try each id and word of the scene in each part of a path, so the scene has to stay small.
+test "a knitter can't tell what happens to other sizes and patterns" with scenarios {
   set_time_limit(5m)
   two_worlds.run(with_server, worlds => {
-    (ann, bo) = (set_up_customer("ann").people[0], set_up_customer("bo").people[0])
-    _ = worlds.secretly(
-      owner: ann,
-      outsiders: [bo, anonymous()],
-      () => ann.post("/patterns", pullover_json()),
-    )
+    (ann, bo) = (sign_up("ann"), sign_up("bo"))
+    band = `{"title":"S","sizes":["S","M"],"gauge":{"stitches":1,"rows":1},"pieces":[`
+      + `{"name":"S","instructions":[{"do":"cast_on","id":"S","stitches":[1,1]}]}]}`
+    path = publish(ann, band)
+    _ = assign(ann, path, "bo", "S")
+    _ = assign(ann, path, "ann", "M")
+    _ = worlds.secretly(owner: ann, outsiders: [bo, anonymous()], () => {
+      _ = publish(ann, band)
+      ann.post("{path}/sizes/M/corrections", change("S", "stitches", 2))
+    })
   })
 }

@@ -3,6 +3,7 @@ import server/private_rows { Private }
 import server/saved_state { Tx }
 import server/store
 import ./pattern { Pattern }
+import ./review { Review }
 
 const max_patterns = 100
 const max_knitters = 200
@@ -30,6 +31,9 @@ pub type State {
   // The size that each test knitter has, by pattern and member.
   pub knitters: store.Table<(Text, Text), Assignment, store.InMemory, KnitterIndexes> =
     store.Table(),
+
+  // The corrections to each size, by pattern and size. A size that has had none has no row.
+  pub reviews: store.Table<(Text, Int), Private<Review>> = store.Table(),
 }
 
 pub State is store.Tables
@@ -37,12 +41,15 @@ pub State is store.Tables
 pub const database = saved_state.Database<State>.new()
 
 pub fn State.remove_pattern(edit self, id: Str) {
-  State { patterns: _, knitters: _ } = self  // A new table won't compile until it's listed here.
+  // A new table won't compile until it's listed here.
+  State { patterns: _, knitters: _, reviews: _ } = self
   @patterns.remove(id)
   _ = @knitters.remove_range(:under(id))
+  _ = @reviews.remove_range(:under(id))
 }
 
-// Deletes a removed member's patterns and assignments. The library calls it as that member.
+// Deletes a removed member's patterns and assignments. The library calls it as that member. Their
+// corrections to other people's patterns stay, so that those masters don't change.
 pub fn State.remove_member(edit self, edit tx: Tx, _member_id: Str) {
   for id in @patterns.all_with_key(it => it.designer, tx.user_id).keys() { @remove_pattern(id) }
   for key in @knitters.all_with_key(it => it.member, tx.user_id).keys() { @knitters.remove(key) }
@@ -58,7 +65,8 @@ pub State is saved_state.Stored {
   keeps_members = true
 
   fn rules(before: State, after: State, edit tx: Tx) {
-    State { patterns, knitters } = after  // A new table won't compile until it's listed here.
+    // A new table won't compile until it's listed here.
+    State { patterns, knitters, reviews } = after
 
     by_designer = patterns.all_changes(before.patterns, (_, was, now) => match (was, now) {
       (none, some(row)) | (some(row), none) => row.owner == tx.user_id
@@ -77,8 +85,15 @@ pub State is saved_state.Stored {
       assigned_by_designer,
     )
 
+    own_size = reviews.all_changes(before.reviews, ((id, size), _, now) => {
+      row = now else return not patterns.has(id)
+      before.is_knitter(id, tx.user_id, size) and after.is_designer(id, row.owner)
+    })
+
+    tx.guard_rule("a size is corrected only by its knitters, and its review lasts", own_size)
+
     nothing_left = patterns.all_changes(before.patterns, (id, _, now) => {
-      now is not none or knitters.count_under(id) == 0
+      now is not none or (knitters.count_under(id) == 0 and reviews.count_under(id) == 0)
     })
 
     tx.guard_rule("nothing of a deleted pattern is kept", nothing_left)

@@ -1,5 +1,6 @@
 // These tests break each rule in `State.rules` on purpose. The routes never do, so nothing else
 // would notice if a rule were weakened or removed.
+import ./review { Correction }
 import ./samples { pullover }
 
 // Returns whether the rules let `user_id` make this edit to the State from `anns_pattern`.
@@ -16,6 +17,7 @@ fn anns_pattern() -> State {
   var state = State {}
   put_pattern(edit state, "ann", "p")
   assign(edit state, "bo", 0)
+  state.reviews.put(("p", 0), Private("ann", Review()))
   state
 }
 
@@ -42,8 +44,26 @@ test "only the designer assigns sizes, though a knitter may leave" {
   expect not is_allowed("cy", state => state.knitters.remove(("p", "bo")))
 }
 
+fn correct(edit state: State, size: Int, owner: Str = "ann") {
+  var review = Review()
+  hem = pattern.Place { instruction: "hem", number: :rows }
+  review.correct(hem, Correction { id: "c", knitter: "bo", value: 1, note: "" })
+  state.reviews.put(("p", size), Private(owner, review))
+}
+
+test "a size is corrected only by its knitters, and its review lasts" {
+  expect is_allowed("bo", state => correct(edit state, 0))
+  expect not is_allowed("bo", state => correct(edit state, 1))
+  expect not is_allowed("cy", state => correct(edit state, 0))
+  expect not is_allowed("bo", state => correct(edit state, 0, owner: "bo"))
+  expect not is_allowed(each("ann", "bo"), state => state.reviews.remove(("p", 0)))
+}
+
 test "nothing of a deleted pattern is kept" {
-  expect not is_allowed("ann", state => state.patterns.remove("p"))
+  expect not is_allowed("ann", state => {
+    state.patterns.remove("p")
+    if each(true, false) { state.knitters.clear() } else { state.reviews.clear() }
+  })
 }
 
 test "a pattern has at most 200 knitters" {
