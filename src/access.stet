@@ -101,10 +101,7 @@ pub fn OneSize.seams(self) -> [Seam] { @draft.seams }
 
 pub fn OneSize.work_out(self) -> Sheet { sheet.work_out(@draft, @size, @review) }
 
-// The numbers that the designer first gave this size.
-pub fn OneSize.printed(self) -> Map<Place, Number> {
-  Map.of(@draft.numbers(), ((place, graded)) => (place, graded[@size]))
-}
+pub fn OneSize.printed(self) -> Map<Place, Number> { @draft.numbers_in(@size) }
 
 pub fn OneSize.save(self, edit state: State, review: Review) {
   // No other size's review changes, in this pattern or any other.

@@ -41,9 +41,11 @@ fn list(caller: SignedIn<Text>, request: Request) -> Listings {
 }
 
 fn show(caller: SignedIn<Text>, request: Request, id: Str) -> MasterReport {
+  members = database.members()
   database.read(request, state => {
     viewer = access.viewer_for(caller)
-    reports.master_report(id, access.designed(state, viewer, id), access.reviews(state, viewer, id))
+    draft = access.designed(state, viewer, id)
+    reports.master_report(id, draft, access.reviews(state, viewer, id), members)
   })
 }
 

@@ -1,5 +1,6 @@
 // These tests run the real server on a simulated network, disk and clock.
 import json
+import tasks
 import server/access_test { Customer }
 import server/request_search
 import server/scenarios { Reply, TestClient, anonymous, as_user, day, kill, start, wait }
@@ -157,6 +158,44 @@ test "a knitter corrects only the printed numbers of their own size" with scenar
     }
 
     expect ann.get(path).body == before
+  })
+}
+
+test "corrections that are sent at once and disagree are both shown to the designer"
+    with scenarios {
+  with_server(() => {
+    TestKnit { ann, bo, cy, path } = test_knit()
+    replies = simulate(only: [], () => tasks.map_index(2, i => {
+      [bo, cy][i].post("{path}/sizes/M/corrections", change("side", "rows", 80 + 8 * i))
+    }))
+
+    expect replies.count(reply => reply.json_at("is_competing") == "true") == 1
+    master = ann.get(path)
+    expect master.json_at("pattern.pieces.0.instructions.2.rows") == "[84,84,90]"
+    expect [0, 1, 2].map(i => master.text_at("sizes.{i}.verdict")) == ["sound", "disputed", "sound"]
+    expect master.int_at("competing.size") == 1 and master.text_at("competing.0.size") == "M"
+    rivals = [0, 1].map(i => {
+      at = "competing.0.corrections.{i}"
+      "{master.text_at("{at}.knitter")} {master.int_at("{at}.value")}"
+    })
+
+    expect rivals.sorted() == ["bo 80", "cy 88"]
+
+    _ = cy.post("{path}/sizes/M/corrections", change("side", "rows", 80))
+    expect ann.get(path).int_at("competing.size") == 0
+    expect bo.get("{path}/sizes/M").int_at("folded_in.0.merged") == 80
+  })
+}
+
+test "a correction stays in the master when its knitter deletes their account" with scenarios {
+  with_server(() => {
+    TestKnit { ann, bo, path, .. } = test_knit()
+    _ = bo.post("{path}/sizes/M/corrections", change("side", "rows", 80))
+    expect bo.delete("/me").status() == 204
+    wait(1m)
+    expect ann.get(path).json_at("pattern.pieces.0.instructions.2.rows") == "[84,80,90]"
+    expect not ann.get("{path}/sizes/M").body.contains(`"knitter"`)
+    expect ann.get("{path}/knitters").int_at("knitters.size") == 1
   })
 }
 

@@ -135,3 +135,8 @@ pub fn Pattern.numbers(self) -> List<(Place, Graded)> {
 
   found
 }
+
+// The numbers that the designer printed for one size.
+pub fn Pattern.numbers_in(self, size: Size) -> Map<Place, Number> {
+  Map.of(@numbers(), ((place, graded)) => (place, graded[size]))
+}

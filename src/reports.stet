@@ -1,12 +1,13 @@
 // What the designer and the test knitters are sent.
 import format
 import json { Json }
+import server/members { Members }
 import ./access { OneSize }
 import ./chart { Count, Row }
 import ./failure { Explained }
 import ./master
-import ./pattern { Gauge, Number, Pattern, Piece, Seam }
-import ./review { Review }
+import ./pattern { Gauge, Field, Number, Pattern, Piece, Place, Seam }
+import ./review { Correction, Opinions, Review }
 import ./seams { Join }
 import ./sheet { Sheet, Verdict }
 
@@ -15,6 +16,7 @@ pub data MasterReport is Json {
   pattern: Pattern,
   sizes: List<Outcome>,
   stitch_counts: List<GradedCount>,
+  competing: List<Discussion>,
 }
 
 pub data Outcome { size: Text, verdict: Verdict, first_failure: Explained?, edges: List<Join> }
@@ -23,8 +25,22 @@ pub Outcome is Json { writes_null = true }
 // The stitches that an instruction leaves in each size, or null where it wasn't finished.
 pub data GradedCount { instruction: Text, leaves: List<Number?> }
 
-pub fn master_report(id: Str, draft: Pattern, reviews: [Review]) -> MasterReport {
-  var sizes = List<Outcome>()
+// What has been said about one number in one size.
+pub data Discussion {
+  size: Text,
+  instruction: Text,
+  number: Field,
+  printed: Number,
+  merged: Number,
+  decision: Number?,
+  corrections: List<Signed>,
+}
+
+// `knitter` is their name, which is left out once they've deleted their account.
+pub data Signed { id: Text, knitter: Text?, value: Number, note: Text }
+
+pub fn master_report(id: Str, draft: Pattern, reviews: [Review], members: Members) -> MasterReport {
+  var sizes = List<Outcome>(), competing = List<Discussion>()
   var stitch_counts = draft.pieces.flat_map(piece => {
     piece.instructions.map(instruction => GradedCount { instruction: instruction.id(), leaves: [] })
   })
@@ -32,11 +48,13 @@ pub fn master_report(id: Str, draft: Pattern, reviews: [Review]) -> MasterReport
   for size, name in draft.sizes {
     worked = sheet.work_out(draft, size, reviews[size])
     sizes.push(outcome(name, worked))
+    printed = draft.numbers_in(size)
+    competing.append(discussions(name, printed, reviews[size], members, competing: true))
     leaves = Map.of(sheet.all_counts(worked.knitted), count => (count.instruction, count.leaves))
     for edit graded in stitch_counts { graded.leaves.push(leaves.get(graded.instruction)) }
   }
 
-  MasterReport { id, pattern: master.combine(draft, reviews), sizes, stitch_counts }
+  MasterReport { id, pattern: master.combine(draft, reviews), sizes, stitch_counts, competing }
 }
 
 pub data SizeReport is Json {
@@ -47,10 +65,12 @@ pub data SizeReport is Json {
   seams: List<Seam>,
   stitch_counts: List<Count>,
   rows: List<Row>,
+  competing: List<Discussion>,
+  folded_in: List<Discussion>,
 }
 
-pub fn size_report(one: OneSize) -> SizeReport {
-  worked = one.work_out()
+pub fn size_report(one: OneSize, members: Members) -> SizeReport {
+  (worked, printed) = (one.work_out(), one.printed())
   SizeReport {
     title: one.title(),
     outcome: format.Flat(outcome(one.name(), worked)),
@@ -59,6 +79,8 @@ pub fn size_report(one: OneSize) -> SizeReport {
     seams: one.seams(),
     stitch_counts: sheet.all_counts(worked.knitted),
     rows: worked.knitted.flat_map(piece => piece.chart.rows),
+    competing: discussions(one.name(), printed, one.review, members, competing: true),
+    folded_in: discussions(one.name(), printed, one.review, members, competing: false),
   }
 }
 
@@ -69,4 +91,33 @@ fn outcome(size: Str, worked: Sheet) -> Outcome {
     first_failure: worked.first_failure.map(failure => failure.explained()),
     edges: worked.joins,
   }
+}
+
+// The numbers whose corrections compete, or else those that were changed by agreement, in the order
+// of the pattern.
+fn discussions(
+  size: Str,
+  printed: Map<Place, Number>,
+  review: Review,
+  members: Members,
+  competing: Bool,
+) -> List<Discussion> {
+  printed.filter_map((place, number) => {
+    opinions = review.about(place)
+    if opinions == Opinions {} or opinions.compete() != competing { return none }
+    Discussion {
+      size,
+      instruction: place.instruction,
+      number: place.number,
+      printed: number,
+      merged: opinions.merged(number),
+      decision: opinions.decision,
+      corrections: opinions.corrections.map(correction => signed(correction, members)),
+    }
+  })
+}
+
+fn signed(correction: Correction, members: Members) -> Signed {
+  Correction { id, knitter, value, note } = correction
+  Signed { id, knitter: members.get(knitter)?.name, value, note }
 }

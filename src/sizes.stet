@@ -33,7 +33,8 @@ fn list_assignments(caller: SignedIn<Text>, request: Request, wanted: Wanted) ->
 }
 
 fn show(caller: SignedIn<Text>, request: Request, id: Str, size: Name) -> SizeReport {
+  members = database.members()
   database.read(request, state => {
-    reports.size_report(access.size_named(state, access.viewer_for(caller), id, size))
+    reports.size_report(access.size_named(state, access.viewer_for(caller), id, size), members)
   })
 }
