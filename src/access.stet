@@ -78,6 +78,16 @@ pub fn size_to_correct(state: State, viewer: Viewer, id: Str, name: Name) -> One
   one
 }
 
+pub fn size_to_decide(state: State, viewer: Viewer, id: Str, name: Name) -> OneSize {
+  claim if succeeds {
+    result.id == id and state.patterns.get(id)?.owner == viewer.id
+  }
+
+  one = size_named(state, viewer, id, name)
+  if not state.is_designer(id, viewer.id) { fail error.forbidden("only the designer decides") }
+  one
+}
+
 spec fn may_see(state: State, viewer: Viewer, id: Str, size: Int) -> Bool {
   state.patterns.get(id)?.owner == viewer.id or state.knitters.get((id, viewer.id))?.size == size
 }

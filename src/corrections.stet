@@ -14,6 +14,7 @@ const max_for_size = 1_000
 pub fn add_routes(edit router: http.Router<Text>) {
   router.write("POST /patterns/:id/sizes/:size/corrections", correct)
   router.write("DELETE /patterns/:id/sizes/:size/corrections/:correction", withdraw)
+  router.write("POST /patterns/:id/sizes/:size/decisions", decide)
 }
 
 data NewCorrection is Json { instruction: Name, number: Field, value: Number, note: Note = "" }
@@ -61,6 +62,34 @@ fn withdraw(
     if not review.withdraw(tx.user_id, correction) { fail error.not_found() }
     one.save(edit state, review)
     http.empty(204)
+  })
+}
+
+// `settles` has the ids of the corrections that the designer has read and is closing.
+data Decision is Json { instruction: Name, number: Field, value: Number, settles: List<Text> = [] }
+data Decided is Json { merged: Number, is_competing: Bool }
+
+fn decide(
+  caller: SignedIn<Text>,
+  request: Request,
+  id: Str,
+  size: Name,
+  new: Decision,
+) -> Response {
+  database.write(request, caller, (state, tx) => {
+    one = access.size_to_decide(state, access.writer_for(tx), id, size)
+    place = Place { instruction: new.instruction, number: new.number }
+    printed = printed_at(one, place)
+
+    var review = copy one.review
+    review.decide(place, new.value, new.settles)
+    one.save(edit state, review)
+
+    opinions = review.about(place)
+    http.json_of(200, Decided {
+      merged: opinions.merged(printed),
+      is_competing: opinions.compete(),
+    })
   })
 }
 

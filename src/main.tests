@@ -187,6 +187,48 @@ test "corrections that are sent at once and disagree are both shown to the desig
   })
 }
 
+fn decision(instruction: Str, number: Str, value: Int, settles: List<Text>) -> Text {
+  json.object()
+    .put("instruction", instruction)
+    .put("number", number)
+    .put("value", value)
+    .put("settles", settles)
+    .finish()
+}
+
+test "the designer settles competing corrections" with scenarios {
+  with_server(() => {
+    TestKnit { ann, bo, cy, path } = test_knit()
+    (corrections, decisions) = ("{path}/sizes/M/corrections", "{path}/sizes/M/decisions")
+    ids = [(bo, 80), (cy, 88)].map(((knitter, value)) => {
+      knitter.post(corrections, change("side", "rows", value)).text_at("id")
+    })
+
+    expect bo.post(decisions, decision("side", "rows", 80, ids)).status() == 403
+    expect ann.post(decisions, decision("side", "times", 82, ids)).status() == 400
+    expect ann.post(decisions, decision("side", "rows", 82, ids)).json_at("is_competing") == "false"
+    master = ann.get(path)
+    expect master.json_at("pattern.pieces.0.instructions.2.rows") == "[84,82,90]"
+    expect master.text_at("sizes.1.verdict") == "sound" and master.int_at("competing.size") == 0
+    expect cy.get("{path}/sizes/M").int_at("folded_in.0.decision") == 82
+  })
+}
+
+test "a correction that races with a decision isn't lost" with scenarios {
+  with_server(() => {
+    TestKnit { ann, bo, path, .. } = test_knit()
+    seen = bo.post("{path}/sizes/M/corrections", change("side", "rows", 80)).text_at("id")
+    _ = simulate(only: [], () => tasks.map_index(2, i => match i {
+      0 => ann.post("{path}/sizes/M/decisions", decision("side", "rows", 82, [seen]))
+      else => bo.post("{path}/sizes/M/corrections", change("side", "rows", 88))
+    }))
+
+    master = ann.get(path)
+    expect master.int_at("competing.0.merged") == 82
+    expect master.int_at("competing.0.corrections.0.value") == 88
+  })
+}
+
 test "a correction stays in the master when its knitter deletes their account" with scenarios {
   with_server(() => {
     TestKnit { ann, bo, path, .. } = test_knit()
@@ -226,6 +268,7 @@ fn set_up_customer(name: Str) -> Customer {
   (designer, knitter, spare) = (sign_up(name), sign_up("{name}-m"), sign_up("{name}-spare"))
   path = publish(designer, swatch_json(name))
   expect assign(designer, path, "{name}-m", "M").status() == 200
+  expect assign(designer, path, name, "S").status() == 200
   spare_id = assign(designer, path, "{name}-spare", "M").text_at("member")
   for each_one in [designer, knitter, spare] {
     expect each_one.get("{path}/sizes/M").status() == 200
@@ -233,9 +276,12 @@ fn set_up_customer(name: Str) -> Customer {
 
   note = `{"instruction":"hem","number":"rows","value":16,"note":"NAME"}`.replace("NAME", name)
   expect knitter.post("{path}/sizes/M/corrections", note).status() == 201
+  expect designer.post("{path}/sizes/M/decisions", decision("on", "stitches", 4, [])).status()
+    == 200
   second_session = log_in(name)
   Customer {
     people: [designer, knitter],
+    refused: [(knitter, "POST /patterns/:id/sizes/:size/decisions")],
     leavers: [
       (spare, designer.new_request("DELETE", "{path}/knitters/{spare_id}", "")),
       (second_session, second_session.new_request("POST", "/logout", "")),

@@ -32,7 +32,8 @@ pub type State {
   pub knitters: store.Table<(Text, Text), Assignment, store.InMemory, KnitterIndexes> =
     store.Table(),
 
-  // The corrections to each size, by pattern and size. A size that has had none has no row.
+  // The corrections and decisions for each size, by pattern and size.
+  // A size that has had none has no row.
   pub reviews: store.Table<(Text, Int), Private<Review>> = store.Table(),
 }
 
@@ -87,10 +88,14 @@ pub State is saved_state.Stored {
 
     own_size = reviews.all_changes(before.reviews, ((id, size), _, now) => {
       row = now else return not patterns.has(id)
-      before.is_knitter(id, tx.user_id, size) and after.is_designer(id, row.owner)
+      may_change = before.is_knitter(id, tx.user_id, size) or before.is_designer(id, tx.user_id)
+      may_change and after.is_designer(id, row.owner)
     })
 
-    tx.guard_rule("a size is corrected only by its knitters, and its review lasts", own_size)
+    tx.guard_rule(
+      "only its knitters and the designer change a size, and its review lasts",
+      own_size,
+    )
 
     nothing_left = patterns.all_changes(before.patterns, (id, _, now) => {
       now is not none or (knitters.count_under(id) == 0 and reviews.count_under(id) == 0)

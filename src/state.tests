@@ -51,8 +51,9 @@ fn correct(edit state: State, size: Int, owner: Str = "ann") {
   state.reviews.put(("p", size), Private(owner, review))
 }
 
-test "a size is corrected only by its knitters, and its review lasts" {
+test "only its knitters and the designer change a size, and its review lasts" {
   expect is_allowed("bo", state => correct(edit state, 0))
+  expect is_allowed("ann", state => correct(edit state, each(0, 1)))
   expect not is_allowed("bo", state => correct(edit state, 1))
   expect not is_allowed("cy", state => correct(edit state, 0))
   expect not is_allowed("bo", state => correct(edit state, 0, owner: "bo"))
