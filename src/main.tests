@@ -241,6 +241,31 @@ test "a correction stays in the master when its knitter deletes their account" w
   })
 }
 
+// Each run has a different fault inside `simulate`: a crash, a power loss, a full disk or a failed
+// sync, at each write and sync in turn.
+test "whatever fails, an acknowledged correction is kept and a retry doesn't save it twice"
+    with scenarios {
+  with_server(() => {
+    TestKnit { ann, bo, cy, path } = test_knit()
+    replies = simulate(() => tasks.map_index(2, i => correct_side([bo, cy][i], path, 80 + i)))
+    saved = ann.get("{path}/sizes/M")
+    for i, reply in replies {
+      retry = correct_side([bo, cy][i], path, 80 + i)
+      expect retry.status() == 201
+      if reply.end is :status(201) {
+        expect saved.contains(reply.text_at("id")) and retry.text_at("id") == reply.text_at("id")
+      }
+    }
+
+    expect ann.get(path).int_at("competing.0.corrections.size") == 2
+  })
+}
+
+fn correct_side(knitter: TestClient, path: Str, rows: Int) -> Reply {
+  knitter.with_header("idempotency-key", "side")
+    .post("{path}/sizes/M/corrections", change("side", "rows", rows))
+}
+
 test "a malformed pattern is refused, with the number that's wrong" with scenarios {
   with_server(() => {
     ann = sign_up("ann")

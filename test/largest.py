@@ -1,0 +1,112 @@
+#!/usr/bin/env python3
+"""Sends the largest pattern through every route of the built server, and kills it on the way."""
+import http.client
+import json
+import os
+import subprocess
+import time
+
+SIZES = [f"size-{i}" for i in range(20)]
+
+
+def start():
+    server = subprocess.Popen([os.environ["PROGRAM"]], stdout=subprocess.PIPE, stderr=subprocess.DEVNULL)
+    assert server.stdout.readline(), "the server didn't start"
+    return server
+
+
+def call(token, method, path, body=None, status=200):
+    headers = {"content-type": "application/json"}
+    if token:
+        headers["authorization"] = f"Bearer {token}"
+    connection = http.client.HTTPConnection("127.0.0.1", int(os.environ["PORT"]), timeout=60)
+    began = time.monotonic()
+    connection.request(method, path, None if body is None else json.dumps(body), headers)
+    reply = connection.getresponse()
+    text = reply.read()
+    connection.close()
+    assert reply.status == status, (method, path, reply.status, text[:300])
+    if method == "GET":
+        print(f"{path}: {len(text)} bytes in {time.monotonic() - began:.2f} s")
+    return json.loads(text) if text else None
+
+
+def join(name):
+    return call(None, "POST", "/join", {"name": name, "password": "a long password"})["token"]
+
+
+def graded(number):
+    return [number] * len(SIZES)
+
+
+def name(piece, at):
+    return f"{piece}-{at}".rjust(40, "x")
+
+
+def largest(first_rows, times):
+    """20 pieces of 25 instructions. Most are skipped in each pass of a repeat, which is slowest."""
+    pieces = []
+    for piece in range(20):
+        group = [
+            {
+                "id": name(piece, at),
+                "text": "k" * 1000,
+                "rows": graded(first_rows if at == 0 else 0),
+                "increase": graded(1),
+                "decrease": graded(1),
+                "across": {"multiple": graded(4), "plus": graded(0)},
+            }
+            for at in range(22)
+        ]
+        pieces.append({"name": f"piece-{piece}", "instructions": [
+            {"do": "cast_on", "id": name(piece, "on"), "stitches": graded(10_000)},
+            {"do": "repeat", "id": name(piece, "repeat"), "times": graded(times), "group": group},
+            {"do": "bind_off", "id": name(piece, "off")},
+        ]})
+    edge = [name(19, "off")] * 50
+    seams = [{"id": f"seam-{i}", "edge": edge, "to": edge} for i in range(50)]
+    gauge = {"stitches": 1000, "rows": 999, "mm": 1000}
+    return {"title": "Tent", "sizes": SIZES, "gauge": gauge, "pieces": pieces, "seams": seams}
+
+
+def verdicts(report):
+    return [size["verdict"] for size in report["sizes"]]
+
+
+server = start()
+try:
+    ann = join("ann")
+    for first_rows, times in [(0, 10_000), (1, 4_998)]:
+        path = "/patterns/" + call(ann, "POST", "/patterns", largest(first_rows, times), 201)["id"]
+        assert verdicts(call(ann, "GET", path)) == ["sound"] * 20
+
+    # Four knitters fill one size with competing corrections.
+    size = f"{path}/sizes/{SIZES[0]}"
+    for value, knitter in enumerate(["bo", "cy", "di", "ed"]):
+        token = join(knitter)
+        call(ann, "POST", f"{path}/knitters", {"name": knitter, "size": SIZES[0]})
+        for i in range(251):
+            correction = {"instruction": name(i // 20, 1 + i % 20), "number": "plus", "value": value, "note": "n" * 500}
+            call(token, "POST", f"{size}/corrections", correction, 201 if i < 250 else 409)
+
+    server.kill()
+    server.wait()
+    server = start()
+    report = call(ann, "GET", path)
+    assert verdicts(report) == ["disputed"] + ["sound"] * 19
+    assert [len(each["corrections"]) for each in report["competing"]] == [4] * 250
+    assert len(call(token, "GET", size)["rows"]) == 100_000
+    assert len(call(token, "GET", "/assignments")["assignments"]) == 1
+
+    first = report["competing"][0]
+    settles = [correction["id"] for correction in first["corrections"]]
+    decision = {"instruction": first["instruction"], "number": "plus", "value": 0, "settles": settles}
+    assert not call(ann, "POST", f"{size}/decisions", decision)["is_competing"]
+    call(token, "DELETE", f"{size}/corrections/{report['competing'][1]['corrections'][3]['id']}", status=204)
+    call(ann, "DELETE", path, status=204)
+    assert len(call(ann, "GET", "/patterns")["patterns"]) == 1
+
+    server.terminate()
+    assert server.wait(10) == 0, "the server didn't stop cleanly"
+finally:
+    server.kill()
