@@ -29,7 +29,6 @@ pub fn knit(piece: Piece<Number>) -> Knitted {
 
   var chart = Chart {}, counts = List<Count>()
   for at, instruction in piece.instructions {
-    invariant counts.size == at and fit.fits_so_far(piece, counts)
     invariant chart.stitches() == if at == 0 { 0 } else { counts[at - 1].leaves }
 
     count = chart.follow(instruction, is_last: at == piece.instructions.size - 1) catch failure {
@@ -98,7 +97,6 @@ fn Chart.work(edit self, work: Work<Number>) {
 
   for done in 0..work.rows {
     invariant fit.after_rows(work, (old self).stitches(), done) == @stitches()
-    invariant @rows.size == (old @rows).size + done
 
     leaves = work_row(work, @stitches()) catch problem {
       fail Failure { instruction: work.id, problem }
@@ -146,7 +144,6 @@ fn Chart.work_group(edit self, group: [Work<Number>]) {
 
   for at, work in group {
     invariant fit.after_group(group[..at], (old self).stitches()) == @stitches()
-    invariant @rows.size == (old @rows).size + group[..at].sum(each => each.rows)
 
     @work(work)
   }

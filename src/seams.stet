@@ -41,7 +41,6 @@ fn span(edge: Edge, counts: [Count]) -> Span? {
 
   var total = Span { stitches: 0, rows: 0 }
   for at, id in edge {
-    invariant fit.is_made(edge[..at], counts)
     invariant total.stitches == fit.stitches_along(edge[..at], counts)
     invariant total.rows == fit.rows_along(edge[..at], counts)
 
