@@ -12,9 +12,17 @@ import ./state { State }
 // Who is asking.
 pub check Viewer { pub readonly id: Text }
 
-pub fn viewer_for(caller: http.SignedIn<Text>) -> Viewer { Viewer { id: caller.id } }
+pub fn viewer_for(caller: http.SignedIn<Text>) -> Viewer {
+  claim result.id == caller.id
 
-pub fn writer_for(tx: Tx) -> Viewer { Viewer { id: tx.user_id } }
+  Viewer { id: caller.id }
+}
+
+pub fn writer_for(tx: Tx) -> Viewer {
+  claim result.id == tx.user_id
+
+  Viewer { id: tx.user_id }
+}
 
 // The pattern in all its sizes, which only its designer may have.
 pub fn designed(state: State, viewer: Viewer, id: Str) -> Pattern {

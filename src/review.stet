@@ -46,7 +46,13 @@ pub fn Review.number(self, place: Place, printed: Number) -> Number {
   @about(place).merged(printed)
 }
 
-pub fn Review.is_disputed(self) -> Bool { @opinions.any((_, opinions) => opinions.compete()) }
+pub fn Review.is_disputed(self) -> Bool {
+  claim if not result {
+    every place: Place { not @about(place).compete() }
+  }
+
+  @opinions.any((_, opinions) => opinions.compete())
+}
 
 // Adds a correction, in place of any that its knitter made to the same number.
 pub fn Review.correct(edit self, place: Place, correction: Correction) {
