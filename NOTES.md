@@ -15,3 +15,18 @@ SPEC.md is a short brief, so these were decided without its owner.
 4. A size is marked sound only when the edges that I sew together have matching lengths.
 5. A test knitter sees and corrects only their own size, and a stranger sees nothing of my pattern.
 6. Nobody's correction is lost or silently beaten by another's. If they disagree, the designer sees both.
+
+## Other rules
+- Pieces are checked in order, and then seams. A failure inside a repeat's group names the row's instruction. Later pieces are still counted after one fails.
+- A row needs at least one stitch, and at least one whole stitch repeat. A size skips an instruction whose `rows` or `times` is 0.
+- A piece whose last instruction is a bind-off must leave no stitches. Any other piece may end with live stitches.
+- Casting on and binding off are listed among a size's `rows`, but add no height. A shaped edge is measured by its rows, and not along its slope.
+- A seam names whole instructions, and not the rows in a group. Repeats don't nest. The gauge and the ease are the same for all sizes, and can't be corrected.
+- Only a number that the designer printed can be corrected. A correction that equals the printed number is a vote for it.
+- A decision stands until the designer makes another. A later correction that differs competes with it. An id in `settles` that's no longer there is ignored.
+- The knitters of a size see each other's corrections to it, with their names. An instruction's `text` is shown to every size as it's written.
+- A designer may give any member a size, themselves included, without asking. A member has one size in a pattern.
+- Corrections and their notes stay when their knitter leaves, changes size or deletes their account, so the master doesn't change. A deleted account's name is no longer shown, and its patterns are deleted.
+- A pattern has at most 1 MiB, 20 sizes, 20 pieces, 500 instructions, 50 in a group, 50 seams and 50 ids in an edge. Numbers are 0 to 10,000, and a gauge's 1 to 1,000. A name or an id has at most 40 bytes and no slash, a title 200, a text 1,000 and a note 500.
+- A size fails if a piece has over 10,000 stitches on the needle, or over 5,000 rows.
+- A designer has at most 100 patterns, a pattern 200 knitters, a size 1,000 corrections, and a knitter 250 of those. More gets 409.
