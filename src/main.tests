@@ -5,6 +5,7 @@ import server/access_test { Customer }
 import server/request_search
 import server/scenarios { Reply, TestClient, anonymous, as_user, day, kill, start, wait }
 import server/two_worlds
+import ./pattern { Field }
 import ./samples { pullover_json, swatch_json }
 
 fn with_server(scenario: fn()) { scenarios.run(main, scenario) }
@@ -144,6 +145,69 @@ test "a correction is folded into its own size, and followed through it" with sc
     expect cy.delete("{corrections}/{id}").status() == 404
     expect bo.delete("{corrections}/{id}").status() == 204
     expect ann.get(path).json_at("stitch_counts.3.leaves") == "[90,98,106]"
+  })
+}
+
+// Every number that the swatch prints, by its instruction, its name and its path in the JSON.
+const swatch_numbers: List<(Text, Text, Text)> = [
+  ("on", "stitches", "0.stitches"),
+  ("hem", "rows", "1.rows"),
+  ("hem", "increase", "1.increase"),
+  ("hem", "decrease", "1.decrease"),
+  ("hem", "multiple", "1.across.multiple"),
+  ("hem", "plus", "1.across.plus"),
+  ("once", "times", "2.times"),
+  ("a", "rows", "2.group.0.rows"),
+  ("grow", "until", "3.until"),
+  ("b", "rows", "3.group.0.rows"),
+  ("b", "increase", "3.group.0.increase"),
+  ("off", "stitches", "4.stitches"),
+]
+
+test "a correction or a decision reaches the number that it names, and no other" with scenarios {
+  with_server(() => {
+    (ann, bo) = (sign_up("ann"), sign_up("bo"))
+    path = publish(ann, swatch_json("Swatch"))
+    _ = assign(ann, path, "bo", "M")
+    (sender, route) = if each(true, false) { (bo, "corrections") } else { (ann, "decisions") }
+    in_master = "pattern.pieces.0.instructions"
+    printed = ann.get(path)
+
+    for sent, (instruction, number, path_in_json) in swatch_numbers {
+      reply = sender.post("{path}/sizes/M/{route}", change(instruction, number, 100 + sent))
+      expect reply.int_at("merged") == 100 + sent
+      (master, medium) = (ann.get(path), bo.get("{path}/sizes/M"))
+      for i, (_, _, at) in swatch_numbers {
+        expected = if i <= sent { 100 + i } else { printed.int_at("{in_master}.{at}.1") }
+        small = printed.int_at("{in_master}.{at}.0")
+        expect master.json_at("{in_master}.{at}") == "[{small},{expected}]"
+        expect medium.int_at("pieces.0.instructions.{at}") == expected
+      }
+
+      was = printed.int_at("{in_master}.{path_in_json}.1")
+      expect medium.body.contains(
+        "\"instruction\":\"{instruction}\",\"number\":\"{number}\",\"printed\":{was},"
+      )
+    }
+  })
+}
+
+test "a number that an instruction doesn't print can't be corrected or decided" with scenarios {
+  with_server(() => {
+    ann = sign_up("ann")
+    path = publish(ann, swatch_json("Swatch"))
+    _ = assign(ann, path, "ann", "M")
+    route = each("corrections", "decisions")
+    for instruction in ["on", "hem", "once", "a", "grow", "b", "off", "sew"] {
+      for number in Field.all {
+        if swatch_numbers.any(((id, name, _)) => id == instruction and name == number.name) {
+          continue
+        }
+
+        reply = ann.post("{path}/sizes/M/{route}", change(instruction, number.name, 1))
+        expect reply.status() == 400 and reply.text_at("field") == "number"
+      }
+    }
   })
 }
 
