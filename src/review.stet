@@ -40,16 +40,22 @@ pub Review is store.Row
 
 pub fn Review.new() -> Review { Review {} }
 
-pub fn Review.about(self, place: Place) -> Opinions { @opinions.get(place) else Opinions {} }
+pub fn Review.about(self, place: Place) -> Opinions {
+  // The code and the claims below all call this, so only this claim would notice a slip in it.
+  claim match @opinions.get(place) {
+    some(opinions) => result == opinions
+    none => result.decision is none and result.corrections.is_empty()
+  }
+
+  @opinions.get(place) else Opinions {}
+}
 
 pub fn Review.number(self, place: Place, printed: Number) -> Number {
   @about(place).merged(printed)
 }
 
 pub fn Review.is_disputed(self) -> Bool {
-  claim if not result {
-    every place: Place { not @about(place).compete() }
-  }
+  claim result == any place: Place { @about(place).compete() }
 
   @opinions.any((_, opinions) => opinions.compete())
 }
@@ -62,6 +68,11 @@ pub fn Review.correct(edit self, place: Place, correction: Correction) {
     earlier.knitter == correction.knitter or @about(place).corrections.has(earlier)
   }
 
+  claim every now in @about(place).corrections {
+    now == correction
+      or (now.knitter != correction.knitter and (old self).about(place).corrections.has(now))
+  }
+
   claim every other: Place { other == place or @about(other) == (old self).about(other) }
 
   edit opinions = @opinions.get_or_insert(place, Opinions {})
@@ -71,9 +82,28 @@ pub fn Review.correct(edit self, place: Place, correction: Correction) {
 
 // Returns false unless this knitter has a correction with that id.
 pub fn Review.withdraw(edit self, knitter: Str, id: Str) -> Bool {
+  // No other correction is dropped, added or altered, and every decision stands.
   claim every place: Place {
     every earlier in (old self).about(place).corrections {
       (earlier.knitter == knitter and earlier.id == id) or @about(place).corrections.has(earlier)
+    }
+  }
+
+  claim every place: Place { @about(place).decision == (old self).about(place).decision }
+  claim every place: Place {
+    every now in @about(place).corrections { (old self).about(place).corrections.has(now) }
+  }
+
+  // A knitter can always withdraw their own.
+  claim result == any place: Place {
+    any earlier in (old self).about(place).corrections {
+      earlier.knitter == knitter and earlier.id == id
+    }
+  }
+
+  claim if result {
+    any place: Place {
+      @about(place).corrections.size == (old self).about(place).corrections.size - 1
     }
   }
 
@@ -96,6 +126,7 @@ pub fn Review.decide(edit self, place: Place, value: Number, settles: [Text]) {
     @about(place).corrections.has(earlier) == not settles.has(earlier.id)
   }
 
+  claim every now in @about(place).corrections { (old self).about(place).corrections.has(now) }
   claim every other: Place { other == place or @about(other) == (old self).about(other) }
 
   edit opinions = @opinions.get_or_insert(place, Opinions {})

@@ -45,3 +45,12 @@ test "a decision settles the corrections that it names, and the rest compete wit
   review.says("cy", 18)
   expect review.outcome() == (20, true)
 }
+
+test "a decision stands when a knitter corrects its number, or withdraws" {
+  var review = Review {}
+  review.decide(hem, 20, [])
+  review.says("bo", 16)
+  expect review.outcome() == (20, true)
+  expect review.withdraw("bo", "bo-16")
+  expect review.outcome() == (20, false)
+}
