@@ -17,12 +17,14 @@ import ./knitters
 import ./sizes
 import ./state { database }
 
-// A stored pattern can only be opened through these, whose claims say for whom.
+// A stored pattern can only be opened through these, whose claims say for whom. The rules read
+// every owner's rows, and send nothing.
 claim never uses private_rows.read_as except [
   access.designed,
   access.reviews,
   access.size_at,
   access.size_named,
+  state.State.rules,
 ]
 
 fn add_routes(edit router: http.Router<Text>) {

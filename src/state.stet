@@ -4,6 +4,7 @@ import server/saved_state { Tx }
 import server/store
 import ./pattern { Pattern }
 import ./review { Review }
+import ./revisions { Writer }
 
 const max_patterns = 100
 const max_knitters = 200
@@ -96,6 +97,27 @@ pub State is saved_state.Stored {
       "only its knitters and the designer change a size, and its review lasts",
       own_size,
     )
+
+    // A review is read here only to compare it with itself, so this shows it to nobody.
+    rights_kept = reviews.all_changes(before.reviews, ((id, size), was, now) => {
+      row = now else return true
+      reader = private_rows.read_as(row.owner)
+      earlier = match was {
+        some(stored) => stored.read(reader) else return false
+        none => Review()
+      }
+
+      writer = Writer {
+        id: tx.user_id,
+        knits: before.is_knitter(id, tx.user_id, size),
+        designs: before.is_designer(id, tx.user_id),
+      }
+
+      writer.may_revise(earlier, row.read(reader) else return false)
+    })
+
+    kept_rights = tx.keeps_rule("nobody changes what another has said about a number", rights_kept)
+    proved require kept_rights
 
     nothing_left = patterns.all_changes(before.patterns, (id, _, now) => {
       now is not none or (knitters.count_under(id) == 0 and reviews.count_under(id) == 0)

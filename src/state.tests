@@ -1,11 +1,15 @@
 // These tests break each rule in `State.rules` on purpose. The routes never do, so nothing else
 // would notice if a rule were weakened or removed.
-import ./review { Correction }
+import ./pattern { Number, Place }
+import ./review { Correction, Note }
 import ./samples { pullover }
 
 // Returns whether the rules let `user_id` make this edit to the State from `anns_pattern`.
 fn is_allowed(user_id: Str, make_edit: fn(edit State)) -> Bool {
-  before = anns_pattern()
+  is_allowed_from(anns_pattern(), user_id, make_edit)
+}
+
+fn is_allowed_from(before: State, user_id: Str, make_edit: fn(edit State)) -> Bool {
   var after = copy before, tx = saved_state.fake_tx(user_id, Moment.epoch())
   make_edit(edit after)
   saved_state.run_rules(before, after, edit tx)
@@ -44,20 +48,78 @@ test "only the designer assigns sizes, though a knitter may leave" {
   expect not is_allowed("cy", state => state.knitters.remove(("p", "bo")))
 }
 
+const hem = Place { instruction: "hem", number: :rows }
+const side = Place { instruction: "side", number: :rows }
+
+fn correction(knitter: Str, value: Number = 1, note: Note = "") -> Correction {
+  Correction { id: "by-{knitter}", knitter, value, note }
+}
+
 fn correct(edit state: State, size: Int, owner: Str = "ann") {
   var review = Review()
-  hem = pattern.Place { instruction: "hem", number: :rows }
-  review.correct(hem, Correction { id: "c", knitter: "bo", value: 1, note: "" })
+  review.correct(hem, correction("bo"))
   state.reviews.put(("p", size), Private(owner, review))
+}
+
+fn decide(edit state: State, size: Int) {
+  var review = Review()
+  review.decide(hem, 1, [])
+  state.reviews.put(("p", size), Private("ann", review))
 }
 
 test "only its knitters and the designer change a size, and its review lasts" {
   expect is_allowed("bo", state => correct(edit state, 0))
-  expect is_allowed("ann", state => correct(edit state, each(0, 1)))
+  expect is_allowed("ann", state => decide(edit state, each(0, 1)))
   expect not is_allowed("bo", state => correct(edit state, 1))
   expect not is_allowed("cy", state => correct(edit state, 0))
   expect not is_allowed("bo", state => correct(edit state, 0, owner: "bo"))
   expect not is_allowed(each("ann", "bo"), state => state.reviews.remove(("p", 0)))
+}
+
+// Bo and Cy knit the first size, and have corrected its hem. Ann has decided its side.
+fn may_revise(user_id: Str, revise: fn(edit Review), ann_knits: Size = 1) -> Bool {
+  var before = anns_pattern(), review = Review()
+  assign(edit before, "cy", 0)
+  assign(edit before, "ann", ann_knits)
+  for knitter in ["bo", "cy"] { review.correct(hem, correction(knitter)) }
+  review.decide(side, 80, [])
+  before.reviews.put(("p", 0), Private("ann", review))
+  revise(edit review)
+  is_allowed_from(before, user_id, state => state.reviews.put(("p", 0), Private("ann", review)))
+}
+
+test "a knitter makes, changes and withdraws their own corrections" {
+  expect may_revise("bo", review => review.correct(each(hem, side), correction("bo", 2)))
+  expect may_revise("bo", review => { _ = review.withdraw("bo", "by-bo") })
+  expect may_revise("ann", review => review.correct(hem, correction("ann")), ann_knits: 0)
+  expect not may_revise("ann", review => review.correct(hem, correction("ann")))
+}
+
+test "nobody drops, alters or makes up another's correction" {
+  writer = each("ann", "bo")
+  expect not may_revise(writer, review => { _ = review.withdraw("cy", "by-cy") })
+  expect not may_revise(writer, review => review.correct(hem, correction("cy", 2)))
+  expect not may_revise(writer, review => review.correct(hem, correction("cy", note: "Lovely")))
+  expect not may_revise(writer, review => review.correct(side, correction("cy")))
+  expect not may_revise(
+    writer,
+    review => review.correct(Place { ..hem, number: :plus }, correction("cy")),
+  )
+  expect not may_revise(writer, review => {
+    review = Review()
+    review.decide(side, 80, [])
+  })
+}
+
+test "only the designer decides a number or closes corrections, and a decision stays" {
+  writer = each("ann", "bo")
+  expect may_revise(writer, review => review.decide(side, 82, [])) == (writer == "ann")
+  expect may_revise(writer, review => review.decide(hem, 1, [])) == (writer == "ann")
+  expect may_revise(writer, review => review.decide(hem, 1, ["by-cy"])) == (writer == "ann")
+  expect not may_revise(writer, review => {
+    review = Review()
+    for knitter in ["bo", "cy"] { review.correct(hem, correction(knitter)) }
+  })
 }
 
 test "nothing of a deleted pattern is kept" {

@@ -1,0 +1,34 @@
+// How one write may change a size's review. `State.rules` asks this of every write, so it calls
+// none of the functions that edit a review.
+import ./pattern { Place }
+import ./review { Opinions, Review }
+
+// Who is writing, and whether they knit this size or designed its pattern. They may do both.
+pub data Writer { id: Text, knits: Bool, designs: Bool }
+
+pub fn Writer.may_revise(self, was: Review, now: Review) -> Bool {
+  claim result == every place: Place { @may_change(was.about(place), now.about(place)) }
+
+  was.opinions.all((place, earlier) => @may_change(earlier, now.about(place)))
+    and now.opinions.all(
+      (place, later) => was.opinions.has(place) or @may_change(Opinions {}, later)
+    )
+}
+
+fn Writer.may_change(self, was: Opinions, now: Opinions) -> Bool {
+  if was == now { return true }
+
+  // Only the designer decides, and that's never undone, except by another decision.
+  is_deciding = @designs and now.decision is not none
+  keeps_decision = is_deciding or now.decision == was.decision
+
+  // A correction is only dropped by its own knitter, or closed by a decision.
+  loses_none = is_deciding
+    or was.corrections.all(each => (@knits and each.knitter == @id) or now.corrections.has(each))
+
+  // Nobody alters another's correction, or makes one up in their name.
+  forges_none =
+    now.corrections.all(each => (@knits and each.knitter == @id) or was.corrections.has(each))
+
+  keeps_decision and loses_none and forges_none
+}
