@@ -57,9 +57,16 @@ pub fn State.remove_member(edit self, edit tx: Tx, _member_id: Str) {
   for key in @knitters.all_with_key(it => it.member, tx.user_id).keys() { @knitters.remove(key) }
 }
 
-pub fn State.is_designer(self, id: Str, member: Str) -> Bool { @patterns.get(id)?.owner == member }
+// The rules and the routes both call these two, so only their claims would notice a slip in them.
+pub fn State.is_designer(self, id: Str, member: Str) -> Bool {
+  claim result == (@patterns.row(id) is some(stored) and stored.owner == member)
+
+  @patterns.get(id)?.owner == member
+}
 
 pub fn State.is_knitter(self, id: Str, member: Str, size: Int) -> Bool {
+  claim result == (@knitters.row((id, member)) is some(assigned) and assigned.size == size)
+
   @knitters.get((id, member))?.size == size
 }
 
@@ -75,17 +82,20 @@ pub State is saved_state.Stored {
       else => was == now
     })
 
-    tx.guard_rule("only its designer adds or removes a pattern, and nobody edits it", by_designer)
+    kept_by_designer =
+      tx.keeps_rule("only its designer adds or removes a pattern, and nobody edits it", by_designer)
+    proved require kept_by_designer
 
     assigned_by_designer = knitters.all_changes(before.knitters, ((id, member), _, now) => {
       if now is not none { return after.is_designer(id, tx.user_id) }
       member == tx.user_id or before.is_designer(id, tx.user_id)
     })
 
-    tx.guard_rule(
+    kept_assigned_by_designer = tx.keeps_rule(
       "only the designer assigns sizes, though a knitter may leave",
       assigned_by_designer,
     )
+    proved require kept_assigned_by_designer
 
     own_size = reviews.all_changes(before.reviews, ((id, size), _, now) => {
       row = now else return not patterns.has(id)
@@ -93,10 +103,11 @@ pub State is saved_state.Stored {
       may_change and after.is_designer(id, row.owner)
     })
 
-    tx.guard_rule(
+    kept_own_size = tx.keeps_rule(
       "only its knitters and the designer change a size, and its review lasts",
       own_size,
     )
+    proved require kept_own_size
 
     // A review is read here only to compare it with itself, so this shows it to nobody.
     rights_kept = reviews.all_changes(before.reviews, ((id, size), was, now) => {
@@ -123,7 +134,8 @@ pub State is saved_state.Stored {
       now is not none or (knitters.count_under(id) == 0 and reviews.count_under(id) == 0)
     })
 
-    tx.guard_rule("nothing of a deleted pattern is kept", nothing_left)
+    kept_nothing_left = tx.keeps_rule("nothing of a deleted pattern is kept", nothing_left)
+    proved require kept_nothing_left
 
     tx.guard_rule(
       "a pattern has at most 200 knitters",
