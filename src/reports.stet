@@ -40,12 +40,27 @@ pub data Discussion {
 pub data Signed { id: Text, knitter: Text?, value: Number, note: Text }
 
 pub fn master_report(id: Str, draft: Pattern, reviews: [Review], members: Members) -> MasterReport {
+  claim master.is_combined(draft, reviews, result.pattern)
+
+  // Each size's verdict was worked out from the very numbers that this pattern shows for it.
+  claim result.sizes.size == draft.sizes.size <= reviews.size
+  claim every size, shown in result.sizes {
+    worked = sheet.work_out(draft, size, reviews[size])
+    tells(shown, draft.sizes[size], worked) and master.has_size(result.pattern, size, worked.pieces)
+  }
+
   var sizes = List<Outcome>(), competing = List<Discussion>()
   var stitch_counts = draft.pieces.flat_map(piece => {
     piece.instructions.map(instruction => GradedCount { instruction: instruction.id(), leaves: [] })
   })
 
   for size, name in draft.sizes {
+    invariant sizes.size == size and size <= reviews.size
+    invariant every done, shown in sizes {
+      sheet.work_out(draft, done, reviews[done]) returns _
+        and tells(shown, draft.sizes[done], sheet.work_out(draft, done, reviews[done]))
+    }
+
     worked = sheet.work_out(draft, size, reviews[size])
     sizes.push(outcome(name, worked))
     printed = draft.numbers_in(size)
@@ -54,7 +69,27 @@ pub fn master_report(id: Str, draft: Pattern, reviews: [Review], members: Member
     for edit graded in stitch_counts { graded.leaves.push(leaves.get(graded.instruction)) }
   }
 
-  MasterReport { id, pattern: master.combine(draft, reviews), sizes, stitch_counts, competing }
+  combined = master.combine(draft, reviews)
+  prove every size in 0..sizes.size {
+    master.has_size(combined, size, sheet.work_out(draft, size, reviews[size]).pieces)
+  } by {
+    master.combined_has_each_size(
+      draft,
+      reviews,
+      combined,
+      size,
+      sheet.work_out(draft, size, reviews[size]).pieces,
+    )
+  }
+
+  MasterReport { id, pattern: combined, sizes, stitch_counts, competing }
+}
+
+spec fn tells(shown: Outcome, size: Str, worked: Sheet) -> Bool {
+  shown.size == size
+    and shown.verdict == worked.verdict
+    and shown.first_failure?.instruction == worked.first_failure?.instruction
+    and shown.edges == worked.joins
 }
 
 pub data SizeReport is Json {
@@ -70,6 +105,9 @@ pub data SizeReport is Json {
 }
 
 pub fn size_report(one: OneSize, members: Members) -> SizeReport {
+  claim result.pieces == one.work_out().pieces
+  claim tells(result.outcome.value, one.name(), one.work_out())
+
   (worked, printed) = (one.work_out(), one.printed())
   SizeReport {
     title: one.title(),

@@ -51,8 +51,6 @@ pub fn Review.about(self, place: Place) -> Opinions {
 }
 
 pub fn Review.number(self, place: Place, printed: Number) -> Number {
-  claim result == @about(place).merged(printed)
-
   @about(place).merged(printed)
 }
 

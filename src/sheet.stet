@@ -20,7 +20,7 @@ pub data Sheet {
 }
 
 pub fn work_out(draft: Pattern, size: Size, review: Review) -> Sheet {
-  claim result.pieces == master.pieces_in(draft, size, review)
+  claim master.is_corrected(draft, size, review, result.pieces)
   claim result.knitted.size == result.pieces.size
   claim (result.verdict is :sound) == (result.first_failure is none and not review.is_disputed())
   claim (result.first_failure is none)
