@@ -2,6 +2,8 @@
 import json { Json }
 import ./failure { Failure, Problem }
 import ./fit
+import ./misfit
+import ./monotony
 import ./pattern { Instruction, Name, Number, Piece, Repeat, Work, max_number }
 
 const max_rows = 5_000
@@ -26,10 +28,17 @@ pub data Knitted { chart: Chart, counts: List<Count>, failure: Failure? }
 pub fn knit(piece: Piece<Number>) -> Knitted {
   claim fit.fits_so_far(piece, result.counts)
   claim (result.failure is none) == (result.counts.size == piece.instructions.size)
+  claim if result.failure is none { fit.all_fits(piece, result.counts) }
+
+  // A failure names an instruction that can't be worked, and all those before it fit.
+  claim if result.failure is some(failure) {
+    misfit.stops_at(piece, result.counts, failure.instruction)
+  }
 
   var chart = Chart {}, counts = List<Count>()
   for at, instruction in piece.instructions {
     invariant chart.stitches() == if at == 0 { 0 } else { counts[at - 1].leaves }
+    invariant chart.rows.size == misfit.rows_used(piece.instructions[..at], counts)
 
     count = chart.follow(instruction, is_last: at == piece.instructions.size - 1) catch failure {
       return Knitted { chart, counts, failure }
@@ -62,6 +71,15 @@ fn Chart.follow(edit self, instruction: Instruction<Number>, is_last: Bool) -> C
       and result.leaves == @stitches()
       and result.instruction == instruction.id()
       and fit.fits(instruction, result)
+      and @rows.size
+        == (old @rows).size
+          + result.rows
+          + if instruction is :cast_on(_) | :bind_off(_) { 1 } else { 0 }
+  }
+
+  claim if succeeds and is_last and instruction is :bind_off(_) { result.leaves == 0 }
+  claim if fails Failure { instruction: id, .. } {
+    misfit.instruction_fails(instruction, (old self).stitches(), (old @rows).size, id, is_last)
   }
 
   (id, starts, first_row) = (instruction.id(), @stitches(), @rows.size)
@@ -93,6 +111,10 @@ fn Chart.work(edit self, work: Work<Number>) {
   claim if succeeds {
     fit.after_rows(work, (old self).stitches(), work.rows) == @stitches()
       and @rows.size == (old @rows).size + work.rows
+  }
+
+  claim if fails Failure { instruction: id, .. } {
+    misfit.rows_fail(work, (old self).stitches(), (old @rows).size, id)
   }
 
   for done in 0..work.rows {
@@ -142,6 +164,10 @@ fn Chart.work_group(edit self, group: [Work<Number>]) {
       and @rows.size == (old @rows).size + group.sum(work => work.rows)
   }
 
+  claim if fails Failure { instruction: id, .. } {
+    misfit.group_fails(group, (old self).stitches(), (old @rows).size, id)
+  }
+
   for at, work in group {
     invariant fit.after_group(group[..at], (old self).stitches()) == @stitches()
 
@@ -155,6 +181,11 @@ spec fn Chart.has_repeated(self, before: Chart, group: [Work<Number>], passes: I
 
 fn Chart.repeat_times(edit self, group: [Work<Number>], times: Number) {
   claim if succeeds { @has_repeated(old self, group, times) }
+  claim if fails Failure { instruction: id, .. } {
+    any done in 0..times {
+      misfit.pass_fails(group, (old self).stitches(), (old @rows).size, id, done)
+    }
+  }
 
   for passes in 0..times {
     invariant @has_repeated(old self, group, passes)
@@ -170,14 +201,30 @@ fn Chart.repeat_until(edit self, instruction: Name, group: [Work<Number>], targe
     @stitches() == target and any passes: Int { @has_repeated(old self, group, passes) }
   }
 
+  claim if fails Failure { instruction: id, .. } {
+    misfit.fails_short(group, (old self).stitches(), (old @rows).size, id, target)
+      or (id == instruction and misfit.never_lands(group, (old self).stitches(), target))
+  }
+
+  spec starts = @stitches()
   spec var done = 0
   while @stitches() != target {
     invariant @has_repeated(old self, group, done)
+    invariant misfit.misses(group, starts, target, done - 1)
 
     from = @stitches()
+    prove misfit.misses(group, starts, target, done)
     @work_group(group)
-    spec done += 1
     to = @stitches()
+    prove every later: Int {
+      if later > done and fit.after_passes(group, starts, later) is some(left) {
+        (from > to or left >= to) and (from < to or left <= to)
+      }
+    } by {
+      monotony.never_turns_back(group, starts, done, from, to, later)
+    }
+
+    spec done += 1
     if from < target < to or to < target < from {
       fail Failure { instruction, problem: :overshoots(from, to, target) }
     }

@@ -68,8 +68,11 @@ pub spec fn fits_so_far(piece: Piece<Number>, counts: [Count]) -> Bool {
   }
 }
 
+// A piece that ends by binding off also has to leave no stitches.
 pub spec fn all_fits(piece: Piece<Number>, counts: [Count]) -> Bool {
-  counts.size == piece.instructions.size and fits_so_far(piece, counts)
+  counts.size == piece.instructions.size
+    and fits_so_far(piece, counts)
+    and (piece.instructions.last() is not some(:bind_off(_)) or counts.last()?.leaves == 0)
 }
 
 pub spec fn is_made(edge: [Name], counts: [Count]) -> Bool {
