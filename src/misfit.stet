@@ -1,9 +1,9 @@
 // What it means for an instruction to be the one that fails. Only claims use this. `has` is the
 // stitches on the needle, `used` the rows that the piece has had, and `id` the instruction that's
 // blamed. The limits are those in NOTES.md, and are written out so that a slip in the code's shows.
-import ./chart { Count }
+import ./chart { Count, Knitted }
 import ./fit
-import ./pattern { Instruction, Name, Number, Piece, Work }
+import ./pattern { Gauge, Instruction, Name, Number, Piece, Seam, Work }
 
 pub spec fn is_too_large(leaves: Int, used: Int) -> Bool { leaves > 10_000 or used >= 5_000 }
 
@@ -86,4 +86,23 @@ pub spec fn stops_at(piece: Piece<Number>, counts: [Count], id: Name) -> Bool {
       id,
       is_last: at == piece.instructions.size - 1,
     )
+}
+
+// `id` is in the first piece that doesn't fit.
+pub spec fn first_in_pieces(pieces: [Piece<Number>], knitted: [Knitted], id: Name) -> Bool {
+  pieces.size == knitted.size and any at, piece in pieces {
+    stops_at(piece, knitted[at].counts, id)
+      and every earlier in 0..at { fit.all_fits(pieces[earlier], knitted[earlier].counts) }
+  }
+}
+
+// `id` is the first seam whose edges differ.
+pub spec fn first_in_seams(seams: [Seam], gauge: Gauge, counts: [Count], id: Name) -> Bool {
+  any at, seam in seams {
+    seam.id == id
+      and fit.is_made(seam.edge, counts)
+      and fit.is_made(seam.to, counts)
+      and not fit.edges_match(seam, gauge, counts)
+      and every earlier in seams[..at] { fit.is_sewn(earlier, gauge, counts) }
+  }
 }

@@ -3,6 +3,7 @@ import ./chart { Count, Knitted }
 import ./failure { Failure }
 import ./fit
 import ./master
+import ./misfit
 import ./pattern { Number, Pattern, Piece }
 import ./review { Review }
 import ./seams { Join }
@@ -26,6 +27,22 @@ pub fn work_out(draft: Pattern, size: Size, review: Review) -> Sheet {
   claim (result.first_failure is none)
     == ((every at, piece in result.pieces { fit.all_fits(piece, result.knitted[at].counts) })
       and every seam in draft.seams { fit.is_sewn(seam, draft.gauge, all_counts(result.knitted)) })
+
+  claim (result.verdict is :failing) == (result.first_failure is not none)
+
+  // The failure is the first: a seam is only blamed if every piece fits.
+  claim if result.first_failure is some(failure) {
+    if every at, piece in result.pieces { fit.all_fits(piece, result.knitted[at].counts) } {
+      misfit.first_in_seams(
+        draft.seams,
+        draft.gauge,
+        all_counts(result.knitted),
+        failure.instruction,
+      )
+    } else {
+      misfit.first_in_pieces(result.pieces, result.knitted, failure.instruction)
+    }
+  }
 
   pieces = master.pieces_in(draft, size, review)
   knitted = pieces.map(piece => chart.knit(piece))

@@ -1,4 +1,4 @@
-import ./pattern { Field, Name, Place }
+import ./pattern { Field, Name, Place, Seam }
 import ./review { Correction }
 import ./samples { pullover }
 
@@ -39,4 +39,17 @@ test "a size isn't sound while its corrections compete" {
   rivals: List<(Name, Field, Number)> = [("side", :rows, 80), ("side", :rows, 88)]
   expect medium(rivals).verdict == :disputed
   expect medium(rivals + [("hem", :plus, 3)]).verdict == :failing
+}
+
+test "of several seams that differ, the first is shown, and only once every piece fits" {
+  var draft = pullover()
+  for id in ["left", "right"] { draft.seams.push(Seam { id, edge: ["hem"], to: ["side"] }) }
+  sheet = work_out(draft, 1, Review())
+  expect sheet.first_failure?.instruction == "left"
+  expect sheet.joins.map(joined => joined.matches) == [true, false, false]
+
+  var review = Review()
+  review.decide(Place { instruction: "widen", number: :increase }, 10_000, [])
+  expect work_out(draft, 1, review).first_failure
+    == Failure { instruction: "widen", problem: :too_many_stitches(10_000) }
 }
