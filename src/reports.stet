@@ -49,6 +49,11 @@ pub fn master_report(id: Str, draft: Pattern, reviews: [Review], members: Member
     tells(shown, draft.sizes[size], worked) and master.has_size(result.pattern, size, worked.pieces)
   }
 
+  // The designer is shown every correction that competes.
+  claim every size, name in draft.sizes {
+    shows_rivals(result.competing, name, draft.numbers_in(size), reviews[size])
+  }
+
   var sizes = List<Outcome>(), competing = List<Discussion>()
   var stitch_counts = draft.pieces.flat_map(piece => {
     piece.instructions.map(instruction => GradedCount { instruction: instruction.id(), leaves: [] })
@@ -59,6 +64,11 @@ pub fn master_report(id: Str, draft: Pattern, reviews: [Review], members: Member
     invariant every done, shown in sizes {
       sheet.work_out(draft, done, reviews[done]) returns _
         and tells(shown, draft.sizes[done], sheet.work_out(draft, done, reviews[done]))
+    }
+
+    invariant every done in 0..size {
+      draft.numbers_in(done) returns _
+        and shows_rivals(competing, draft.sizes[done], draft.numbers_in(done), reviews[done])
     }
 
     worked = sheet.work_out(draft, size, reviews[size])
@@ -140,6 +150,8 @@ fn discussions(
   members: Members,
   competing: Bool,
 ) -> List<Discussion> {
+  claim if competing { shows_rivals(result, size, printed, review) }
+
   printed.filter_map((place, number) => {
     opinions = review.about(place)
     if opinions == Opinions {} or opinions.compete() != competing { return none }
@@ -153,6 +165,33 @@ fn discussions(
       corrections: opinions.corrections.map(correction => signed(correction, members)),
     }
   })
+}
+
+// Wherever the corrections to a printed number compete, `shown` has them all, with any decision.
+spec fn shows_rivals(
+  shown: [Discussion],
+  size: Str,
+  printed: Map<Place, Number>,
+  review: Review,
+) -> Bool {
+  every place, _ in printed {
+    if review.about(place).compete() {
+      any discussion in shown {
+        discussion.size == size and quotes(discussion, place, review.about(place))
+      }
+    }
+  }
+}
+
+spec fn quotes(discussion: Discussion, place: Place, opinions: Opinions) -> Bool {
+  discussion.instruction == place.instruction
+    and discussion.number == place.number
+    and discussion.decision == opinions.decision
+    and discussion.corrections.size == opinions.corrections.size
+    and every at, made in opinions.corrections {
+      shown = discussion.corrections[at]
+      shown.id == made.id and shown.value == made.value and shown.note == made.note
+    }
 }
 
 fn signed(correction: Correction, members: Members) -> Signed {
