@@ -1,6 +1,7 @@
 // What a knitting pattern is made of. `N` is the type of its numbers: a `Graded` list with one for
 // each size in the designer's pattern, or a single `Number` once a size has been picked out.
 import json { Json }
+import ./places
 
 pub const max_number = 10_000
 pub const max_sizes = 20
@@ -125,6 +126,9 @@ fn at(instruction: Name, number: Field) -> Place { Place { instruction, number }
 
 // Every number that the designer printed, with its place.
 pub fn Pattern.numbers(self) -> List<(Place, Graded)> {
+  // A proof can't follow `found` through the loops of `Piece.map`.
+  tested claim places.line_up(@pieces, @pieces, (place, graded, _) => result.has((place, graded)))
+
   var found = List<(Place, Graded)>()
   for piece in @pieces {
     _ = piece.map((place, graded) => {
