@@ -4,6 +4,7 @@ import error
 import server/http
 import server/private_rows { Private, Reader }
 import server/saved_state { Tx }
+import ./master
 import ./pattern { Gauge, Name, Number, Pattern, Place, Seam }
 import ./review { Review }
 import ./sheet { Sheet }
@@ -26,7 +27,8 @@ pub fn writer_for(tx: Tx) -> Viewer {
 
 // The pattern in all its sizes, which only its designer may have.
 pub fn designed(state: State, viewer: Viewer, id: Str) -> Pattern {
-  claim if succeeds { state.patterns.get(id)?.owner == viewer.id }
+  claim succeeds == (state.patterns.get(id)?.owner == viewer.id)
+  claim if succeeds { is_stored_pattern(state, id, result) }
 
   stored = error.found(state.patterns.get(id))
   error.found(stored.read(private_rows.read_as(viewer.id)))
@@ -41,6 +43,9 @@ pub fn permit_removal(state: State, viewer: Viewer, id: Str, member: Str) {
 // The reviews of that pattern, in the order of its sizes.
 pub fn reviews(state: State, viewer: Viewer, id: Str) -> List<Review> {
   claim if succeeds { state.patterns.get(id)?.owner == viewer.id }
+  claim if succeeds {
+    every size, review in result { is_stored_review(state, id, size, review) }
+  }
 
   reader = private_rows.read_as(viewer.id)
   List.filled_by(designed(state, viewer, id).sizes.size, size => review_of(state, reader, id, size))
@@ -63,12 +68,16 @@ pub check OneSize {
 // Returns none unless the viewer is the pattern's designer, or has been given this size.
 pub fn size_at(state: State, viewer: Viewer, id: Str, size: Size) -> OneSize? {
   claim if result is some(one) { one.size == size and may_see(state, viewer, id, size) }
+  claim if result is some(one) { one.id == id and one.is_stored_in(state) }
 
   open_size(state, viewer, id, _ => size)
 }
 
 pub fn size_named(state: State, viewer: Viewer, id: Str, name: Name) -> OneSize {
   claim if succeeds { result.id == id and may_see(state, viewer, id, result.size) }
+  claim if succeeds {
+    result.is_stored_in(state) and result.draft.sizes.get(result.size) == name
+  }
 
   error.found(open_size(state, viewer, id, draft => draft.sizes.find(name)))
 }
@@ -100,6 +109,21 @@ spec fn may_see(state: State, viewer: Viewer, id: Str, size: Int) -> Bool {
   state.patterns.get(id)?.owner == viewer.id or state.knitters.get((id, viewer.id))?.size == size
 }
 
+spec fn is_stored_pattern(state: State, id: Str, draft: Pattern) -> Bool {
+  state.patterns.row(id) is some(stored)
+    and stored.read(private_rows.read_as(stored.owner)) == draft
+}
+
+// The review is this size's own, and is empty if nothing has been said about it.
+spec fn is_stored_review(state: State, id: Str, size: Size, review: Review) -> Bool {
+  stored = state.reviews.row((id, size)) else return review.opinions.is_empty()
+  stored.read(private_rows.read_as(stored.owner)) is some(row) and identical(row, review)
+}
+
+spec fn OneSize.is_stored_in(self, state: State) -> Bool {
+  is_stored_pattern(state, @id, @draft) and is_stored_review(state, @id, @size, @review)
+}
+
 fn open_size(state: State, viewer: Viewer, id: Str, pick: fn(Pattern) -> Size?) -> OneSize? {
   stored = try state.patterns.get(id)
   reader = private_rows.read_as(stored.owner)
@@ -117,11 +141,17 @@ pub fn OneSize.gauge(self) -> Gauge { @draft.gauge }
 
 pub fn OneSize.seams(self) -> [Seam] { @draft.seams }
 
-pub fn OneSize.work_out(self) -> Sheet { sheet.work_out(@draft, @size, @review) }
+pub fn OneSize.work_out(self) -> Sheet {
+  claim master.is_corrected(@draft, @size, @review, result.pieces)
+
+  sheet.work_out(@draft, @size, @review)
+}
 
 pub fn OneSize.printed(self) -> Map<Place, Number> { @draft.numbers_in(@size) }
 
 pub fn OneSize.save(self, edit state: State, review: Review) {
+  claim is_stored_review(state, @id, @size, review)
+
   // No other size's review changes, in this pattern or any other.
   claim every key: (Text, Int) {
     key == (@id, @size) or identical(state.reviews.get(key), (old state).reviews.get(key))
