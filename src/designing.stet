@@ -1,13 +1,14 @@
 // The routes by which a designer keeps patterns.
 import json { Json }
 import server/http { Created, Reply, Request, Response, SignedIn }
+import server/members { Members }
 import server/private_rows { Private }
 import server/verbs { Verbs }
-import ./access
+import ./access { Viewer }
 import ./drafts
 import ./pattern { Pattern }
 import ./reports { MasterReport }
-import ./state { database }
+import ./state { State, database }
 
 pub fn add_routes(edit router: http.Router<Text>) {
   // allow(mass-assignment): a Pattern has only what its designer writes.
@@ -42,11 +43,12 @@ fn list(caller: SignedIn<Text>, request: Request) -> Listings {
 
 fn show(caller: SignedIn<Text>, request: Request, id: Str) -> MasterReport {
   members = database.members()
-  database.read(request, state => {
-    viewer = access.viewer_for(caller)
-    draft = access.designed(state, viewer, id)
-    reports.master_report(id, draft, access.reviews(state, viewer, id), members)
-  })
+  database.read(request, state => report(state, access.viewer_for(caller), id, members))
+}
+
+pub fn report(state: State, viewer: Viewer, id: Str, members: Members) -> MasterReport {
+  draft = access.designed(state, viewer, id)
+  reports.master_report(id, draft, access.reviews(state, viewer, id), members)
 }
 
 fn delete(caller: SignedIn<Text>, request: Request, id: Str) -> Response {

@@ -2,10 +2,11 @@
 import error
 import json { Json }
 import server/http { Request, Response, SignedIn }
+import server/members { Members }
 import server/verbs { Verbs }
-import ./access
+import ./access { Viewer }
 import ./pattern { Name }
-import ./state { Assignment, database }
+import ./state { Assignment, State, database }
 
 pub fn add_routes(edit router: http.Router<Text>) {
   router.write("POST /patterns/:id/knitters", assign)
@@ -14,8 +15,8 @@ pub fn add_routes(edit router: http.Router<Text>) {
 }
 
 data NewKnitter is Json { name: Text, size: Name }
-data Knitter is Json { member: Text, name: Text, size: Text }
-data Knitters is Json { knitters: List<Knitter> }
+pub data Knitter is Json { member: Text, name: Text, size: Text }
+pub data Knitters is Json { knitters: List<Knitter> }
 
 // A knitter who already has a size is moved to this one.
 fn assign(caller: SignedIn<Text>, request: Request, id: Str, new: NewKnitter) -> Response {
@@ -30,16 +31,18 @@ fn assign(caller: SignedIn<Text>, request: Request, id: Str, new: NewKnitter) ->
 
 fn list(caller: SignedIn<Text>, request: Request, id: Str) -> Knitters {
   members = database.members()
-  database.read(request, state => {
-    draft = access.designed(state, access.viewer_for(caller), id)
-    knitters = state.knitters.all().under(id).to_list().filter_map((((_, member), assigned)) => {
-      // Someone who has just deleted their account is still in the table for a moment.
-      name = (try members.get(member)).name
-      Knitter { member, name, size: draft.sizes[assigned.size] }
-    })
+  database.read(request, state => listing(state, access.viewer_for(caller), id, members))
+}
 
-    Knitters { knitters }
+pub fn listing(state: State, viewer: Viewer, id: Str, members: Members) -> Knitters {
+  draft = access.designed(state, viewer, id)
+  knitters = state.knitters.all().under(id).to_list().filter_map((((_, member), assigned)) => {
+    // Someone who has just deleted their account is still in the table for a moment.
+    name = (try members.get(member)).name
+    Knitter { member, name, size: draft.sizes[assigned.size] }
   })
+
+  Knitters { knitters }
 }
 
 fn remove(caller: SignedIn<Text>, request: Request, id: Str, member: Str) -> Response {

@@ -14,6 +14,7 @@ import ./accounts
 import ./corrections
 import ./designing
 import ./knitters
+import ./privacy
 import ./sizes
 import ./state { database }
 

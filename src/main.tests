@@ -393,6 +393,13 @@ test "no sequence of requests breaks a rule" (seed: request_search.Seed) with sc
   request_search.run(with_server, seed, set_up_customer)
 }
 
+// The smallest pattern with two sizes. Size M casts on that many stitches.
+fn band(medium: Int) -> Text {
+  draft = `{"title":"S","sizes":["S","M"],"gauge":{"stitches":1,"rows":1},"pieces":[`
+    + `{"name":"S","instructions":[{"do":"cast_on","id":"S","stitches":[1,MEDIUM]}]}]}`
+  draft.replace("MEDIUM", "{medium}")
+}
+
 // In only one of two worlds, Ann corrects size M and saves another pattern. Then Bo, who knits
 // size S, and a guest try every route, and the test fails if they're sent anything different. They
 // try each id and word of the scene in each part of a path, so the scene has to stay small.
@@ -400,14 +407,29 @@ test "a knitter can't tell what happens to other sizes and patterns" with scenar
   set_time_limit(5m)
   two_worlds.run(with_server, worlds => {
     (ann, bo) = (sign_up("ann"), sign_up("bo"))
-    band = `{"title":"S","sizes":["S","M"],"gauge":{"stitches":1,"rows":1},"pieces":[`
-      + `{"name":"S","instructions":[{"do":"cast_on","id":"S","stitches":[1,1]}]}]}`
-    path = publish(ann, band)
+    path = publish(ann, band(1))
     _ = assign(ann, path, "bo", "S")
     _ = assign(ann, path, "ann", "M")
     _ = worlds.secretly(owner: ann, outsiders: [bo, anonymous()], () => {
-      _ = publish(ann, band)
+      _ = publish(ann, band(1))
       ann.post("{path}/sizes/M/corrections", change("S", "stitches", 2))
     })
+  })
+}
+
+test "a knitter can't tell what the designer printed for another size" with scenarios {
+  set_time_limit(5m)
+  two_worlds.run(with_server, worlds => {
+    (ann, bo) = (sign_up("ann"), sign_up("bo"))
+    saved = worlds.secretly_either(
+      owner: ann,
+      outsiders: [bo, anonymous()],
+      () => ann.post("/patterns", band(1)),
+      () => ann.post("/patterns", band(2)),
+    )
+
+    path = "/patterns/{saved.text_at("id")}"
+    _ = assign(ann, path, "bo", "S")
+    expect bo.post("{path}/sizes/S/corrections", change("S", "stitches", 1)).status() == 201
   })
 }

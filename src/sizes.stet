@@ -1,11 +1,12 @@
 // The routes for one size of a pattern, which is all that a test knitter sees.
 import json { Json }
 import server/http { Request, SignedIn }
+import server/members { Members }
 import server/verbs { Verbs }
-import ./access
+import ./access { Viewer }
 import ./pattern { Name }
 import ./reports { SizeReport }
-import ./state { database }
+import ./state { State, database }
 
 pub fn add_routes(edit router: http.Router<Text>) {
   router.read("GET /assignments", list_assignments)
@@ -34,7 +35,9 @@ fn list_assignments(caller: SignedIn<Text>, request: Request, wanted: Wanted) ->
 
 fn show(caller: SignedIn<Text>, request: Request, id: Str, size: Name) -> SizeReport {
   members = database.members()
-  database.read(request, state => {
-    reports.size_report(access.size_named(state, access.viewer_for(caller), id, size), members)
-  })
+  database.read(request, state => report(state, access.viewer_for(caller), id, size, members))
+}
+
+pub fn report(state: State, viewer: Viewer, id: Str, size: Name, members: Members) -> SizeReport {
+  reports.size_report(access.size_named(state, viewer, id, size), members)
 }
