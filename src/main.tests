@@ -7,6 +7,7 @@ import server/scenarios { Reply, TestClient, anonymous, as_user, day, kill, star
 import server/two_worlds
 import ./pattern { Field }
 import ./samples { pullover_json, swatch_json }
+import ./service_model { Fit, Member, Model, Said, Spot, Value, cuff }
 
 fn with_server(scenario: fn()) { scenarios.run(main, scenario) }
 
@@ -431,5 +432,123 @@ test "a knitter can't tell what the designer printed for another size" with scen
     path = "/patterns/{saved.text_at("id")}"
     _ = assign(ann, path, "bo", "S")
     expect bo.post("{path}/sizes/S/corrections", change("S", "stitches", 1)).status() == 201
+  })
+}
+
+// `correct` is for the member's own size if they have one, and `settles` counts the oldest
+// corrections of any number, so that it also names some that the decision isn't about.
+type Action =
+  | assign(Member, Fit)
+  | correct(Member, Spot, Value)
+  | trespass(Member, Fit, Spot)
+  | withdraw(Member, nth: u8)
+  | decide(Fit, Spot, Value, settles: Value?)
+  | crash
+
+type Actions = List<Action> where it.size <= 16
+
+fn act(clients: [TestClient], path: Str, edit model: Model, action: Action) {
+  match action {
+    :assign(member, size) => {
+      expect assign(clients[0], path, member.name, size.name).status() == 200
+      model.knits[member] = size
+    }
+    :correct(by, spot, value) => {
+      size = model.knits.get(by) else :small
+      body = change(spot.instruction, spot.name, value)
+      reply = clients[Int(by)].post("{path}/sizes/{size.name}/corrections", body)
+      expect reply.status() == model.status(by, size, model.knits.has(by), 201)
+      if reply.status() != 201 { return }
+      model.said.retain(said => (said.by, said.size, said.spot) != (by, size, spot))
+      model.said.push(Said { id: reply.text_at("id"), by, size, spot, value })
+      expect reply.int_at("merged") == model.number(size, spot)
+      expect reply.json_at("is_competing") == "{model.competes(size, spot)}"
+    }
+    :trespass(by, size, spot) => {
+      route = if model.knits.get(by) == size { "decisions" } else { "corrections" }
+      if by == :ann and route == "decisions" { return }
+      body = change(spot.instruction, spot.name, 5)
+      reply = clients[Int(by)].post("{path}/sizes/{size.name}/{route}", body)
+      expect reply.status() == if model.may_see(by, size) { 403 } else { 404 }
+    }
+    :withdraw(by, nth) => {
+      said = copy model.said.get(nth % max(model.said.size, 1)) else return
+      reply = clients[Int(by)].delete("{path}/sizes/{said.size.name}/corrections/{said.id}")
+      knits_it = model.knits.get(by) == said.size
+      expect reply.status()
+        == model.status(by, said.size, knits_it, if said.by == by { 204 } else { 404 })
+      if reply.status() == 204 { model.said.retain(each => each != said) }
+    }
+    :decide(size, spot, value, settles) => {
+      ids = model.said.first_items(settles else 0).map(said => said.id)
+      body = decision(spot.instruction, spot.name, value, ids)
+      reply = clients[0].post("{path}/sizes/{size.name}/decisions", body)
+      model.decided[(size, spot)] = value
+      model.said.retain(said => not (ids.has(said.id) and (said.size, said.spot) == (size, spot)))
+      expect reply.int_at("merged") == value
+      expect reply.json_at("is_competing") == "{model.competes(size, spot)}"
+    }
+    :crash => {
+      kill()
+      start([])
+    }
+  }
+}
+
+// The numbers that are listed under `list`, each in a line with all that was said about it.
+fn discussed(reply: Reply, list: Str) -> List<Text> {
+  List.filled_by(reply.int_at("{list}.size"), i => {
+    at = "{list}.{i}"
+    said = List.filled_by(reply.int_at("{at}.corrections.size"), j => {
+      one = "{at}.corrections.{j}"
+      (reply.text_at("{one}.id"), reply.text_at("{one}.knitter"), reply.int_at("{one}.value"))
+    })
+
+    "{reply.text_at("{at}.size")} {reply.text_at("{at}.number")} {reply.int_at("{at}.merged")} {said}"
+  })
+}
+
+fn expected(model: Model, size: Fit, competing: Bool) -> List<Text> {
+  Spot.all.filter_map(spot => {
+    said = model.about(size, spot).map(each => (each.id, "{each.by.name}", each.value))
+    is_discussed = not said.is_empty() or model.decided.has((size, spot))
+    if not is_discussed or model.competes(size, spot) != competing { return none }
+    "{size.name} {spot.name} {model.number(size, spot)} {said}"
+  })
+}
+
+fn expect_agreement(clients: [TestClient], path: Str, model: Model) {
+  master = clients[0].get(path)
+  expect discussed(master, "competing") == Fit.all.flat_map(size => expected(model, size, true))
+  for at, size in Fit.all {
+    (stitches, multiple) = (model.number(size, :stitches), model.number(size, :multiple))
+    expect master.int_at("pattern.pieces.0.instructions.0.stitches.{at}") == stitches
+    expect master.int_at("pattern.pieces.0.instructions.1.across.multiple.{at}") == multiple
+    expect master.text_at("sizes.{at}.verdict") == model.verdict(size)
+    expect master.json_at("stitch_counts.1.leaves.{at}")
+      == if model.verdict(size) == "failing" { "null" } else { "{stitches}" }
+
+    for member in Member.all {
+      seen = clients[Int(member)].get("{path}/sizes/{size.name}")
+      expect seen.status() == if model.may_see(member, size) { 200 } else { 404 }
+      if seen.status() != 200 { continue }
+      expect seen.text_at("verdict") == model.verdict(size)
+      expect seen.int_at("rows.0.leaves") == stitches
+      expect discussed(seen, "competing") == expected(model, size, true)
+      expect discussed(seen, "folded_in") == expected(model, size, false)
+    }
+  }
+}
+
+test "the server agrees with a plain model of a test knit" (actions: Actions) with scenarios {
+  set_time_limit(5m)
+  with_server(() => {
+    clients = Member.all.map(member => sign_up(member.name))
+    path = publish(clients[0], cuff)
+    var model = Model {}
+    for action in [Action.assign(:bo, :medium), :assign(:cy, :medium)] + actions {
+      act(clients, path, edit model, action)
+      expect_agreement(clients, path, model)
+    }
   })
 }
