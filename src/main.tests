@@ -364,10 +364,15 @@ fn set_up_customer(name: Str) -> Customer {
     expect each_one.get("{path}/sizes/M").status() == 200
   }
 
+  for (instruction, number, _) in swatch_numbers {
+    expect knitter.post("{path}/sizes/M/corrections", change(instruction, number, 2)).status()
+      == 201
+    expect designer.post("{path}/sizes/M/decisions", decision(instruction, number, 4, [])).status()
+      == 200
+  }
+
   note = `{"instruction":"hem","number":"rows","value":16,"note":"NAME"}`.replace("NAME", name)
   expect knitter.post("{path}/sizes/M/corrections", note).status() == 201
-  expect designer.post("{path}/sizes/M/decisions", decision("on", "stitches", 4, [])).status()
-    == 200
   second_session = log_in(name)
   Customer {
     people: [designer, knitter],
