@@ -49,10 +49,34 @@ A seam has an `id`, and sews `edge` to `to`, which are lists of instruction ids.
 | `POST …/sizes/:size/decisions` | designer | `{instruction, number, value, settles}` fixes a number, and closes the corrections whose ids are in `settles` |
 
 ## What's proved
-- Each row starts with exactly the stitches that the previous row left.
-- A size is sound only if every instruction fits the stitches that reach it, no repeat leaves a remainder, every seam's edges match within its ease, and no corrections compete.
-- Each merged number depends only on its own size's corrections, and saving one size's corrections leaves every other size's alone. Putting those numbers back in the right instructions is only tested.
-- Unless they compete, all corrections to a number equal the merged number. If they compete, it's the designer's. Correcting, withdrawing or deciding drops no correction but the knitter's own or those that the designer names.
-- A whole pattern is opened only for its designer, and a size only for the designer or its knitters. This trusts the library's sign-in and store.
+The proofs trust the library's sign-in and store, and say nothing of a request that panics.
 
-Only tested: that a size whose numbers work is never reported as failing (against a stitch-by-stitch model), that the failure shown is the first, that replies carry the right values and no other size's, and that acknowledged changes survive races, crashes and a full disk. Checked on every write: only a size's knitters and the designer can change it.
+**Numbers** (master.stet, reports.stet)
+- Each number in the combined pattern is merged from the corrections to its own size and place, and nothing else in the pattern changes. So a correction to one size never changes another size's numbers.
+- A size's numbers in that pattern are the ones that its verdict was worked out from, and that its knitters are shown.
+- Unless they compete, all corrections to a number equal the merged number. If they compete, it's the designer's.
+- Every competing correction to a printed number is in the designer's report. Listing the printed numbers is only tested.
+
+**Verdicts** (chart.stet, sheet.stet)
+- Each row starts with exactly the stitches that the previous row left. What the rows inside an instruction leave is only tested, against a stitch-by-stitch model.
+- A size is sound only if every instruction fits the stitches that reach it, no repeat leaves a remainder, a final bind-off leaves nothing, every seam's edges match within its ease, and no corrections compete.
+- A size is failing only if the instruction that it names doesn't fit, or takes its piece past the limit on rows or stitches, or is a seam whose edges differ. Every instruction and seam before that one fits. A repeat-until is itself blamed only if no number of passes lands on its target. The failure's `problem` and `message` are only tested.
+
+**Every write,** by any route, including one that's added later (state.stet, revisions.stet). These are also checked as the server runs.
+- A correction is made or altered only by its own knitter, while they knit that size. It's dropped only by them, by the designer on a number that has a decision, or with its whole pattern.
+- Only the designer makes or changes a decision, and it's never removed while the pattern lasts.
+- Only its designer adds or deletes a pattern, and nobody edits one. Nothing of a deleted pattern stays in the tables.
+- Only the designer assigns sizes, though a knitter may leave.
+
+That a decision closes just the corrections that it names, and that withdrawing drops only the one that's named, is proved of the functions that do it (review.stet), and not of every route.
+
+**Who sees what** (access.stet, privacy.stet)
+- A whole pattern is opened only for its designer, and a size only for the designer or its knitters.
+- No reply or refusal to the three GETs under `/patterns/:id` depends on the corrections or decisions for a size that its caller may not see, or, for a stranger, on what the pattern says. The proof stops at the reply's value, and trusts each handler to pass the real caller. It says nothing of timing.
+
+## What's only tested or checked
+- Checked on every write, and not proved: the limits of 100 patterns and 200 knitters.
+- Tested against a plain model: that the routes accept what they should, save what was sent, and reply with the right values.
+- Tested by comparing two worlds: that a knitter can't tell what's printed for another size, that a stranger can't tell that a pattern exists, and that the two lists and the writes give nothing away.
+- Tested by example: that a malformed pattern is refused, the limits on corrections, and the largest pattern. The proofs go by instructions' ids, and that no two share one is only tested.
+- Tested by simulation: that acknowledged changes survive races, crashes and a full disk.
