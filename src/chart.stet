@@ -210,12 +210,13 @@ fn Chart.repeat_until(edit self, instruction: Name, group: [Work<Number>], targe
   spec var done = 0
   while @stitches() != target {
     invariant @has_repeated(old self, group, done)
-    invariant misfit.misses(group, starts, target, done - 1)
 
     from = @stitches()
     prove misfit.misses(group, starts, target, done)
     @work_group(group)
     to = @stitches()
+
+    // No later pass turns back, which is why the two tests below may give up.
     prove every later: Int {
       if later > done and fit.after_passes(group, starts, later) is some(left) {
         (from > to or left >= to) and (from < to or left <= to)

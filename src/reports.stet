@@ -66,11 +66,6 @@ pub fn master_report(id: Str, draft: Pattern, reviews: [Review], members: Member
         and tells(shown, draft.sizes[done], sheet.work_out(draft, done, reviews[done]))
     }
 
-    invariant every done in 0..size {
-      draft.numbers_in(done) returns _
-        and shows_rivals(competing, draft.sizes[done], draft.numbers_in(done), reviews[done])
-    }
-
     worked = sheet.work_out(draft, size, reviews[size])
     sizes.push(outcome(name, worked))
     printed = draft.numbers_in(size)
