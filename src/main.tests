@@ -344,6 +344,15 @@ test "a malformed pattern is refused, with the number that's wrong" with scenari
   })
 }
 
+test "a size whose name can't go in a path is refused" with scenarios {
+  with_server(() => {
+    name = each("M\t", "M\n", "M;.")
+    reply = sign_up("ann").post("/patterns", pullover_json().replace(`"M"`, json.quote(name)))
+    expect reply.status() == 400
+    expect reply.text_at("field") == "sizes"
+  })
+}
+
 test "an old session needs the password to delete the account" with scenarios {
   with_server(() => {
     ann = sign_up("ann")
