@@ -353,6 +353,36 @@ test "a size whose name can't go in a path is refused" with scenarios {
   })
 }
 
+// The server itself says which paths it can read: any other gets 400, where these would get 404.
+fn expect_stored_if_reachable(designer: TestClient, name: Str) {
+  size = "sizes/{name.percent_encode()}"
+  is_reachable = designer.get("/patterns/none/{size}").status() == 404
+  saved = designer.post("/patterns", band(1).replace(`"M"`, json.quote(name)))
+  expect saved.status() == if is_reachable { 201 } else { 400 }
+  if not is_reachable { return }
+
+  path = "/patterns/{saved.text_at("id")}"
+  expect designer.get("{path}/{size}").text_at("size") == name
+  expect designer.delete(path).status() == 204
+}
+
+test "a size is stored just if its name can go in a path" with scenarios {
+  set_time_limit(120s)
+  with_server(() => {
+    ann = sign_up("ann")
+    for code in 0..=160 {
+      for dots in ["", ".."] { expect_stored_if_reachable(ann, "{dots}{Char(u8(code))}x") }
+    }
+
+    parts = ["", ".", "..", "...", "x", "%2e", ";", "\\"]
+    for first in parts[1..] {
+      for second in parts {
+        for third in parts { expect_stored_if_reachable(ann, "{first}{second}{third}") }
+      }
+    }
+  })
+}
+
 test "an old session needs the password to delete the account" with scenarios {
   with_server(() => {
     ann = sign_up("ann")
