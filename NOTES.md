@@ -29,5 +29,6 @@ SPEC.md is a short brief, so these were decided without its owner.
 - A designer may give any member a size, themselves included, without asking. A member has one size in a pattern.
 - Corrections and their notes stay when their knitter leaves, changes size or deletes their account, so the master doesn't change. A deleted account's name is no longer shown, and its patterns are deleted.
 - A pattern has at most 1 MiB, 20 sizes, 20 pieces, 500 instructions, 50 in a group, 50 seams and 50 ids in an edge. Numbers are 0 to 10,000, and a gauge's 1 to 1,000. A name or an id has at most 40 bytes and no slash, a title 200, a text 1,000 and a note 500.
+- A size's name goes in a URL, so it has no control character. Nor can it be "." or "..", or have one of those as a part between backslashes or semicolons.
 - A size fails if a piece has over 10,000 stitches on the needle, or over 5,000 rows.
 - A designer has at most 100 patterns, a pattern 200 knitters, a size 1,000 corrections, and a knitter 250 of those. More gets 409.

@@ -12,6 +12,11 @@ const max_seams = 50
 pub fn check_shape(draft: Pattern) {
   demand(1 <= draft.sizes.size <= max_sizes, "sizes", "must list 1 to {max_sizes} sizes")
   demand(1 <= draft.pieces.size <= max_pieces, "pieces", "must list 1 to {max_pieces} pieces")
+  demand(
+    draft.sizes.all(name => fits_in_path(name)),
+    "sizes",
+    "can't have a control character, or just one or two dots beside a backslash or a semicolon",
+  )
   check_unique(draft.sizes, "is the name of two sizes")
   check_unique(draft.pieces.map(piece => piece.name), "is the name of two pieces")
 
@@ -40,6 +45,15 @@ pub fn check_shape(draft: Pattern) {
     field = "{place.instruction}.{place.number.name}"
     demand(graded.size == draft.sizes.size, field, "must have one number for each size")
   }
+}
+
+const separators = ascii_set("\\;")
+
+// A size is reached by its name in a URL, and the server refuses a path that it finds ambiguous.
+// `Name` can't say this, since patterns that are already stored have to stay readable.
+fn fits_in_path(name: Name) -> Bool {
+  name.bytes.all(byte => byte >= ' ' and byte != 0x7f)
+    and name.split_in(separators).all(part => part != "." and part != "..")
 }
 
 fn check_repeat(repeat: Repeat<Graded>) {
