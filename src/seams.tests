@@ -38,3 +38,10 @@ test "a gauge may be taken over another length than 10 cm" {
 }
 
 expect joined(["cast-on"], ["taper", "not-reached"]) is none
+
+test "edges that are a hair past their ease aren't shown as within it" {
+  // At this gauge a row is 3.03 mm, and these edges differ by one.
+  seam = Seam { id: "seam", edge: ["taper"], to: ["band"], ease_mm: 3 }
+  shown = join(seam, Gauge { stitches: 24, rows: 33 }, counts) else panic("it's made")
+  expect mismatch(seam, shown) == :edges_differ(127.2, 130.4, 3)
+}
