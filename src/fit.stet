@@ -2,6 +2,7 @@
 // use this, and it shares no code with chart.stet and seams.stet, which are proved against it. Each
 // `after_` function gives the stitches that are left, or none if something on the way doesn't fit.
 import ./chart { Count }
+import ./failure { Millimetres }
 import ./pattern { Gauge, Name, Seam, Instruction, Number, Piece, Work }
 
 pub spec fn after_row(work: Work<Number>, has: Int) -> Int? {
@@ -100,6 +101,14 @@ pub spec fn edges_match(seam: Seam, gauge: Gauge, counts: [Count]) -> Bool {
   gap = more_stitches * gauge.mm * gauge.rows + more_rows * gauge.mm * gauge.stitches
   ease = seam.ease_mm * gauge.stitches * gauge.rows
   -ease <= gap <= ease
+}
+
+// The edge's true length is less than 0.1 mm from `shown`.
+pub spec fn measures(shown: Millimetres, edge: [Name], gauge: Gauge, counts: [Count]) -> Bool {
+  across = stitches_along(edge, counts) * gauge.rows
+  up = rows_along(edge, counts) * gauge.stitches
+  scale = gauge.stitches * gauge.rows
+  (shown.units - 1) * scale < 10 * (across + up) * gauge.mm < (shown.units + 1) * scale
 }
 
 pub spec fn is_sewn(seam: Seam, gauge: Gauge, counts: [Count]) -> Bool {

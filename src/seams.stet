@@ -18,6 +18,16 @@ pub fn join(seam: Seam, gauge: Gauge, counts: [Count]) -> Join? {
   claim if result is some(joined) { joined.matches == fit.edges_match(seam, gauge, counts) }
   claim (result is not none) == (fit.is_made(seam.edge, counts) and fit.is_made(seam.to, counts))
 
+  // The lengths that are shown are right, and someone who subtracts them gets the same verdict.
+  claim if result is some(joined) {
+    fit.measures(joined.edge.mm, seam.edge, gauge, counts)
+      and fit.measures(joined.to.mm, seam.to, gauge, counts)
+  }
+
+  claim if result is some(joined) {
+    joined.matches == ((joined.edge.mm.units - joined.to.mm.units).abs() <= 10 * seam.ease_mm)
+  }
+
   (edge, to) = (try span(seam.edge, counts), try span(seam.to, counts))
   gap = (edge.scaled_mm(gauge) - to.scaled_mm(gauge)).abs()
   Join {
