@@ -22,6 +22,7 @@ SPEC.md is a short brief, so these were decided without its owner.
 - A row needs at least one stitch, and at least one whole stitch repeat. A size skips an instruction whose `rows` or `times` is 0.
 - A piece whose last instruction is a bind-off must leave no stitches. Any other piece may end with live stitches.
 - Casting on and binding off are listed among a size's `rows`, but add no height. A shaped edge is measured by its rows, and not along its slope.
+- Edges are compared exactly, and shown to 0.1 mm. If they don't match, the longer is rounded up and the shorter down.
 - A seam names whole instructions, and not the rows in a group. Repeats don't nest. The gauge and the ease are the same for all sizes, and can't be corrected.
 - Only a number that the designer printed can be corrected. A correction that equals the printed number is a vote for it.
 - A decision stands until the designer makes another. A later correction that differs competes with it. An id in `settles` that's no longer there is ignored.

@@ -6,7 +6,7 @@ import ./fit
 import ./pattern { Edge, Gauge, Name, Seam }
 
 // An edge runs along the stitches that are cast on or bound off, and up the side of other rows.
-pub data Span { stitches: Int, rows: Int }
+pub data Span { stitches: Size, rows: Size }
 
 // `mm` is rounded, and is only for showing.
 pub data Length { stitches: Int, rows: Int, mm: Millimetres }
@@ -29,12 +29,44 @@ pub fn join(seam: Seam, gauge: Gauge, counts: [Count]) -> Join? {
   }
 
   (edge, to) = (try span(seam.edge, counts), try span(seam.to, counts))
-  gap = (edge.scaled_mm(gauge) - to.scaled_mm(gauge)).abs()
+  longer_by = edge.scaled_mm(gauge) - to.scaled_mm(gauge)
+  matches = longer_by.abs() <= seam.ease_mm * scale(gauge)
+
+  proof rounding_keeps_ease(edge.scaled_mm(gauge), to.scaled_mm(gauge), seam.ease_mm, scale(gauge))
+  proof rounding_keeps_ease(to.scaled_mm(gauge), edge.scaled_mm(gauge), seam.ease_mm, scale(gauge))
+
+  // Edges that differ are rounded apart, or they might seem to be within their ease.
+  (edge_rounding, to_rounding): (Round, Round) = if matches {
+    (:half_up, :half_up)
+  } else if longer_by > 0 {
+    (:ceiling, :floor)
+  } else {
+    (:floor, :ceiling)
+  }
+
   Join {
     seam: seam.id,
-    edge: edge.length(gauge),
-    to: to.length(gauge),
-    matches: gap <= seam.ease_mm * scale(gauge),
+    edge: edge.length(gauge, edge_rounding),
+    to: to.length(gauge, to_rounding),
+    matches,
+  }
+}
+
+// Lengths that are within the ease stay so when they're rounded to the nearest tenth, and lengths
+// that are past it stay so when they're rounded apart.
+proof fn rounding_keeps_ease(one: Int, other: Int, ease_mm: Int, per_mm: Int) {
+  require one >= 0, other >= 0, per_mm >= 1
+
+  claim if one - other <= ease_mm * per_mm
+      and one.mul_div(10, per_mm, :half_up) is some(a)
+      and other.mul_div(10, per_mm, :half_up) is some(b) {
+    a - b <= 10 * ease_mm
+  }
+
+  claim if one - other > ease_mm * per_mm
+      and one.mul_div(10, per_mm, :ceiling) is some(a)
+      and other.mul_div(10, per_mm, :floor) is some(b) {
+    a - b > 10 * ease_mm
   }
 }
 
@@ -71,7 +103,7 @@ fn Span.scaled_mm(self, gauge: Gauge) -> Int {
   (@stitches * gauge.rows + @rows * gauge.stitches) * gauge.mm
 }
 
-fn Span.length(self, gauge: Gauge) -> Length {
-  tenths = @scaled_mm(gauge).mul_div(10, scale(gauge), :half_up) else panic("an edge is short")
+fn Span.length(self, gauge: Gauge, rounding: Round) -> Length {
+  tenths = @scaled_mm(gauge).mul_div(10, scale(gauge), rounding) else panic("an edge is short")
   Length { stitches: @stitches, rows: @rows, mm: Millimetres.units(tenths) }
 }
