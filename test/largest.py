@@ -1,16 +1,20 @@
 #!/usr/bin/env python3
-"""Sends the largest pattern through every route of the built server, and kills it on the way."""
+"""Sends the largest pattern through every route of the built server, and kills it on the way.
+
+Then it deletes the largest account.
+"""
 import http.client
 import json
 import os
 import subprocess
 import time
+from concurrent.futures import ThreadPoolExecutor
 
 SIZES = [f"size-{i}" for i in range(20)]
 
 
 def start():
-    server = subprocess.Popen([os.environ["PROGRAM"]], stdout=subprocess.PIPE, stderr=subprocess.DEVNULL)
+    server = subprocess.Popen([os.environ["PROGRAM"]], stdout=subprocess.PIPE, stderr=open("log", "a"))
     assert server.stdout.readline(), "the server didn't start"
     return server
 
@@ -73,6 +77,27 @@ def verdicts(report):
     return [size["verdict"] for size in report["sizes"]]
 
 
+def delete_largest_account():
+    """A designer with 100 patterns of 200 knitters leaves, without holding up other writers."""
+    designer = join("zoe")
+    tokens = {f"knitter-{i}": join(f"knitter-{i}") for i in range(200)}
+    draft = largest(1, 1)
+    ids = [call(designer, "POST", "/patterns", draft, 201)["id"] for _ in range(100)]
+
+    def assign(knitter):
+        for id in ids:
+            call(designer, "POST", f"/patterns/{id}/knitters", {"name": knitter, "size": SIZES[0]})
+
+    with ThreadPoolExecutor(8) as pool:
+        list(pool.map(assign, tokens))
+
+    call(designer, "DELETE", "/me", {"password": "a long password"}, 204)
+    deadline = time.monotonic() + 60
+    while call(tokens["knitter-0"], "GET", "/assignments?limit=1")["assignments"]:
+        assert time.monotonic() < deadline, "her patterns are still there"
+        time.sleep(0.5)
+
+
 server = start()
 try:
     ann = join("ann")
@@ -106,7 +131,13 @@ try:
     call(ann, "DELETE", path, status=204)
     assert len(call(ann, "GET", "/patterns")["patterns"]) == 1
 
+    delete_largest_account()
+
     server.terminate()
     assert server.wait(10) == 0, "the server didn't stop cleanly"
+
+    # The store logs any change that's large or slow enough to make other writers wait.
+    stalls = [line for line in open("log") if "store: a change" in line]
+    assert not stalls, stalls
 finally:
     server.kill()
