@@ -16,6 +16,7 @@ SPEC.md is a short brief, so these were decided without its owner.
 5. A test knitter sees and corrects only their own size, and a stranger sees nothing of my pattern.
 6. Nobody's correction is lost or silently beaten by another's. If they disagree, the designer sees both.
 7. Nobody alters a correction that isn't theirs, or makes one in another's name. Only I make or change a decision, and nothing removes one.
+8. Deleting an account doesn't hold up other people's writes: no write removes more than one pattern, or more than 1,000 assignments.
 
 ## Other rules
 - Pieces are checked in order, and then seams. A failure inside a repeat's group names the row's instruction. Later pieces are still counted after one fails.

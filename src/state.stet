@@ -8,6 +8,7 @@ import ./revisions { Writer }
 
 const max_patterns = 100
 const max_knitters = 200
+const max_assignments_removed = 1_000
 
 pub data PatternIndexes { designer: store.Index<Text> }
 
@@ -136,6 +137,18 @@ pub State is saved_state.Stored {
 
     kept_nothing_left = tx.keeps_rule("nothing of a deleted pattern is kept", nothing_left)
     proved require kept_nothing_left
+
+    // Every other writer waits for a write, so these two keep it short.
+    kept_one_pattern = tx.keeps_rule(
+      "a write removes at most one pattern",
+      before.patterns.size() - patterns.size() <= 1,
+    )
+    proved require kept_one_pattern
+
+    tx.guard_rule(
+      "a write removes at most 1,000 assignments",
+      before.knitters.size() - knitters.size() <= max_assignments_removed,
+    )
 
     tx.guard_rule(
       "a pattern has at most 200 knitters",

@@ -129,6 +129,30 @@ test "nothing of a deleted pattern is kept" {
   })
 }
 
+test "a write removes at most one pattern" {
+  var before = anns_pattern()
+  put_pattern(edit before, "ann", "q")
+  expect is_allowed_from(before, "ann", state => state.remove_pattern("p"))
+  expect not is_allowed_from(
+    before,
+    "ann",
+    state => for id in ["p", "q"] { state.remove_pattern(id) },
+  )
+}
+
+test "a write removes at most 1,000 assignments" {
+  count = each(1_000, 1_001)
+  var before = State {}
+  for i in 0..count { assign(edit before, "bo", 0, "{i}") }
+  is_accepted = is_allowed_from(
+    before,
+    "bo",
+    state => for i in 0..count { state.knitters.remove(("{i}", "bo")) },
+  )
+
+  expect is_accepted == (count == 1_000)
+}
+
 test "a pattern has at most 200 knitters" {
   expect is_allowed("ann", state => for i in 1..200 { assign(edit state, "{i}", 0) })
   expect not is_allowed("ann", state => for i in 0..200 { assign(edit state, "{i}", 0) })
