@@ -8,3 +8,5 @@ limits src/main.stet
   may edit ($DATA or data) including $MORE_DATA
   // A change that skipped its proof would leave the rules in src/state.stet unproved.
   nobody may use saved_state.Tx.skip_proof
+  // It gives out an Operator, which could act for any member. Deleting an account's rows needs one.
+  only src/accounts may use saved_state.Database.background

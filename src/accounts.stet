@@ -15,7 +15,10 @@ pub fn add_routes(edit router: http.Router<Text>) {
     group.write("DELETE /me", leave)
   })
 
-  members.on_removed(edit router, database, State.remove_member)
+  // A member may have too many rows for `members.on_removed`, which deletes them in one change.
+  database.background(edit router, operator => {
+    members.clean_up_removed(operator, database, State.remove_some_of_member)
+  })
 }
 
 // server/members limits these two itself.

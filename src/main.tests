@@ -306,6 +306,23 @@ test "a correction stays in the master when its knitter deletes their account" w
   })
 }
 
+test "a deleted account's patterns all go, even if the server fails part of the way"
+    with scenarios {
+  with_server(() => {
+    TestKnit { ann, bo, cy, .. } = test_knit()
+    for designer in [ann, ann, cy] { _ = assign(designer, publish(designer), "bo", "S") }
+    expect bo.get("/assignments").int_at("assignments.size") == 4
+    simulate(() => {
+      _ = ann.delete("/me")
+      wait(5s)
+    })
+
+    _ = ann.delete("/me")  // The first may not have been saved.
+    wait(1h)
+    expect bo.get("/assignments").int_at("assignments.size") == 1
+  })
+}
+
 // Each run has a different fault inside `simulate`: a crash, a power loss, a full disk or a failed
 // sync, at each write and sync in turn.
 test "whatever fails, an acknowledged correction is kept and a retry doesn't save it twice"

@@ -51,18 +51,28 @@ pub fn State.remove_pattern(edit self, id: Str) {
   _ = @reviews.remove_range(:under(id))
 }
 
-// Deletes a removed member's patterns and assignments. The library calls it as that member. Their
-// corrections to other people's patterns stay, so that those masters don't change.
-pub fn State.remove_member(edit self, edit tx: Tx, _member_id: Str) {
-  for id in @patterns.all_with_key(it => it.designer, tx.user_id).keys() { @remove_pattern(id) }
-  for key in @knitters.all_with_key(it => it.member, tx.user_id).keys() { @knitters.remove(key) }
+// Deletes one of a removed member's patterns, or else a batch of their assignments. The library
+// calls it as that member, until it returns false. Their corrections to other people's patterns
+// stay, so that those masters don't change.
+pub fn State.remove_some_of_member(edit self, edit tx: Tx, _member_id: Str) -> Bool {
+  designed = @patterns.all_with_key(it => it.designer, tx.user_id).keys()
+  if designed.first() is some(id) {
+    @remove_pattern(id)
+    return true
+  }
+
+  assigned =
+    @knitters.all_with_key(it => it.member, tx.user_id).limit(max_assignments_removed).keys()
+  for key in assigned { @knitters.remove(key) }
+  not assigned.is_empty()
 }
 
 // The rules and the routes both call these two, so only their claims would notice a slip in them.
 pub fn State.is_designer(self, id: Str, member: Str) -> Bool {
   claim result == (@patterns.row(id) is some(stored) and stored.owner == member)
 
-  @patterns.get(id)?.owner == member
+  // The rules ask this for each knitter of a deleted pattern, and `get` would copy the pattern.
+  @patterns.read(id, stored => stored.owner == member) else false
 }
 
 pub fn State.is_knitter(self, id: Str, member: Str, size: Int) -> Bool {

@@ -165,8 +165,16 @@ test "a designer has at most 100 patterns" {
 
 test "a removed member's patterns and assignments are deleted, and nobody else's are" {
   var state = anns_pattern(), tx = saved_state.fake_tx("ann", Moment.epoch())
+  put_pattern(edit state, "ann", "second")
   put_pattern(edit state, "bo", "q")
   for member in ["ann", "cy"] { assign(edit state, member, 0, "q") }
-  state.remove_member(edit tx, "ann")
+  for i in 0..each(0, 999, 1_000, 2_500) { assign(edit state, "ann", 0, "other-{i}") }
+
+  var has_more = true
+  while has_more {
+    expect is_allowed_from(state, "ann", next => { _ = next.remove_some_of_member(edit tx, "ann") })
+    has_more = state.remove_some_of_member(edit tx, "ann")
+  }
+
   expect state.patterns.all().keys() == ["q"] and state.knitters.all().keys() == [("q", "cy")]
 }
