@@ -115,6 +115,35 @@ test "a knitter sees their own size, row by row, and no other" with scenarios {
   })
 }
 
+test "the rows and counts that are sent follow on, from an empty needle in each piece"
+    with scenarios {
+  with_server(() => {
+    draft = `{"title":"Two","sizes":["S"],"gauge":{"stitches":1,"rows":1},"pieces":[`
+      + `{"name":"left-live","instructions":[{"do":"cast_on","id":"a","stitches":[2]},`
+      + `{"do":"work","id":"b","rows":[3],"increase":[1]}]},`
+      + `{"name":"failing","instructions":[{"do":"cast_on","id":"c","stitches":[7]},`
+      + `{"do":"work","id":"d","rows":[3],"decrease":[3]},{"do":"bind_off","id":"e"}]}]}`
+    ann = sign_up("ann")
+    path = publish(ann, draft)
+    size = ann.get("{path}/sizes/S")
+    expect stitches_in(size, "rows")
+      == ["a 0-2", "b 2-3", "b 3-4", "b 4-5", "c 0-7", "d 7-4", "d 4-1"]
+    expect stitches_in(size, "stitch_counts") == ["a 0-2", "b 2-5", "c 0-7"]
+
+    master = ann.get(path)
+    expect List.filled_by(5, i => master.json_at("stitch_counts.{i}.leaves"))
+      == ["[2]", "[5]", "[7]", "[null]", "[null]"]
+  })
+}
+
+fn stitches_in(reply: Reply, list: Str) -> List<Text> {
+  List.filled_by(reply.int_at("{list}.size"), i => {
+    at = "{list}.{i}"
+    (starts, leaves) = (reply.int_at("{at}.starts"), reply.int_at("{at}.leaves"))
+    "{reply.text_at("{at}.instruction")} {starts}-{leaves}"
+  })
+}
+
 fn change(instruction: Str, number: Str, value: Int) -> Text {
   json.object().put("instruction", instruction).put("number", number).put("value", value).finish()
 }

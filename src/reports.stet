@@ -113,6 +113,11 @@ pub fn size_report(one: OneSize, members: Members) -> SizeReport {
   claim result.pieces == one.work_out().pieces
   claim tells(result.outcome.value, one.name(), one.work_out())
 
+  // Each row of a chart starts with what the last one left, so the charts are sent whole and in
+  // order, with the counts that the verdict came from.
+  claim result.rows == one.work_out().knitted.flat_map(piece => piece.chart.rows)
+  claim result.stitch_counts == sheet.all_counts(one.work_out().knitted)
+
   (worked, printed) = (one.work_out(), one.printed())
   SizeReport {
     title: one.title(),
