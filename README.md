@@ -45,7 +45,7 @@ A seam has an `id`, and sews `edge` to `to`, which are lists of instruction ids.
 | `GET /assignments` | any member | The sizes that you knit. Pass its `next` as `?from=` for more |
 | `GET /patterns/:id/sizes/:size` | designer, or its knitters | That size alone: its numbers, verdict, `rows`, and the corrections that are `competing` or `folded_in` |
 | `POST …/sizes/:size/corrections` | its knitters | `{instruction, number, value, note}`, in place of your last for that number |
-| `DELETE …/sizes/:size/corrections/:correction` | its author | Withdraws it |
+| `DELETE …/sizes/:size/corrections/:correction` | its author, while they knit that size | Withdraws it |
 | `POST …/sizes/:size/decisions` | designer | `{instruction, number, value, settles}` fixes a number, and closes the corrections whose ids are in `settles` |
 
 ## What's proved
@@ -57,16 +57,19 @@ The proofs trust the library's sign-in and store, and say nothing of a request t
 - Unless they compete, all corrections to a number equal the merged number. If they compete, it's the designer's.
 - Every competing correction to a printed number is in the designer's report. Listing the printed numbers is only tested.
 
-**Verdicts** (chart.stet, sheet.stet)
-- Each row starts with exactly the stitches that the previous row left. What the rows inside an instruction leave is only tested, against a stitch-by-stitch model.
+**Verdicts** (chart.stet, seams.stet, sheet.stet)
+- Within a piece, each row starts with exactly the stitches that the previous row left. A size's `rows` are its pieces' rows in order, each piece starting from 0. That no row is missing from a piece, and what the rows inside an instruction leave, is only tested, against a stitch-by-stitch model.
+- A size's `stitch_counts` are the ones that its verdict came from. Setting them side by side in the designer's report is only tested.
 - A size is sound only if every instruction fits the stitches that reach it, no repeat leaves a remainder, a final bind-off leaves nothing, every seam's edges match within its ease, and no corrections compete.
 - A size is failing only if the instruction that it names doesn't fit, or takes its piece past the limit on rows or stitches, or is a seam whose edges differ. Every instruction and seam before that one fits. A repeat-until is itself blamed only if no number of passes lands on its target. The failure's `problem` and `message` are only tested.
+- The lengths worked out for a seam are within 0.1 mm of the true ones, and differ by more than its ease just when it doesn't match. Copying them into `edges` and the `message` is only tested.
 
 **Every write,** by any route, including one that's added later (state.stet, revisions.stet). These are also checked as the server runs.
 - A correction is made or altered only by its own knitter, while they knit that size. It's dropped only by them, by the designer on a number that has a decision, or with its whole pattern.
 - Only the designer makes or changes a decision, and it's never removed while the pattern lasts.
 - Only its designer adds or deletes a pattern, and nobody edits one. Nothing of a deleted pattern stays in the tables.
 - Only the designer assigns sizes, though a knitter may leave.
+- No write lowers the number of patterns by more than one, so a deleted account's go one at a time.
 
 That a decision closes just the corrections that it names, and that withdrawing drops only the one that's named, is proved of the functions that do it (review.stet), and not of every route.
 
@@ -75,8 +78,8 @@ That a decision closes just the corrections that it names, and that withdrawing 
 - No reply or refusal to the three GETs under `/patterns/:id` depends on the corrections or decisions for a size that its caller may not see, or, for a stranger, on what the pattern says. The proof stops at the reply's value, and trusts each handler to pass the real caller. It says nothing of timing.
 
 ## What's only tested or checked
-- Checked on every write, and not proved: the limits of 100 patterns and 200 knitters.
+- Checked on every write, and not proved: the limits of 100 patterns and 200 knitters, and of 1,000 assignments removed at once.
 - Tested against a plain model: that the routes accept what they should, save what was sent, and reply with the right values.
 - Tested by comparing two worlds: that a knitter can't tell what's printed for another size, that a stranger can't tell that a pattern exists, and that the two lists and the writes give nothing away.
-- Tested by example: that a malformed pattern is refused, the limits on corrections, and the largest pattern. The proofs go by instructions' ids, and that no two share one is only tested.
-- Tested by simulation: that acknowledged changes survive races, crashes and a full disk.
+- Tested by example: that a malformed pattern is refused, that a stored size's name works in a URL, the limits on corrections, the largest pattern, and that deleting the largest account holds nobody up. The proofs go by instructions' ids, and that no two share one is only tested.
+- Tested by simulation: that acknowledged changes survive races, crashes and a full disk, and that a deleted account's patterns all go.
