@@ -2,6 +2,8 @@
 
 An HTTP service for test-knitting a multi-size pattern. A designer stores the pattern and gives each test knitter one size. The service folds their corrections into the master, follows the stitch count through every row, and measures the edges that are sewn together. The designer gets the combined pattern, the competing corrections, and each size's first failing instruction.
 
+It's for a designer and knitters who trust each other: anyone who can reach it may join, and any member can give another a size without asking. A public server would need invitations and rate limits in front of it.
+
 ## Running it
     stet build
     tmp/main
