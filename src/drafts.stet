@@ -63,10 +63,19 @@ fn check_repeat(repeat: Repeat<Graded>) {
 }
 
 fn check_edges(draft: Pattern) {
-  ids = Set.of(draft.pieces.flat_map(piece => piece.instructions.map(each => each.id())))
+  var has_rows = Map<Text, Bool>()
+  for piece in draft.pieces {
+    for instruction in piece.instructions {
+      has_rows[instruction.id()] = instruction is :work(_) | :repeat(_)
+    }
+  }
+
   for seam in draft.seams {
-    is_known = (seam.edge + seam.to).all(id => ids.has(id))
+    entries = seam.edge + seam.to
+    is_known = entries.all(entry => has_rows.has(entry.instruction()))
     demand(is_known, seam.id, "must join instructions of the pieces, and not rows inside a group")
+    can_slope = entries.all(entry => entry is :plain(_) or has_rows[entry.instruction()])
+    demand(can_slope, seam.id, "can't have a cast-on or a bind-off as a shaped part")
   }
 }
 

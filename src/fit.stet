@@ -3,7 +3,7 @@
 // `after_` function gives the stitches that are left, or none if something on the way doesn't fit.
 import ./chart { Count }
 import ./failure { Millimetres }
-import ./pattern { Gauge, Name, Seam, Instruction, Number, Piece, Work }
+import ./pattern { Entry, Gauge, Name, Seam, Instruction, Number, Piece, Work }
 
 pub spec fn after_row(work: Work<Number>, has: Int) -> Int? {
   (increase, decrease) = (work.increase else 0, work.decrease else 0)
@@ -76,22 +76,33 @@ pub spec fn all_fits(piece: Piece<Number>, counts: [Count]) -> Bool {
     and (piece.instructions.last() is not some(:bind_off(_)) or counts.last()?.leaves == 0)
 }
 
-pub spec fn is_made(edge: [Name], counts: [Count]) -> Bool {
-  every id in edge {
-    any count in counts { count.instruction == id }
+spec fn named_by(entry: Entry) -> Name {
+  match entry {
+    :plain(id) => id
+    :shaped(part) => part.instruction
   }
 }
 
-pub spec fn stitches_along(edge: [Name], counts: [Count]) -> Int {
-  edge.sum(id => match counts.first_where(count => count.instruction == id) {
+spec fn count_for(entry: Entry, counts: [Count]) -> Count? {
+  counts.first_where(count => count.instruction == named_by(entry))
+}
+
+pub spec fn is_made(edge: [Entry], counts: [Count]) -> Bool {
+  every entry in edge {
+    any count in counts { count.instruction == named_by(entry) }
+  }
+}
+
+pub spec fn stitches_along(edge: [Entry], counts: [Count]) -> Int {
+  edge.sum(entry => match count_for(entry, counts) {
     some(count) if count.rows == 0 =>
       max(count.starts, count.leaves) - min(count.starts, count.leaves)
     else => 0
   })
 }
 
-pub spec fn rows_along(edge: [Name], counts: [Count]) -> Int {
-  edge.sum(id => counts.first_where(count => count.instruction == id)?.rows else 0)
+pub spec fn rows_along(edge: [Entry], counts: [Count]) -> Int {
+  edge.sum(entry => count_for(entry, counts)?.rows else 0)
 }
 
 // A stitch is mm / stitches wide and a row is mm / rows high. This is that, without the fractions.
@@ -104,7 +115,7 @@ pub spec fn edges_match(seam: Seam, gauge: Gauge, counts: [Count]) -> Bool {
 }
 
 // The edge's true length is less than 0.1 mm from `shown`.
-pub spec fn measures(shown: Millimetres, edge: [Name], gauge: Gauge, counts: [Count]) -> Bool {
+pub spec fn measures(shown: Millimetres, edge: [Entry], gauge: Gauge, counts: [Count]) -> Bool {
   across = stitches_along(edge, counts) * gauge.rows
   up = rows_along(edge, counts) * gauge.stitches
   scale = gauge.stitches * gauge.rows

@@ -6,7 +6,7 @@ import server/request_search
 import server/scenarios { Reply, TestClient, anonymous, as_user, day, kill, start, wait }
 import server/two_worlds
 import ./pattern { Field }
-import ./samples { pullover_json, swatch_json }
+import ./samples { pullover_json, set_in_json, shaped_json, swatch_json }
 import ./service_model { Fit, Member, Model, Said, Spot, Value, cuff }
 
 fn with_server(scenario: fn()) { scenarios.run(main, scenario) }
@@ -387,6 +387,61 @@ test "a malformed pattern is refused, with the number that's wrong" with scenari
     }
 
     expect ann.post("/patterns", pullover_json().replace("increase", "increse")).status() == 400
+  })
+}
+
+test "an edge's entries are shown as they were sent, even after a restart" with scenarios {
+  with_server(() => {
+    ann = sign_up("ann")
+    (cap, scoop) = (shaped_json("cap", "both_ends"), shaped_json("scoop", "this_end"))
+    path = publish(ann, set_in_json(cap, scoop))
+    kill()
+    start([])
+    for (reply, seam) in [
+      (ann.get(path), "pattern.seams.0"),
+      (ann.get("{path}/sizes/M"), "seams.0"),
+    ] {
+      expect reply.json_at(seam)
+        == `{"id":"set-in","text":"","edge":[CAP,"top",CAP],"to":[SCOOP,"armhole","armhole",SCOOP],"ease_mm":25}`
+          .replace("CAP", cap)
+          .replace("SCOOP", scoop)
+    }
+  })
+}
+
+test "a shaped part has to name rows, and say where they're shaped" with scenarios {
+  with_server(() => {
+    ann = sign_up("ann")
+    (entry, field) = each(
+      (`{"instruction":"top","shaped":"this_end"}`, "set-in"),
+      (`{"instruction":"arm","shaped":"both_ends"}`, "set-in"),
+      (`{"instruction":"cap-dec","shaped":"this_end"}`, "set-in"),
+      (`{"instruction":"nowhere","shaped":"this_end"}`, "set-in"),
+      (`{"instruction":"cap","shaped":"left"}`, "seams[0].SIDE[0].shaped"),
+      (`{"instruction":"cap"}`, "seams[0].SIDE[0].shaped"),
+      (`{"shaped":"this_end"}`, "seams[0].SIDE[0].instruction"),
+    )
+
+    for (side, draft) in [
+      ("edge", set_in_json(entry, `"scoop"`)),
+      ("to", set_in_json(`"cap"`, entry)),
+    ] {
+      reply = ann.post("/patterns", draft)
+      expect reply.status() == 400
+      expect reply.text_at("field") == field.replace("SIDE", side)
+    }
+
+    expect ann.get("/patterns").int_at("patterns.size") == 0
+  })
+}
+
+test "a shaped part is one of an edge's 50 entries" with scenarios {
+  with_server(() => {
+    // The edge has `cap` twice, and `top`.
+    caps = List.filled(24, shaped_json("cap", "both_ends")).join(",")
+    (added, status) = each((`"top","top"`, 201), (`"top","top","top"`, 400))
+    draft = set_in_json(caps, `"scoop"`).replace(`,"top",`, ",{added},")
+    expect sign_up("ann").post("/patterns", draft).status() == status
   })
 }
 

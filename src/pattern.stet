@@ -1,6 +1,7 @@
 // What a knitting pattern is made of. `N` is the type of its numbers: a `Graded` list with one for
 // each size in the designer's pattern, or a single `Number` once a size has been picked out.
 import json { Json }
+import server/store
 import ./places
 
 pub const max_number = 10_000
@@ -32,11 +33,46 @@ pub type Measure = Int where 1 <= it <= 1_000
 // The stitches and rows in a square of knitting whose sides are `mm` long.
 pub data Gauge { stitches: Measure, rows: Measure, mm: Measure = 100 }
 
-// The ids of the instructions that make up an edge. An id that's listed twice counts twice.
-pub type Edge = List<Name> where 1 <= it.size <= 50
+// The instructions that make up an edge. One that's listed twice counts twice.
+pub type Edge = List<Entry> where 1 <= it.size <= 50
+
+pub type Entry = plain(Name) | shaped(ShapedPart)
+pub Entry is Json { tag = :untagged }
+
+// An instruction doesn't say at which end of its rows it adds or removes stitches, so a seam does.
+pub data ShapedPart { instruction: Name, shaped: Shaping }
+
+pub type Shaping = this_end | both_ends
+
+pub fn Entry.instruction(self) -> Name {
+  match self {
+    :plain(id) => id
+    :shaped(part) => part.instruction
+  }
+}
 
 // `edge` is sewn to `to`. Their lengths may differ by `ease_mm`.
 pub data Seam { id: Name, text: Wording = "", edge: Edge, to: Edge, ease_mm: Number = 0 }
+
+pub Seam is store.Row {
+  version = 2
+
+  fn upgrade(take old: SeamV1) -> Seam {
+    Seam {
+      id: old.id,
+      text: old.text,
+      edge: old.edge.map(id => Entry.plain(id)),
+      to: old.to.map(id => Entry.plain(id)),
+      ease_mm: old.ease_mm,
+    }
+  }
+}
+
+// A seam as it was stored before an edge could have shaped parts.
+data SeamV1 { id: Name, text: Wording = "", edge: EdgeV1, to: EdgeV1, ease_mm: Number = 0 }
+pub SeamV1 is store.Row
+
+type EdgeV1 = List<Name> where 1 <= it.size <= 50
 
 // A piece begins with an empty needle.
 pub data Piece<N> { name: Name, instructions: List<Instruction<N>> }

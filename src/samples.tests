@@ -1,6 +1,6 @@
 // The patterns that the tests share. The pullover is the one in README.md.
 import json
-import ./pattern { Pattern }
+import ./pattern { Entry, Name, Number, Pattern, Seam }
 
 const example: [u8] = embed "../example.json"
 
@@ -20,4 +20,36 @@ pub fn swatch_json(title: Str) -> Text {
     + `{"do":"bind_off","id":"off","stitches":[3,5]}]}],`
     + `"seams":[{"id":"sew","text":"","edge":["on","hem"],"to":["off"],"ease_mm":1}]}`
   swatch.replace("TITLE", title)
+}
+
+pub fn plain_seam(id: Name, edge: [Name], to: [Name], ease_mm: Number = 0) -> Seam {
+  Seam {
+    id,
+    edge: edge.map(name => Entry.plain(name)),
+    to: to.map(name => Entry.plain(name)),
+    ease_mm,
+  }
+}
+
+// A body and a set-in sleeve. `cap` and `scoop` are the JSON for those two entries of its seam.
+pub fn set_in_json(cap: Str, scoop: Str) -> Text {
+  set_in = `{"title":"Set-in","sizes":["S","M"],"gauge":{"stitches":20,"rows":28},"pieces":[`
+    + `{"name":"body","instructions":[`
+    + `{"do":"cast_on","id":"chest","stitches":[90,90]},`
+    + `{"do":"repeat","id":"scoop","times":[5,5],"group":[`
+    + `{"id":"scoop-dec","rows":[1,1],"decrease":[2,2]},{"id":"scoop-plain","rows":[1,1]}]},`
+    + `{"do":"work","id":"armhole","rows":[46,46]},`
+    + `{"do":"bind_off","id":"shoulders"}]},`
+    + `{"name":"sleeve","instructions":[`
+    + `{"do":"cast_on","id":"arm","stitches":[56,62]},`
+    + `{"do":"repeat","id":"cap","times":[19,22],"group":[`
+    + `{"id":"cap-dec","rows":[1,1],"decrease":[2,2]},{"id":"cap-plain","rows":[1,1]}]},`
+    + `{"do":"bind_off","id":"top"}]}],`
+    + `"seams":[{"id":"set-in","ease_mm":25,`
+    + `"edge":[CAP,"top",CAP],"to":[SCOOP,"armhole","armhole",SCOOP]}]}`
+  set_in.replace("CAP", cap).replace("SCOOP", scoop)
+}
+
+pub fn shaped_json(instruction: Str, shaped: Str) -> Text {
+  json.object().put("instruction", instruction).put("shaped", shaped).finish()
 }

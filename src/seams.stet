@@ -82,10 +82,11 @@ fn span(edge: Edge, counts: [Count]) -> Span? {
   }
 
   var total = Span { stitches: 0, rows: 0 }
-  for at, id in edge {
+  for at, entry in edge {
     invariant total.stitches == fit.stitches_along(edge[..at], counts)
     invariant total.rows == fit.rows_along(edge[..at], counts)
 
+    id = entry.instruction()
     count = try counts.first_where(each => each.instruction == id)
 
     // Without rows, an instruction can only change the count by casting on or binding off.

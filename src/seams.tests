@@ -1,4 +1,5 @@
 import ./pattern { Number }
+import ./samples { plain_seam }
 
 const counts: List<Count> = [
   Count { instruction: "cast-on", starts: 0, leaves: 60, rows: 0 },
@@ -7,8 +8,8 @@ const counts: List<Count> = [
   Count { instruction: "band", starts: 10, leaves: 10, rows: 43 },
 ]
 
-fn joined(take edge: Edge, take to: Edge, ease_mm: Number = 0) -> Join? {
-  join(Seam { id: "seam", edge, to, ease_mm }, Gauge { stitches: 20, rows: 28 }, counts)
+fn joined(edge: [Name], to: [Name], ease_mm: Number = 0) -> Join? {
+  join(plain_seam("seam", edge, to, ease_mm), Gauge { stitches: 20, rows: 28 }, counts)
 }
 
 test "stitches are sewn to rows by the gauge" {
@@ -32,7 +33,7 @@ test "edges may differ by the ease and no more, in either direction" {
 }
 
 test "a gauge may be taken over another length than 10 cm" {
-  seam = Seam { id: "seam", edge: ["cast-on"], to: ["band"] }
+  seam = plain_seam("seam", ["cast-on"], ["band"])
   shown = join(seam, Gauge { stitches: 45, rows: 60, mm: 200 }, counts) else panic("it's made")
   expect mismatch(seam, shown) == :edges_differ(266.7, 143.3, 0)
 }
@@ -41,7 +42,7 @@ expect joined(["cast-on"], ["taper", "not-reached"]) is none
 
 test "edges that are a hair past their ease aren't shown as within it" {
   // At this gauge a row is 3.03 mm, and these edges differ by one.
-  seam = Seam { id: "seam", edge: ["taper"], to: ["band"], ease_mm: 3 }
+  seam = plain_seam("seam", ["taper"], ["band"], ease_mm: 3)
   shown = join(seam, Gauge { stitches: 24, rows: 33 }, counts) else panic("it's made")
   expect mismatch(seam, shown) == :edges_differ(127.2, 130.4, 3)
 }

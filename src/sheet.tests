@@ -1,6 +1,6 @@
-import ./pattern { Field, Name, Place, Seam }
+import ./pattern { Field, Name, Place }
 import ./review { Correction }
-import ./samples { pullover }
+import ./samples { plain_seam, pullover }
 
 // The pullover in size M, with these corrections, each by a different knitter.
 fn medium(corrections: [(Name, Field, Number)]) -> Sheet {
@@ -43,7 +43,7 @@ test "a size isn't sound while its corrections compete" {
 
 test "of several seams that differ, the first is shown, and only once every piece fits" {
   var draft = pullover()
-  for id in ["left", "right"] { draft.seams.push(Seam { id, edge: ["hem"], to: ["side"] }) }
+  for id in ["left", "right"] { draft.seams.push(plain_seam(id, ["hem"], ["side"])) }
   sheet = work_out(draft, 1, Review())
   expect sheet.first_failure?.instruction == "left"
   expect sheet.joins.map(joined => joined.matches) == [true, false, false]
