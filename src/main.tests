@@ -390,6 +390,63 @@ test "a malformed pattern is refused, with the number that's wrong" with scenari
   })
 }
 
+fn shaped_set_in() -> Text {
+  set_in_json(shaped_json("cap", "both_ends"), shaped_json("scoop", "both_ends"))
+}
+
+// A size's verdict, and the stitches, rows and length of both edges of its first seam. `at` leads
+// to that size in the reply.
+fn sewn(reply: Reply, at: Str) -> Text {
+  [edge, to] = ["edge", "to"].map(side => {
+    ["stitches", "rows", "mm"].map(field => reply.json_at("{at}edges.0.{side}.{field}")).join(" ")
+  }) else panic("a seam has two edges")
+
+  "{reply.text_at("{at}verdict")}: {edge} to {to}"
+}
+
+test "a sleeve cap is measured by its rows, or along its slope if it's marked as shaped"
+    with scenarios {
+  with_server(() => {
+    ann = sign_up("ann")
+    plain = ann.get(publish(ann, set_in_json(`"cap"`, `"scoop"`)))
+    expect sewn(plain, "sizes.0.") == "failing: 18 76 361.4 to 0 112 400.0"
+    expect plain.text_at("sizes.0.first_failure.instruction") == "set-in"
+    expect sewn(plain, "sizes.1.") == "sound: 18 88 404.3 to 0 112 400.0"
+
+    shaped = ann.get(publish(ann, shaped_set_in()))
+    expect sewn(shaped, "sizes.0.") == "sound: 18 76 421.3 to 0 112 415.8"
+    expect sewn(shaped, "sizes.1.") == "failing: 18 88 473.6 to 0 112 415.8"
+    expect shaped.text_at("sizes.1.first_failure.instruction") == "set-in"
+    expect shaped.text_at("sizes.1.first_failure.problem") == "edges_differ"
+    expect shaped.text_at("sizes.1.first_failure.message")
+      == "An edge of 473.6 mm is sewn to one of 415.8 mm, with 25 mm of ease."
+
+    for same in ["stitch_counts", "pattern.pieces"] {
+      expect shaped.json_at(same) == plain.json_at(same)
+    }
+  })
+}
+
+test "a slope follows its own size's corrections and decisions" with scenarios {
+  with_server(() => {
+    (ann, bo) = (sign_up("ann"), sign_up("bo"))
+    path = publish(ann, shaped_set_in())
+    _ = assign(ann, path, "bo", "M")
+    (sender, route) = if each(true, false) { (bo, "corrections") } else { (ann, "decisions") }
+    _ = sender.post("{path}/sizes/M/{route}", change("cap", "times", 13))
+
+    (master, medium) = (ann.get(path), bo.get("{path}/sizes/M"))
+    expect sewn(master, "sizes.0.") == "sound: 18 76 421.3 to 0 112 415.8"
+    expect sewn(master, "sizes.1.") == "sound: 36 52 406.7 to 0 112 415.8"
+    expect sewn(medium, "") == "sound: 36 52 406.7 to 0 112 415.8"
+    expect medium.json_at("seams.0.edge.0") == shaped_json("cap", "both_ends")
+
+    kill()
+    start([])
+    expect ann.get(path).body == master.body and bo.get("{path}/sizes/M").body == medium.body
+  })
+}
+
 test "an edge's entries are shown as they were sent, even after a restart" with scenarios {
   with_server(() => {
     ann = sign_up("ann")

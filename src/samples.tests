@@ -18,7 +18,9 @@ pub fn swatch_json(title: Str) -> Text {
     + `{"do":"repeat","id":"once","times":[1,1],"group":[{"id":"a","rows":[1,1]}]},`
     + `{"do":"repeat","id":"grow","until":[3,5],"group":[{"id":"b","rows":[1,1],"increase":[1,1]}]},`
     + `{"do":"bind_off","id":"off","stitches":[3,5]}]}],`
-    + `"seams":[{"id":"sew","text":"","edge":["on","hem"],"to":["off"],"ease_mm":1}]}`
+    + `"seams":[{"id":"sew","text":"","edge":["on","hem"],"to":["off"],"ease_mm":1},`
+    + `{"id":"slope","edge":["on",{"instruction":"grow","shaped":"this_end"}],`
+    + `"to":["on",{"instruction":"grow","shaped":"both_ends"}],"ease_mm":2}]}`
   swatch.replace("TITLE", title)
 }
 

@@ -6,9 +6,11 @@ import ./fit
 import ./pattern { Edge, Gauge, Name, Seam }
 
 // An edge runs along the stitches that are cast on or bound off, and up the side of other rows.
-pub data Span { stitches: Size, rows: Size }
+// Only `scaled_mm` takes in the slope of a shaped part.
+pub data Span { stitches: Size, rows: Size, scaled_mm: Int }
 
-// `mm` is rounded, and is only for showing.
+// `mm` is rounded so that the two of a seam differ by more than its ease just when it doesn't
+// match.
 pub data Length { stitches: Int, rows: Int, mm: Millimetres }
 
 pub data Join is Json { seam: Name, edge: Length, to: Length, matches: Bool }
@@ -28,15 +30,16 @@ pub fn join(seam: Seam, gauge: Gauge, counts: [Count]) -> Join? {
     joined.matches == ((joined.edge.mm.units - joined.to.mm.units).abs() <= 10 * seam.ease_mm)
   }
 
-  (edge, to) = (try span(seam.edge, counts), try span(seam.to, counts))
-  longer_by = edge.scaled_mm(gauge) - to.scaled_mm(gauge)
-  matches = longer_by.abs() <= seam.ease_mm * scale(gauge)
+  (edge, to) = (try span(seam.edge, gauge, counts), try span(seam.to, gauge, counts))
+  longer_by = edge.scaled_mm - to.scaled_mm
 
-  proof rounding_keeps_ease(edge.scaled_mm(gauge), to.scaled_mm(gauge), seam.ease_mm, scale(gauge))
-  proof rounding_keeps_ease(to.scaled_mm(gauge), edge.scaled_mm(gauge), seam.ease_mm, scale(gauge))
+  proof rounding_keeps_ease(edge.scaled_mm, to.scaled_mm, seam.ease_mm, scale(gauge))
+  proof rounding_keeps_ease(to.scaled_mm, edge.scaled_mm, seam.ease_mm, scale(gauge))
 
-  // Edges that differ are rounded apart, or they might seem to be within their ease.
-  (edge_rounding, to_rounding): (Round, Round) = if matches {
+  // A slope is seldom exact, so its seam goes by the nearest tenths. Other seams go by their exact
+  // lengths, which are rounded apart if they differ, or they might seem to be within their ease.
+  (edge_rounding, to_rounding): (Round, Round) = if has_shaped_part(seam)
+      or longer_by.abs() <= seam.ease_mm * scale(gauge) {
     (:half_up, :half_up)
   } else if longer_by > 0 {
     (:ceiling, :floor)
@@ -44,12 +47,13 @@ pub fn join(seam: Seam, gauge: Gauge, counts: [Count]) -> Join? {
     (:floor, :ceiling)
   }
 
-  Join {
-    seam: seam.id,
-    edge: edge.length(gauge, edge_rounding),
-    to: to.length(gauge, to_rounding),
-    matches,
-  }
+  (edge_length, to_length) = (edge.length(gauge, edge_rounding), to.length(gauge, to_rounding))
+  matches = (edge_length.mm.units - to_length.mm.units).abs() <= 10 * seam.ease_mm
+  Join { seam: seam.id, edge: edge_length, to: to_length, matches }
+}
+
+fn has_shaped_part(seam: Seam) -> Bool {
+  seam.edge.any(entry => entry is :shaped(_)) or seam.to.any(entry => entry is :shaped(_))
 }
 
 // Lengths that are within the ease stay so when they're rounded to the nearest tenth, and lengths
@@ -74,37 +78,63 @@ pub fn mismatch(seam: Seam, joined: Join) -> Problem? {
   if joined.matches { none } else { :edges_differ(joined.edge.mm, joined.to.mm, seam.ease_mm) }
 }
 
-fn span(edge: Edge, counts: [Count]) -> Span? {
+fn span(edge: Edge, gauge: Gauge, counts: [Count]) -> Span? {
   claim (result is not none) == fit.is_made(edge, counts)
   claim if result is some(total) {
     total.stitches == fit.stitches_along(edge, counts)
       and total.rows == fit.rows_along(edge, counts)
   }
 
-  var total = Span { stitches: 0, rows: 0 }
+  var total = Span { stitches: 0, rows: 0, scaled_mm: 0 }
   for at, entry in edge {
     invariant total.stitches == fit.stitches_along(edge[..at], counts)
     invariant total.rows == fit.rows_along(edge[..at], counts)
 
     id = entry.instruction()
     count = try counts.first_where(each => each.instruction == id)
+    changed = (count.leaves - count.starts).abs()
 
     // Without rows, an instruction can only change the count by casting on or binding off.
-    if count.rows == 0 { total.stitches += (count.leaves - count.starts).abs() }
+    stitches = if count.rows == 0 { changed } else { 0 }
+    total.stitches += stitches
     total.rows += count.rows
+
+    height = count.rows * row_height(gauge)
+    total.scaled_mm += match entry {
+      :plain(_) => stitches * stitch_width(gauge) + height
+      :shaped(part) => match part.shaped {
+        :this_end => hypotenuse(changed * stitch_width(gauge), height)
+        :both_ends => hypotenuse(changed * stitch_width(gauge) / 2, height)
+      }
+    }
   }
 
   total
 }
 
-// Lengths are multiplied by this, which makes them whole numbers that compare exactly.
-fn scale(gauge: Gauge) -> Int { gauge.stitches * gauge.rows }
+// Lengths are multiplied by this. That makes a row and half a stitch whole numbers, so that only a
+// slope can be inexact, and then an edge of 50 slopes is out by less than 0.0005 mm.
+fn scale(gauge: Gauge) -> Int { gauge.stitches * gauge.rows * fineness }
 
-fn Span.scaled_mm(self, gauge: Gauge) -> Int {
-  (@stitches * gauge.rows + @rows * gauge.stitches) * gauge.mm
+const fineness = 100_000
+
+fn stitch_width(gauge: Gauge) -> Int { gauge.mm * gauge.rows * fineness }
+
+fn row_height(gauge: Gauge) -> Int { gauge.mm * gauge.stitches * fineness }
+
+// Rounds down. The squares can be too large for `Int.isqrt`.
+fn hypotenuse(width: Size, height: Size) -> Int {
+  square = i128(width) * width + i128(height) * height
+  var low = 0, high = width + height + 1
+  while high - low > 1 {
+    middle = (low + high) / 2
+    if i128(middle) * middle <= square { low = middle } else { high = middle }
+  }
+
+  low
 }
 
 fn Span.length(self, gauge: Gauge, rounding: Round) -> Length {
-  tenths = @scaled_mm(gauge).mul_div(10, scale(gauge), rounding) else panic("an edge is short")
+  tenths = @scaled_mm.mul_div(10, scale(gauge), rounding) else panic("an edge is short")
   Length { stitches: @stitches, rows: @rows, mm: Millimetres.units(tenths) }
 }

@@ -1,4 +1,4 @@
-import ./pattern { Number }
+import ./pattern { Entry, Number, ShapedPart, Shaping }
 import ./samples { plain_seam }
 
 const counts: List<Count> = [
@@ -45,4 +45,80 @@ test "edges that are a hair past their ease aren't shown as within it" {
   seam = plain_seam("seam", ["taper"], ["band"], ease_mm: 3)
   shown = join(seam, Gauge { stitches: 24, rows: 33 }, counts) else panic("it's made")
   expect mismatch(seam, shown) == :edges_differ(127.2, 130.4, 3)
+}
+
+fn shaped(instruction: Name, shaping: Shaping = :this_end) -> Entry {
+  :shaped(ShapedPart { instruction, shaped: shaping })
+}
+
+test "one shaped part, in either edge, has its seam go by the nearest tenths" {
+  // These are the same two edges as above, and `band` has no slope.
+  (taper, band) = (Entry.plain("taper"), shaped("band"))
+  (edge, to) = each((taper, band), (band, taper))
+  seam = Seam { id: "seam", edge: [edge], to: [to], ease_mm: 3 }
+  shown = join(seam, Gauge { stitches: 24, rows: 33 }, counts) else panic("it's made")
+  expect shown.matches and [shown.edge.mm, shown.to.mm].sorted() == [127.3, 130.3]
+}
+
+test "rows that land on a tie match themselves, however they're split into shaped parts" {
+  // Three rows are 6.25 mm, though one row is 2.0833… mm.
+  row = Count { instruction: "row", starts: 9, leaves: 9, rows: 1 }
+  seam = Seam {
+    id: "seam",
+    edge: List.filled(3, shaped("row")),
+    to: List.filled(3, Entry.plain("row")),
+  }
+
+  expect join(seam, Gauge { stitches: 30, rows: 48 }, [row])?.matches == true
+}
+
+// A slow model of an edge's length in floats, written from the ticket.
+fn modelled_mm(parts: [Part], gauge: Gauge) -> F64 {
+  var total = 0.0
+  for part in parts {
+    changed = F64((part.starts - part.leaves).abs())
+    stitches = match part.shaping {
+      some(:this_end) => changed
+      some(:both_ends) => changed / 2.0
+      none => if part.rows == 0 { changed } else { 0.0 }
+    }
+
+    width = stitches * F64(gauge.mm) / F64(gauge.stitches)
+    height = F64(part.rows) * F64(gauge.mm) / F64(gauge.rows)
+    total += (width * width + height * height).sqrt()
+  }
+
+  total
+}
+
+type Rows = Int where 0 <= it <= 5_000
+data Part { starts: Number, leaves: Number, rows: Rows, shaping: Shaping? }
+type Parts = List<Part> where 1 <= it.size <= 50
+
+fn expect_as_modelled(parts: Parts, gauge: Gauge) {
+  var made = counts, edge = List<Entry>()
+  for at, part in parts {
+    made.push(Count {
+      instruction: "{at}",
+      starts: part.starts,
+      leaves: part.leaves,
+      rows: part.rows,
+    })
+
+    edge.push(if part.shaping is some(shaping) { shaped("{at}", shaping) } else { :plain("{at}") })
+  }
+
+  shown =
+    join(Seam { id: "seam", edge, to: [shaped("taper")] }, gauge, made) else panic("it's made")
+  expect (F64(shown.edge.mm.units) / 10.0 - modelled_mm(parts, gauge)).abs() <= 0.051
+}
+
+test "an edge of a shaped seam is as long as a model in floats says" (parts: Parts, gauge: Gauge) {
+  expect_as_modelled(parts, gauge)
+}
+
+test "the longest slopes are measured as finely, at the ends of the gauge's range" {
+  gauge = Gauge { stitches: each(1, 1_000), rows: each(1, 1_000), mm: each(1, 1_000) }
+  part = Part { starts: 10_000, leaves: 0, rows: 5_000, shaping: each(Shaping.all) }
+  expect_as_modelled(List.filled(50, part), gauge)
 }
