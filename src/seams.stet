@@ -3,11 +3,11 @@ import json { Json }
 import ./chart { Count }
 import ./failure { Millimetres, Problem }
 import ./fit
-import ./pattern { Edge, Gauge, Name, Seam }
+import ./pattern { Edge, Gauge, Name, Seam, ShapedPart }
 
 // An edge runs along the stitches that are cast on or bound off, and up the side of other rows.
 // Only `scaled_mm` takes in the slope of a shaped part.
-pub data Span { stitches: Size, rows: Size, scaled_mm: Int }
+pub data Span { stitches: Size, rows: Size, scaled_mm: Size }
 
 // `mm` is rounded so that the two of a seam differ by more than its ease just when it doesn't
 // match.
@@ -22,12 +22,25 @@ pub fn join(seam: Seam, gauge: Gauge, counts: [Count]) -> Join? {
 
   // The lengths that are shown are right, and someone who subtracts them gets the same verdict.
   claim if result is some(joined) {
-    fit.measures(joined.edge.mm, seam.edge, gauge, counts)
-      and fit.measures(joined.to.mm, seam.to, gauge, counts)
+    if fit.is_shaped(seam) {
+      fit.rounds_to(joined.edge.mm, seam.edge, gauge, counts)
+        and fit.rounds_to(joined.to.mm, seam.to, gauge, counts)
+    } else {
+      fit.measures(joined.edge.mm, seam.edge, gauge, counts)
+        and fit.measures(joined.to.mm, seam.to, gauge, counts)
+    }
   }
 
   claim if result is some(joined) {
     joined.matches == ((joined.edge.mm.units - joined.to.mm.units).abs() <= 10 * seam.ease_mm)
+  }
+
+  // Only `mm` takes in a slope.
+  claim if result is some(joined) {
+    joined.edge.stitches == fit.stitches_along(seam.edge, counts)
+      and joined.edge.rows == fit.rows_along(seam.edge, counts)
+      and joined.to.stitches == fit.stitches_along(seam.to, counts)
+      and joined.to.rows == fit.rows_along(seam.to, counts)
   }
 
   (edge, to) = (try span(seam.edge, gauge, counts), try span(seam.to, gauge, counts))
@@ -49,6 +62,24 @@ pub fn join(seam: Seam, gauge: Gauge, counts: [Count]) -> Join? {
 
   (edge_length, to_length) = (edge.length(gauge, edge_rounding), to.length(gauge, to_rounding))
   matches = (edge_length.mm.units - to_length.mm.units).abs() <= 10 * seam.ease_mm
+
+  prove if fit.is_shaped(seam) {
+    edge_length.mm.units == fit.nearest_tenths(seam.edge, gauge, counts)
+  } by {
+    rounds_half_up(edge.scaled_mm, scale(gauge))
+  }
+
+  prove if fit.is_shaped(seam) {
+    to_length.mm.units == fit.nearest_tenths(seam.to, gauge, counts)
+  } by {
+    rounds_half_up(to.scaled_mm, scale(gauge))
+  }
+
+  prove if not fit.is_shaped(seam) { matches == (longer_by.abs() <= seam.ease_mm * scale(gauge)) }
+  prove if not fit.is_shaped(seam) {
+    fit.match_exactly(seam, gauge, counts) == (longer_by.abs() <= seam.ease_mm * scale(gauge))
+  }
+
   Join { seam: seam.id, edge: edge_length, to: to_length, matches }
 }
 
@@ -74,6 +105,14 @@ proof fn rounding_keeps_ease(one: Int, other: Int, ease_mm: Int, per_mm: Int) {
   }
 }
 
+proof fn rounds_half_up(length: Int, per_mm: Int) {
+  require length >= 0, per_mm >= 1
+
+  claim if length.mul_div(10, per_mm, :half_up) is some(tenths) {
+    tenths == (20 * length + per_mm) / (2 * per_mm)
+  }
+}
+
 pub fn mismatch(seam: Seam, joined: Join) -> Problem? {
   if joined.matches { none } else { :edges_differ(joined.edge.mm, joined.to.mm, seam.ease_mm) }
 }
@@ -83,12 +122,21 @@ fn span(edge: Edge, gauge: Gauge, counts: [Count]) -> Span? {
   claim if result is some(total) {
     total.stitches == fit.stitches_along(edge, counts)
       and total.rows == fit.rows_along(edge, counts)
+      and total.scaled_mm == fit.ticks_along(edge, gauge, counts)
+  }
+
+  claim if result is some(total) and fit.is_plain(edge) {
+    total.scaled_mm == total.stitches * stitch_width(gauge) + total.rows * row_height(gauge)
   }
 
   var total = Span { stitches: 0, rows: 0, scaled_mm: 0 }
   for at, entry in edge {
     invariant total.stitches == fit.stitches_along(edge[..at], counts)
     invariant total.rows == fit.rows_along(edge[..at], counts)
+    invariant total.scaled_mm == fit.ticks_along(edge[..at], gauge, counts)
+    invariant if fit.is_plain(edge) {
+      total.scaled_mm == total.stitches * stitch_width(gauge) + total.rows * row_height(gauge)
+    }
 
     id = entry.instruction()
     count = try counts.first_where(each => each.instruction == id)
@@ -98,18 +146,32 @@ fn span(edge: Edge, gauge: Gauge, counts: [Count]) -> Span? {
     stitches = if count.rows == 0 { changed } else { 0 }
     total.stitches += stitches
     total.rows += count.rows
-
-    height = count.rows * row_height(gauge)
     total.scaled_mm += match entry {
-      :plain(_) => stitches * stitch_width(gauge) + height
-      :shaped(part) => match part.shaped {
-        :this_end => hypotenuse(changed * stitch_width(gauge), height)
-        :both_ends => hypotenuse(changed * stitch_width(gauge) / 2, height)
-      }
+      :plain(_) => stitches * stitch_width(gauge) + count.rows * row_height(gauge)
+      :shaped(part) => slope(part, gauge, count)
     }
   }
 
   total
+}
+
+// The straight line from where an instruction starts to where it ends.
+fn slope(part: ShapedPart, gauge: Gauge, count: Count) -> Int {
+  claim result == fit.ticks_in(:shaped(part), gauge, count)
+
+  // A slope can't hide length: it's no shorter than its rows, and no longer than its rows and its
+  // shaping laid end to end.
+  claim result >= count.rows * row_height(gauge)
+  claim result
+    <= count.rows * row_height(gauge) + (count.leaves - count.starts).abs() * stitch_width(gauge)
+
+  changed = (count.leaves - count.starts).abs() * stitch_width(gauge)
+  width = match part.shaped {
+    :this_end => changed
+    :both_ends => changed / 2
+  }
+
+  hypotenuse(width, count.rows * row_height(gauge))
 }
 
 // Lengths are multiplied by this. That makes a row and half a stitch whole numbers, so that only a
@@ -124,9 +186,14 @@ fn row_height(gauge: Gauge) -> Int { gauge.mm * gauge.stitches * fineness }
 
 // Rounds down. The squares can be too large for `Int.isqrt`.
 fn hypotenuse(width: Size, height: Size) -> Int {
+  claim result == fit.root(width * width + height * height)
+  claim height <= result <= width + height
+
   square = i128(width) * width + i128(height) * height
   var low = 0, high = width + height + 1
   while high - low > 1 {
+    invariant 0 <= low < high and low * low <= square < high * high
+
     middle = (low + high) / 2
     if i128(middle) * middle <= square { low = middle } else { high = middle }
   }

@@ -4,7 +4,7 @@ import ./failure { Failure }
 import ./fit
 import ./master
 import ./misfit
-import ./pattern { Number, Pattern, Piece }
+import ./pattern { Number, Pattern, Piece, Seam }
 import ./review { Review }
 import ./seams { Join }
 
@@ -23,6 +23,8 @@ pub data Sheet {
 pub fn work_out(draft: Pattern, size: Size, review: Review) -> Sheet {
   claim master.is_corrected(draft, size, review, result.pieces)
   claim result.knitted.size == result.pieces.size
+  claim every at, piece in result.pieces { result.knitted[at] == chart.knit(piece) }
+  claim result.pieces == master.pieces_in(draft, size, review)
   claim (result.verdict is :sound) == (result.first_failure is none and not review.is_disputed())
   claim (result.first_failure is none)
     == ((every at, piece in result.pieces { fit.all_fits(piece, result.knitted[at].counts) })
@@ -73,6 +75,15 @@ pub fn work_out(draft: Pattern, size: Size, review: Review) -> Sheet {
   }
 
   Sheet { pieces, knitted, joins, first_failure, verdict }
+}
+
+// Marking a part as shaped, like any other change to the seams, changes no number and no count.
+pub proof fn seams_change_no_stitch(draft: Pattern, other: List<Seam>, size: Size, review: Review) {
+  claim if work_out(draft, size, review) returns was {
+    if work_out(Pattern { ..draft, seams: other }, size, review) returns now {
+      now.pieces == was.pieces and now.knitted == was.knitted
+    }
+  }
 }
 
 pub fn all_counts(knitted: [Knitted]) -> List<Count> { knitted.flat_map(piece => piece.counts) }
