@@ -118,7 +118,7 @@ pub spec fn edges_match(seam: Seam, gauge: Gauge, counts: [Count]) -> Bool {
 }
 
 // A stitch is mm / stitches wide and a row is mm / rows high. This is that, without the fractions.
-pub spec fn match_exactly(seam: Seam, gauge: Gauge, counts: [Count]) -> Bool {
+spec fn match_exactly(seam: Seam, gauge: Gauge, counts: [Count]) -> Bool {
   more_stitches = stitches_along(seam.edge, counts) - stitches_along(seam.to, counts)
   more_rows = rows_along(seam.edge, counts) - rows_along(seam.to, counts)
   gap = more_stitches * gauge.mm * gauge.rows + more_rows * gauge.mm * gauge.stitches

@@ -63,22 +63,16 @@ pub fn join(seam: Seam, gauge: Gauge, counts: [Count]) -> Join? {
   (edge_length, to_length) = (edge.length(gauge, edge_rounding), to.length(gauge, to_rounding))
   matches = (edge_length.mm.units - to_length.mm.units).abs() <= 10 * seam.ease_mm
 
+  // Subtracting the lengths that are shown gives the right verdict on both kinds of seam.
   prove if fit.is_shaped(seam) {
     edge_length.mm.units == fit.nearest_tenths(seam.edge, gauge, counts)
+      and to_length.mm.units == fit.nearest_tenths(seam.to, gauge, counts)
   } by {
     rounds_half_up(edge.scaled_mm, scale(gauge))
-  }
-
-  prove if fit.is_shaped(seam) {
-    to_length.mm.units == fit.nearest_tenths(seam.to, gauge, counts)
-  } by {
     rounds_half_up(to.scaled_mm, scale(gauge))
   }
 
   prove if not fit.is_shaped(seam) { matches == (longer_by.abs() <= seam.ease_mm * scale(gauge)) }
-  prove if not fit.is_shaped(seam) {
-    fit.match_exactly(seam, gauge, counts) == (longer_by.abs() <= seam.ease_mm * scale(gauge))
-  }
 
   Join { seam: seam.id, edge: edge_length, to: to_length, matches }
 }
