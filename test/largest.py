@@ -5,6 +5,7 @@ Then it deletes the largest account.
 """
 import http.client
 import json
+import math
 import os
 import subprocess
 import time
@@ -25,7 +26,7 @@ def call(token, method, path, body=None, status=200):
         headers["authorization"] = f"Bearer {token}"
     connection = http.client.HTTPConnection("127.0.0.1", int(os.environ["PORT"]), timeout=60)
     began = time.monotonic()
-    connection.request(method, path, None if body is None else json.dumps(body), headers)
+    connection.request(method, path, None if body is None else json.dumps(body, separators=(",", ":")), headers)
     reply = connection.getresponse()
     text = reply.read()
     connection.close()
@@ -73,6 +74,27 @@ def largest(first_rows, times):
     return {"title": "Tent", "sizes": SIZES, "gauge": gauge, "pieces": pieces, "seams": seams}
 
 
+def steepest():
+    """Every entry of every seam is shaped, and is as wide and as high as a slope can be."""
+    draft = largest(1, 4_998)
+    repeat = draft["pieces"][19]["instructions"][1]
+    del repeat["group"][0]["across"]
+    repeat["group"][0]["decrease"] = graded(3)
+    edge = [{"instruction": repeat["id"], "shaped": "this_end"}] * 50
+    seams = [{**seam, "edge": edge, "to": edge} for seam in draft["seams"]]
+    return {**draft, "seams": seams}
+
+
+def check_steepest(designer):
+    draft = steepest()
+    path = "/patterns/" + call(designer, "POST", "/patterns", draft, 201)["id"]
+    length = {"stitches": 0, "rows": 50 * 4_998, "mm": round(50 * math.hypot(9_996, 4_998 * 1000 / 999), 1)}
+    for size in call(designer, "GET", path)["sizes"] + [call(designer, "GET", f"{path}/sizes/{SIZES[0]}")]:
+        assert size["verdict"] == "sound"
+        assert [(each["edge"], each["to"]) for each in size["edges"]] == [(length, length)] * 50
+    call(designer, "DELETE", path, status=204)
+
+
 def verdicts(report):
     return [size["verdict"] for size in report["sizes"]]
 
@@ -101,6 +123,7 @@ def delete_largest_account():
 server = start()
 try:
     ann = join("ann")
+    check_steepest(ann)
     for first_rows, times in [(0, 10_000), (1, 4_998)]:
         path = "/patterns/" + call(ann, "POST", "/patterns", largest(first_rows, times), 201)["id"]
         assert verdicts(call(ann, "GET", path)) == ["sound"] * 20
