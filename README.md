@@ -8,7 +8,9 @@ It's for a designer and knitters who trust each other: anyone who can reach it m
     stet build
     tmp/main
 
-It listens on 127.0.0.1:8080 and keeps its data in data/. `HOST`, `PORT` and `DATA` change those. In another shell, Ann stores [example.json](example.json), and Bo corrects size M:
+It listens on 127.0.0.1:8080 and keeps its data in data/. `HOST`, `PORT` and `DATA` change those. It opens data from before there were shaped parts, but going back to such a release takes a backup.
+
+In another shell, Ann stores [example.json](example.json), and Bo corrects size M:
 
     api=127.0.0.1:8080
     field() { python3 -c "import json, sys; print(json.load(sys.stdin)['$1'])"; }
@@ -33,7 +35,24 @@ A pattern has a `title`, `sizes`, a `gauge` (`stitches` and `rows` over `mm`, wh
 | `work` | `rows`, and optionally `increase`, `decrease` and `across: {multiple, plus}` | Works rows. With `across`, each row is a whole number of stitch repeats `plus` some edge stitches, and the increase or decrease is made in each repeat. Without it, they're made once a row |
 | `repeat` | `times` or `until` | Works its `group`, a list of `work` instructions written without `do`, that many times or until that many stitches are on the needle |
 
-A seam has an `id`, and sews `edge` to `to`, which are lists of instruction ids. A cast-on or a bind-off adds its stitches to an edge, and any other instruction adds its rows. The two lengths may differ by `ease_mm`, which is 0 unless given.
+A seam has an `id`, and sews `edge` to `to`, which are lists of instruction ids and shaped parts. A cast-on or a bind-off adds its stitches to an edge, and any other id adds its rows. The two lengths may differ by `ease_mm`, which is 0 unless given.
+
+### Shaped edges
+A pattern doesn't say at which edge its stitches are added or removed, so the seam says it. This one sets a sleeve's cap into an armhole:
+
+    {"id": "set-in", "ease_mm": 25,
+     "edge": [{"instruction": "cap", "shaped": "both_ends"}, "top",
+              {"instruction": "cap", "shaped": "both_ends"}],
+     "to": [{"instruction": "scoop", "shaped": "both_ends"}, "armhole",
+            "armhole", {"instruction": "scoop", "shaped": "both_ends"}]}
+
+A shaped part names a `work` or a `repeat`, and is the straight line from where that starts to where it ends. Its height is its rows. Its width is the stitches that it gains or loses: all of them for `this_end`, and half for `both_ends`. So at 20 stitches and 28 rows, a cap that loses 38 stitches in 38 rows is 95 mm wide and 135.7 mm high on each side, and 165.7 mm long.
+
+In a seam with a shaped part, each edge is added up and rounded to the nearest 0.1 mm, and those two lengths are compared. In `edges`, only `mm` takes in the slope, and `stitches` and `rows` don't.
+
+There are two limits:
+- A plain id is measured by its rows alone, however many stitches those rows gain or lose. Mark each part that slopes.
+- A shaped part is straight, so a curve has to be written as several instructions.
 
 ## Routes
 | Route | Who | What |
@@ -62,9 +81,10 @@ The proofs trust the library's sign-in and store, and say nothing of a request t
 **Verdicts** (chart.stet, seams.stet, sheet.stet)
 - Within a piece, each row starts with exactly the stitches that the previous row left. A size's `rows` are its pieces' rows in order, each piece starting from 0. That no row is missing from a piece, and what the rows inside an instruction leave, is only tested, against a stitch-by-stitch model.
 - A size's `stitch_counts` are the ones that its verdict came from. Setting them side by side in the designer's report is only tested.
-- A size is sound only if every instruction fits the stitches that reach it, no repeat leaves a remainder, a final bind-off leaves nothing, every seam's edges match within its ease, and no corrections compete.
+- A size is sound only if every instruction fits the stitches that reach it, no repeat leaves a remainder, a final bind-off leaves nothing, every seam's edges match within its ease, with each shaped part measured along its slope, and no corrections compete.
 - A size is failing only if the instruction that it names doesn't fit, or takes its piece past the limit on rows or stitches, or is a seam whose edges differ. Every instruction and seam before that one fits. A repeat-until is itself blamed only if no number of passes lands on its target. The failure's `problem` and `message` are only tested.
-- The lengths worked out for a seam are within 0.1 mm of the true ones, and differ by more than its ease just when it doesn't match. Copying them into `edges` and the `message` is only tested.
+- The two lengths worked out for a seam differ by more than its ease just when it doesn't match. With no shaped part, it's judged by its exact lengths, and those shown are within 0.1 mm of them. With one, they're the true lengths to the nearest 0.1 mm, except that within 0.001 mm of a tie they may go either way. Copying them into `edges` and the `message` is only tested.
+- Marking a part as shaped changes none of a size's numbers, rows or stitch counts, and nor does any other change to the seams. An edge's `stitches` and `rows` leave out its slopes.
 
 **Every write,** by any route, including one that's added later (state.stet, revisions.stet). These are also checked as the server runs.
 - A correction is made or altered only by its own knitter, while they knit that size. It's dropped only by them, by the designer on a number that has a decision, or with its whole pattern.
@@ -83,5 +103,5 @@ That a decision closes just the corrections that it names, and that withdrawing 
 - Checked on every write, and not proved: the limits of 100 patterns and 200 knitters, and of 1,000 assignments removed at once.
 - Tested against a plain model: that the routes accept what they should, save what was sent, and reply with the right values.
 - Tested by comparing two worlds: that a knitter can't tell what's printed for another size, that a stranger can't tell that a pattern exists, and that the two lists and the writes give nothing away.
-- Tested by example: that a malformed pattern is refused, that a stored size's name works in a URL, the limits on corrections, the largest pattern, and that deleting the largest account holds nobody up. The proofs go by instructions' ids, and that no two share one is only tested.
+- Tested by example: that a malformed pattern or shaped part is refused, that a seam's entries are shown as they were sent, that data from before shaped parts opens with the same verdicts, that a stored size's name works in a URL, the limits on corrections, the largest pattern, and that deleting the largest account holds nobody up. The proofs go by instructions' ids, and that no two share one is only tested.
 - Tested by simulation: that acknowledged changes survive races, crashes and a full disk, and that a deleted account's patterns all go.
