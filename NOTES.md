@@ -14,6 +14,9 @@ None.
 8. Deleting an account doesn't hold up other people's writes: no write removes more than one pattern, or more than 1,000 assignments.
 9. If I subtract the two lengths that I'm shown for a seam, I get the same verdict as the service.
 10. Marking a part as shaped changes no stitch count, and no number of the pattern.
+11. A revision loses nothing that a knitter said. Each correction keeps its id, author, value and note, and is either on the same number of the same instruction in the same size, or listed as set aside.
+12. Only I revise my pattern, and no revision gives a knitter another size, or shows them one.
+13. Sending back the master's own `pattern` changes none of its numbers, and no verdict.
 
 ## Other rules
 - Pieces are checked in order, and then seams. A failure inside a repeat's group names the row's instruction. Later pieces are still counted after one fails.
@@ -26,12 +29,17 @@ None.
 - In any other seam, edges are compared exactly, and shown to 0.1 mm. If they don't match, the longer is rounded up and the shorter down.
 - The master and a size's view show each entry of an edge in the form in which it was sent.
 - A seam names whole instructions, and not the rows in a group. Repeats don't nest. The gauge and the ease are the same for all sizes, and can't be corrected.
-- A pattern's instructions can't be rewritten. Only its numbers change, so a correction never lands on another instruction than its knitter saw. A rewrite is a new pattern.
+- A revision replaces the whole pattern, and counts as one even if nothing in it changes. Earlier revisions aren't kept.
+- A revision is refused with 404 for anyone but the designer, then as a new pattern would be, and then with 409. A correction or a decision with a `revision` that isn't current gets 409, even if its number is no longer printed.
+- Sizes are known by name, so renaming one leaves it out. One that has a knitter, a correction or a decision can't be left out, and the 409 names the first such size in `field`. A deleted account isn't a knitter.
+- An instruction is known by its id and its `do`, wherever it moves. A row in a group counts as `work`.
+- A revision's number is compared with the one last printed, and not with the master's. If they differ, it's the designer's decision, but only where the number has a correction or a decision. A withdrawn correction isn't one.
+- What's set aside stays aside, and counts toward no number and no verdict. Only its author's withdrawal changes it. One revision's entries are in the order that `competing` had, where a repeat's group comes before its `times` or `until`.
 - A `text` is shown to every size as it's written, so "Cast on 90 (98, 106)" shows each knitter all three.
 - A correction is folded in at once, unless it disagrees with another correction to the same number, or with the designer's decision about it. Then they compete, and the number is the designer's own. There's no majority vote.
 - A size whose corrections compete isn't sound. It's "disputed", even if its numbers work.
 - Only a number that the designer printed can be corrected. A correction that equals the printed number is a vote for it.
-- A decision stands until the designer makes another. A later correction that differs competes with it. An id in `settles` that's no longer there is ignored.
+- A decision stands until the designer makes another, or a revision sets it aside. A later correction that differs competes with it. An id in `settles` that's no longer there is ignored.
 - The knitters of a size see each other's corrections to it, with their names.
 - Anyone may join, and nothing limits how often a member calls. One account can store some 400 MB, a correction rewrites up to 600 KB, and a pattern of a few KB can have a reply of 28 MB.
 - A designer may give any member a size, themselves included. The member doesn't have to agree, and can be given it again after they leave. A member has one size in a pattern.
@@ -40,4 +48,4 @@ None.
 - A pattern has at most 1 MiB, 20 sizes, 20 pieces, 500 instructions, 50 in a group, 50 seams and 50 entries in an edge, shaped or not. Numbers are 0 to 10,000, and a gauge's 1 to 1,000. A name or an id has at most 40 bytes and no slash, a title 200, a text 1,000 and a note 500.
 - A size's name goes in a URL, so it has no control character and no slash: "S/M" has to be "S-M". Nor can it be "." or "..", or have one of those as a part between backslashes or semicolons.
 - A size fails if a piece has over 10,000 stitches on the needle, or over 5,000 rows.
-- A designer has at most 100 patterns, a pattern 200 knitters, a size 1,000 corrections, and a knitter 250 of those. More gets 409.
+- A designer has at most 100 patterns, a pattern 200 knitters, a size 1,000 corrections, and a knitter 250 of those, counting any that are set aside. A size has at most 1,000 decisions set aside. More gets 409.
