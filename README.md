@@ -86,7 +86,7 @@ The proofs trust the library's sign-in and store, and say nothing of a request t
 - The two lengths worked out for a seam differ by more than its ease just when it doesn't match. With no shaped part, it's judged by its exact lengths, and those shown are within 0.1 mm of them. With one, they're the true lengths to the nearest 0.1 mm, except that within 0.001 mm of a tie they may go either way. Copying them into `edges` and the `message` is only tested.
 - Marking a part as shaped changes none of a size's numbers, rows or stitch counts, and nor does any other change to the seams. An edge's `stitches` and `rows` leave out its slopes.
 
-**Every write,** by any route, including one that's added later (state.stet, revisions.stet). These are also checked as the server runs.
+**Every write,** by any route, including one that's added later (state.stet, rights.stet). These are also checked as the server runs.
 - A correction is made or altered only by its own knitter, while they knit that size. It's dropped only by them, by the designer on a number that has a decision, or with its whole pattern.
 - Only the designer makes or changes a decision, and it's never removed while the pattern lasts.
 - Only its designer adds or deletes a pattern, and nobody edits one. Nothing of a deleted pattern stays in the tables.

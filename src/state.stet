@@ -4,7 +4,7 @@ import server/saved_state { Tx }
 import server/store
 import ./pattern { Pattern }
 import ./review { Review }
-import ./revisions { Writer }
+import ./rights { Writer }
 
 const max_patterns = 100
 const max_knitters = 200
@@ -135,7 +135,7 @@ pub State is saved_state.Stored {
         designs: before.is_designer(id, tx.user_id),
       }
 
-      writer.may_revise(earlier, row.read(reader) else return false)
+      writer.may_edit(earlier, row.read(reader) else return false)
     })
 
     kept_rights = tx.keeps_rule("nobody changes what another has said about a number", rights_kept)

@@ -77,35 +77,35 @@ test "only its knitters and the designer change a size, and its review lasts" {
 }
 
 // Bo and Cy knit the first size, and have corrected its hem. Ann has decided its side.
-fn may_revise(user_id: Str, revise: fn(edit Review), ann_knits: Size = 1) -> Bool {
+fn may_edit(user_id: Str, make_edit: fn(edit Review), ann_knits: Size = 1) -> Bool {
   var before = anns_pattern(), review = Review()
   assign(edit before, "cy", 0)
   assign(edit before, "ann", ann_knits)
   for knitter in ["bo", "cy"] { review.correct(hem, correction(knitter)) }
   review.decide(side, 80, [])
   before.reviews.put(("p", 0), Private("ann", review))
-  revise(edit review)
+  make_edit(edit review)
   is_allowed_from(before, user_id, state => state.reviews.put(("p", 0), Private("ann", review)))
 }
 
 test "a knitter makes, changes and withdraws their own corrections" {
-  expect may_revise("bo", review => review.correct(each(hem, side), correction("bo", 2)))
-  expect may_revise("bo", review => { _ = review.withdraw("bo", "by-bo") })
-  expect may_revise("ann", review => review.correct(hem, correction("ann")), ann_knits: 0)
-  expect not may_revise("ann", review => review.correct(hem, correction("ann")))
+  expect may_edit("bo", review => review.correct(each(hem, side), correction("bo", 2)))
+  expect may_edit("bo", review => { _ = review.withdraw("bo", "by-bo") })
+  expect may_edit("ann", review => review.correct(hem, correction("ann")), ann_knits: 0)
+  expect not may_edit("ann", review => review.correct(hem, correction("ann")))
 }
 
 test "nobody drops, alters or makes up another's correction" {
   writer = each("ann", "bo")
-  expect not may_revise(writer, review => { _ = review.withdraw("cy", "by-cy") })
-  expect not may_revise(writer, review => review.correct(hem, correction("cy", 2)))
-  expect not may_revise(writer, review => review.correct(hem, correction("cy", note: "Lovely")))
-  expect not may_revise(writer, review => review.correct(side, correction("cy")))
-  expect not may_revise(
+  expect not may_edit(writer, review => { _ = review.withdraw("cy", "by-cy") })
+  expect not may_edit(writer, review => review.correct(hem, correction("cy", 2)))
+  expect not may_edit(writer, review => review.correct(hem, correction("cy", note: "Lovely")))
+  expect not may_edit(writer, review => review.correct(side, correction("cy")))
+  expect not may_edit(
     writer,
     review => review.correct(Place { ..hem, number: :plus }, correction("cy")),
   )
-  expect not may_revise(writer, review => {
+  expect not may_edit(writer, review => {
     review = Review()
     review.decide(side, 80, [])
   })
@@ -113,10 +113,10 @@ test "nobody drops, alters or makes up another's correction" {
 
 test "only the designer decides a number or closes corrections, and a decision stays" {
   writer = each("ann", "bo")
-  expect may_revise(writer, review => review.decide(side, 82, [])) == (writer == "ann")
-  expect may_revise(writer, review => review.decide(hem, 1, [])) == (writer == "ann")
-  expect may_revise(writer, review => review.decide(hem, 1, ["by-cy"])) == (writer == "ann")
-  expect not may_revise(writer, review => {
+  expect may_edit(writer, review => review.decide(side, 82, [])) == (writer == "ann")
+  expect may_edit(writer, review => review.decide(hem, 1, [])) == (writer == "ann")
+  expect may_edit(writer, review => review.decide(hem, 1, ["by-cy"])) == (writer == "ann")
+  expect not may_edit(writer, review => {
     review = Review()
     for knitter in ["bo", "cy"] { review.correct(hem, correction(knitter)) }
   })

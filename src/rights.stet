@@ -6,7 +6,7 @@ import ./review { Opinions, Review }
 // Who is writing, and whether they knit this size or designed its pattern. They may do both.
 pub data Writer { id: Text, knits: Bool, designs: Bool }
 
-pub fn Writer.may_revise(self, was: Review, now: Review) -> Bool {
+pub fn Writer.may_edit(self, was: Review, now: Review) -> Bool {
   claim result == every place: Place { @may_change(was.about(place), now.about(place)) }
 
   was.opinions.all((place, earlier) => @may_change(earlier, now.about(place)))
