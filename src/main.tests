@@ -541,6 +541,31 @@ test "a size is stored just if its name can go in a path" with scenarios {
   })
 }
 
+fn noted(instruction: Str, number: Str, value: Int, note: Str) -> Text {
+  change(instruction, number, value).replace("}", ",\"note\":{json.quote(note)}}")
+}
+
+// Bo knits M of Ann's pullover, and has cast on 102. Cy knits L, and has worked 96 rows of `side`.
+fn corrected_knit() -> TestKnit {
+  knit = test_knit()
+  TestKnit { ann, bo, cy, path } = knit
+  _ = assign(ann, path, "cy", "L")
+  _ = cy.post("{path}/sizes/L/corrections", change("side", "rows", 96))
+  _ = bo.post("{path}/sizes/M/corrections", noted("body-start", "stitches", 102, "Too snug"))
+  knit
+}
+
+test "the master lists what's folded in, in the order of the sizes" with scenarios {
+  with_server(() => {
+    TestKnit { ann, bo, cy, path } = corrected_knit()
+    master = ann.get(path)
+    expect master.int_at("folded_in.size") == 2
+    expect master.text_at("folded_in.0.corrections.0.note") == "Too snug"
+    expect master.json_at("folded_in.0") == bo.get("{path}/sizes/M").json_at("folded_in.0")
+    expect master.json_at("folded_in.1") == cy.get("{path}/sizes/L").json_at("folded_in.0")
+  })
+}
+
 test "an old session needs the password to delete the account" with scenarios {
   with_server(() => {
     ann = sign_up("ann")
@@ -723,6 +748,7 @@ fn expected(model: Model, size: Fit, competing: Bool) -> List<Text> {
 fn expect_agreement(clients: [TestClient], path: Str, model: Model) {
   master = clients[0].get(path)
   expect discussed(master, "competing") == Fit.all.flat_map(size => expected(model, size, true))
+  expect discussed(master, "folded_in") == Fit.all.flat_map(size => expected(model, size, false))
   for at, size in Fit.all {
     (stitches, multiple) = (model.number(size, :stitches), model.number(size, :multiple))
     expect master.int_at("pattern.pieces.0.instructions.0.stitches.{at}") == stitches

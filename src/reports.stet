@@ -17,6 +17,7 @@ pub data MasterReport is Json {
   sizes: List<Outcome>,
   stitch_counts: List<GradedCount>,
   competing: List<Discussion>,
+  folded_in: List<Discussion>,
 }
 
 pub data Outcome { size: Text, verdict: Verdict, first_failure: Explained?, edges: List<Join> }
@@ -54,7 +55,7 @@ pub fn master_report(id: Str, draft: Pattern, reviews: [Review], members: Member
     shows_rivals(result.competing, name, draft.numbers_in(size), reviews[size])
   }
 
-  var sizes = List<Outcome>(), competing = List<Discussion>()
+  var sizes = List<Outcome>(), competing = List<Discussion>(), folded_in = List<Discussion>()
   var stitch_counts = draft.pieces.flat_map(piece => {
     piece.instructions.map(instruction => GradedCount { instruction: instruction.id(), leaves: [] })
   })
@@ -70,6 +71,7 @@ pub fn master_report(id: Str, draft: Pattern, reviews: [Review], members: Member
     sizes.push(outcome(name, worked))
     printed = draft.numbers_in(size)
     competing.append(discussions(name, printed, reviews[size], members, competing: true))
+    folded_in.append(discussions(name, printed, reviews[size], members, competing: false))
     leaves = Map.of(sheet.all_counts(worked.knitted), count => (count.instruction, count.leaves))
     for edit graded in stitch_counts { graded.leaves.push(leaves.get(graded.instruction)) }
   }
@@ -87,7 +89,7 @@ pub fn master_report(id: Str, draft: Pattern, reviews: [Review], members: Member
     )
   }
 
-  MasterReport { id, pattern: combined, sizes, stitch_counts, competing }
+  MasterReport { id, pattern: combined, sizes, stitch_counts, competing, folded_in }
 }
 
 spec fn tells(shown: Outcome, size: Str, worked: Sheet) -> Bool {
