@@ -4,8 +4,9 @@ import error
 import server/http
 import server/private_rows { Private, Reader }
 import server/saved_state { Tx }
+import ./edition { Edition, SizeKey }
 import ./master
-import ./pattern { Gauge, Name, Number, Pattern, Place, Seam }
+import ./pattern { Gauge, Name, Number, Place, Seam }
 import ./review { Review }
 import ./sheet { Sheet }
 import ./state { State }
@@ -26,7 +27,7 @@ pub fn writer_for(tx: Tx) -> Viewer {
 }
 
 // The pattern in all its sizes, which only its designer may have.
-pub fn designed(state: State, viewer: Viewer, id: Str) -> Pattern {
+pub fn designed(state: State, viewer: Viewer, id: Str) -> Edition {
   claim succeeds == (state.patterns.get(id)?.owner == viewer.id)
   claim if succeeds { is_stored_pattern(state, id, result) }
 
@@ -44,51 +45,55 @@ pub fn permit_removal(state: State, viewer: Viewer, id: Str, member: Str) {
 pub fn reviews(state: State, viewer: Viewer, id: Str) -> List<Review> {
   claim if succeeds { state.patterns.get(id)?.owner == viewer.id }
   claim if succeeds {
-    every size, review in result { is_stored_review(state, id, size, review) }
+    keys = designed(state, viewer, id).size_keys
+    result.size == keys.size
+      and every size, review in result { is_stored_review(state, id, keys[size], review) }
   }
 
   reader = private_rows.read_as(viewer.id)
-  List.filled_by(designed(state, viewer, id).sizes.size, size => review_of(state, reader, id, size))
+  designed(state, viewer, id).size_keys.map(key => review_of(state, reader, id, key))
 }
 
-fn review_of(state: State, reader: Reader, id: Str, size: Size) -> Review {
-  stored = state.reviews.get((id, size)) else return Review()
+fn review_of(state: State, reader: Reader, id: Str, key: SizeKey) -> Review {
+  stored = state.reviews.get((id, key)) else return Review()
   stored.read(reader) else panic("State.rules gives a review to its pattern's designer")
 }
 
-// One size of a pattern. The draft is private, so that a handler can't show another size's numbers.
+// One size of a pattern. The edition is private, so that a handler can't show another size's
+// numbers. `size` is its position there.
 pub check OneSize {
   id: Text,
   designer: Text,
-  draft: Pattern,
-  pub readonly size: Size,
+  edition: Edition,
+  size: Size,
+  pub readonly key: SizeKey,
   pub readonly review: Review,
 }
 
 // Returns none unless the viewer is the pattern's designer, or has been given this size.
-pub fn size_at(state: State, viewer: Viewer, id: Str, size: Size) -> OneSize? {
-  claim if result is some(one) { one.size == size and may_see(state, viewer, id, size) }
+pub fn size_at(state: State, viewer: Viewer, id: Str, key: SizeKey) -> OneSize? {
+  claim if result is some(one) { one.key == key and may_see(state, viewer, id, key) }
   claim if result is some(one) { one.id == id and one.is_stored_in(state) }
 
-  open_size(state, viewer, id, _ => size)
+  open_size(state, viewer, id, edition => edition.size_keys.find(key))
 }
 
 pub fn size_named(state: State, viewer: Viewer, id: Str, name: Name) -> OneSize {
-  claim if succeeds { result.id == id and may_see(state, viewer, id, result.size) }
+  claim if succeeds { result.id == id and may_see(state, viewer, id, result.key) }
   claim if succeeds {
-    result.is_stored_in(state) and result.draft.sizes.get(result.size) == name
+    result.is_stored_in(state) and result.edition.pattern.sizes.get(result.size) == name
   }
 
-  error.found(open_size(state, viewer, id, draft => draft.sizes.find(name)))
+  error.found(open_size(state, viewer, id, edition => edition.pattern.sizes.find(name)))
 }
 
 pub fn size_to_correct(state: State, viewer: Viewer, id: Str, name: Name) -> OneSize {
   claim if succeeds {
-    result.id == id and state.knitters.get((id, viewer.id))?.size == result.size
+    result.id == id and state.knitters.get((id, viewer.id))?.size == result.key
   }
 
   one = size_named(state, viewer, id, name)
-  if not state.is_knitter(id, viewer.id, one.size) {
+  if not state.is_knitter(id, viewer.id, one.key) {
     fail error.forbidden("only this size's test knitters correct it")
   }
 
@@ -105,57 +110,63 @@ pub fn size_to_decide(state: State, viewer: Viewer, id: Str, name: Name) -> OneS
   one
 }
 
-spec fn may_see(state: State, viewer: Viewer, id: Str, size: Int) -> Bool {
-  state.patterns.get(id)?.owner == viewer.id or state.knitters.get((id, viewer.id))?.size == size
+spec fn may_see(state: State, viewer: Viewer, id: Str, key: Int) -> Bool {
+  state.patterns.get(id)?.owner == viewer.id or state.knitters.get((id, viewer.id))?.size == key
 }
 
-spec fn is_stored_pattern(state: State, id: Str, draft: Pattern) -> Bool {
+spec fn is_stored_pattern(state: State, id: Str, edition: Edition) -> Bool {
   state.patterns.row(id) is some(stored)
-    and stored.read(private_rows.read_as(stored.owner)) == draft
+    and stored.read(private_rows.read_as(stored.owner)) == edition
 }
 
 // The review is this size's own, and is empty if nothing has been said about it.
-spec fn is_stored_review(state: State, id: Str, size: Size, review: Review) -> Bool {
-  stored = state.reviews.row((id, size)) else return review.opinions.is_empty()
+spec fn is_stored_review(state: State, id: Str, key: SizeKey, review: Review) -> Bool {
+  stored = state.reviews.row((id, key)) else return review.opinions.is_empty()
   stored.read(private_rows.read_as(stored.owner)) is some(row) and identical(row, review)
 }
 
 spec fn OneSize.is_stored_in(self, state: State) -> Bool {
-  is_stored_pattern(state, @id, @draft) and is_stored_review(state, @id, @size, @review)
+  is_stored_pattern(state, @id, @edition)
+    and @edition.size_keys.get(@size) == @key
+    and is_stored_review(state, @id, @key, @review)
 }
 
-fn open_size(state: State, viewer: Viewer, id: Str, pick: fn(Pattern) -> Size?) -> OneSize? {
+fn open_size(state: State, viewer: Viewer, id: Str, pick: fn(Edition) -> Size?) -> OneSize? {
   stored = try state.patterns.get(id)
   reader = private_rows.read_as(stored.owner)
-  draft = try stored.read(reader)
-  size = try pick(draft)
-  if stored.owner != viewer.id and not state.is_knitter(id, viewer.id, size) { return none }
-  OneSize { id, designer: stored.owner, draft, size, review: review_of(state, reader, id, size) }
+  edition = try stored.read(reader)
+  size = try pick(edition)
+  key = edition.size_keys[size]
+  if stored.owner != viewer.id and not state.is_knitter(id, viewer.id, key) { return none }
+  review = review_of(state, reader, id, key)
+  OneSize { id, designer: stored.owner, edition, size, key, review }
 }
 
-pub fn OneSize.title(self) -> Str { @draft.title }
+pub fn OneSize.revision(self) -> Int { @edition.revision }
 
-pub fn OneSize.name(self) -> Str { @draft.sizes[@size] }
+pub fn OneSize.title(self) -> Str { @edition.pattern.title }
 
-pub fn OneSize.gauge(self) -> Gauge { @draft.gauge }
+pub fn OneSize.name(self) -> Str { @edition.pattern.sizes[@size] }
 
-pub fn OneSize.seams(self) -> [Seam] { @draft.seams }
+pub fn OneSize.gauge(self) -> Gauge { @edition.pattern.gauge }
+
+pub fn OneSize.seams(self) -> [Seam] { @edition.pattern.seams }
 
 pub fn OneSize.work_out(self) -> Sheet {
-  claim master.is_corrected(@draft, @size, @review, result.pieces)
+  claim master.is_corrected(@edition.pattern, @size, @review, result.pieces)
 
-  sheet.work_out(@draft, @size, @review)
+  sheet.work_out(@edition.pattern, @size, @review)
 }
 
-pub fn OneSize.printed(self) -> Map<Place, Number> { @draft.numbers_in(@size) }
+pub fn OneSize.printed(self) -> Map<Place, Number> { @edition.pattern.numbers_in(@size) }
 
 pub fn OneSize.save(self, edit state: State, review: Review) {
-  claim is_stored_review(state, @id, @size, review)
+  claim is_stored_review(state, @id, @key, review)
 
   // No other size's review changes, in this pattern or any other.
   claim every key: (Text, Int) {
-    key == (@id, @size) or identical(state.reviews.get(key), (old state).reviews.get(key))
+    key == (@id, @key) or identical(state.reviews.get(key), (old state).reviews.get(key))
   }
 
-  state.reviews.put((@id, @size), Private(@designer, review))
+  state.reviews.put((@id, @key), Private(@designer, review))
 }

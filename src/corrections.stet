@@ -4,6 +4,7 @@ import json { Json }
 import server/http { Created, Reply, Request, Response, SignedIn }
 import server/verbs { Verbs }
 import ./access { OneSize }
+import ./edition
 import ./pattern { Field, Name, Number, Place }
 import ./review { Correction, Note, Review }
 import ./state { database }
@@ -17,7 +18,14 @@ pub fn add_routes(edit router: http.Router<Text>) {
   router.write("POST /patterns/:id/sizes/:size/decisions", decide)
 }
 
-data NewCorrection is Json { instruction: Name, number: Field, value: Number, note: Note = "" }
+data NewCorrection is Json {
+  instruction: Name,
+  number: Field,
+  value: Number,
+  note: Note = "",
+  revision: Int?,
+}
+
 data Received is Json { id: Text, merged: Number, is_competing: Bool }
 
 fn correct(
@@ -29,6 +37,7 @@ fn correct(
 ) -> Response {
   database.write(request, caller, (state, tx) => {
     one = access.size_to_correct(state, access.writer_for(tx), id, size)
+    if new.revision is some(seen) { edition.check_current(seen, one.revision()) }
     place = Place { instruction: new.instruction, number: new.number }
     printed = printed_at(one, place)
     correction = Correction {
@@ -66,7 +75,14 @@ fn withdraw(
 }
 
 // `settles` has the ids of the corrections that the designer has read and is closing.
-data Decision is Json { instruction: Name, number: Field, value: Number, settles: List<Text> = [] }
+data Decision is Json {
+  instruction: Name,
+  number: Field,
+  value: Number,
+  settles: List<Text> = [],
+  revision: Int?,
+}
+
 data Decided is Json { merged: Number, is_competing: Bool }
 
 fn decide(
@@ -78,6 +94,7 @@ fn decide(
 ) -> Response {
   database.write(request, caller, (state, tx) => {
     one = access.size_to_decide(state, access.writer_for(tx), id, size)
+    if new.revision is some(seen) { edition.check_current(seen, one.revision()) }
     place = Place { instruction: new.instruction, number: new.number }
     printed = printed_at(one, place)
 

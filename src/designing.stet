@@ -6,6 +6,7 @@ import server/private_rows { Private }
 import server/verbs { Verbs }
 import ./access { Viewer }
 import ./drafts
+import ./edition { Edition }
 import ./pattern { Pattern }
 import ./reports { MasterReport }
 import ./state { State, database }
@@ -24,7 +25,7 @@ fn create(caller: SignedIn<Text>, request: Request, draft: Pattern) -> Response 
   drafts.check_shape(draft)
   database.write(request, caller, (state, tx) => {
     id = tx.new_id()
-    state.patterns.insert(id, Private(tx.user_id, draft))
+    state.patterns.insert(id, Private(tx.user_id, Edition.first(draft)))
     Created(Listing { id, title: draft.title }).respond()
   })
 }
@@ -36,7 +37,10 @@ fn list(caller: SignedIn<Text>, request: Request) -> Listings {
     viewer = access.viewer_for(caller)
     ids = state.patterns.all_with_key(it => it.designer, viewer.id).keys()
     Listings {
-      patterns: ids.map(id => Listing { id, title: access.designed(state, viewer, id).title }),
+      patterns: ids.map(id => Listing {
+        id,
+        title: access.designed(state, viewer, id).pattern.title,
+      }),
     }
   })
 }
@@ -47,8 +51,9 @@ fn show(caller: SignedIn<Text>, request: Request, id: Str) -> MasterReport {
 }
 
 pub fn report(state: State, viewer: Viewer, id: Str, members: Members) -> MasterReport {
-  draft = access.designed(state, viewer, id)
-  reports.master_report(id, draft, access.reviews(state, viewer, id), members)
+  edition = access.designed(state, viewer, id)
+  reviews = access.reviews(state, viewer, id)
+  reports.master_report(id, edition.revision, edition.pattern, reviews, members)
 }
 
 fn delete(caller: SignedIn<Text>, request: Request, id: Str) -> Response {

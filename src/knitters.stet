@@ -21,8 +21,8 @@ pub data Knitters is Json { knitters: List<Knitter> }
 // A knitter who already has a size is moved to this one.
 fn assign(caller: SignedIn<Text>, request: Request, id: Str, new: NewKnitter) -> Response {
   database.write(request, caller, (state, tx) => {
-    draft = access.designed(state, access.writer_for(tx), id)
-    size = error.check_field("size", draft.sizes.find(new.size), "isn't one of this pattern's")
+    edition = access.designed(state, access.writer_for(tx), id)
+    size = error.check_field("size", edition.size_key(new.size), "isn't one of this pattern's")
     member = error.check_field("name", tx.members.by_name(new.name), "isn't a member's")
     state.knitters.put((id, member.id), Assignment { size })
     http.json_of(200, Knitter { member: member.id, name: member.name, size: new.size })
@@ -35,11 +35,12 @@ fn list(caller: SignedIn<Text>, request: Request, id: Str) -> Knitters {
 }
 
 pub fn listing(state: State, viewer: Viewer, id: Str, members: Members) -> Knitters {
-  draft = access.designed(state, viewer, id)
+  edition = access.designed(state, viewer, id)
   knitters = state.knitters.all().under(id).to_list().filter_map((((_, member), assigned)) => {
     // Someone who has just deleted their account is still in the table for a moment.
     name = (try members.get(member)).name
-    Knitter { member, name, size: draft.sizes[assigned.size] }
+    size = edition.size_name(assigned.size) else panic("a size lasts while it has a knitter")
+    Knitter { member, name, size }
   })
 
   Knitters { knitters }

@@ -566,6 +566,29 @@ test "the master lists what's folded in, in the order of the sizes" with scenari
   })
 }
 
+fn at_revision(revision: Int, body: Str) -> Text { "\{\"revision\":{revision},{body[1..]}" }
+
+test "a new pattern is revision 1, and a correction or a decision may say so" with scenarios {
+  with_server(() => {
+    TestKnit { ann, bo, path, .. } = test_knit()
+    master = ann.get(path)
+    expect master.int_at("revision") == 1 and bo.get("{path}/sizes/M").int_at("revision") == 1
+
+    (sender, route, success) = each((bo, "corrections", 201), (ann, "decisions", 200))
+    for other in [-1, 0, 2] {
+      for instruction in ["side", "collar"] {
+        body = at_revision(other, change(instruction, "rows", 80))
+        expect sender.post("{path}/sizes/M/{route}", body).status() == 409
+        expect bo.post("{path}/sizes/L/{route}", body).status() == 404
+      }
+    }
+
+    expect ann.get(path).body == master.body
+    body = at_revision(1, change("side", "rows", 80))
+    expect sender.post("{path}/sizes/M/{route}", body).status() == success
+  })
+}
+
 test "an old session needs the password to delete the account" with scenarios {
   with_server(() => {
     ann = sign_up("ann")

@@ -6,14 +6,15 @@ import server/members { Members }
 import server/private_rows { Private }
 import ./access { Viewer }
 import ./designing
+import ./edition { Edition, SizeKey }
 import ./knitters
-import ./pattern { Name, Pattern }
+import ./pattern { Name }
 import ./review { Review }
 import ./sizes
 import ./state { State }
 
 // What has been said about one size, or what a designer wrote.
-pub type Secret = review(id: Text, size: Size, Review) | pattern(id: Text, Pattern)
+pub type Secret = review(id: Text, size: SizeKey, Review) | pattern(id: Text, Edition)
 
 // Stores the secret, unless the viewer may see it. This doesn't call access.stet or `is_knitter`,
 // or a slip there would change the rule along with the code.
@@ -24,10 +25,10 @@ fn put_if_hidden(edit state: State, viewer: Viewer, secret: Secret) {
       if designer == viewer.id or state.knitters.get((id, viewer.id))?.size == size { return }
       state.reviews.put((id, size), Private(designer, review))
     }
-    :pattern(id, draft) => {
+    :pattern(id, edition) => {
       designer = state.patterns.get(id)?.owner else return
       if designer == viewer.id or state.knitters.has((id, viewer.id)) { return }
-      state.patterns.put(id, Private(designer, draft))
+      state.patterns.put(id, Private(designer, edition))
     }
   }
 }

@@ -13,6 +13,7 @@ import ./sheet { Sheet, Verdict }
 
 pub data MasterReport is Json {
   id: Text,
+  revision: Int,
   pattern: Pattern,
   sizes: List<Outcome>,
   stitch_counts: List<GradedCount>,
@@ -40,7 +41,13 @@ pub data Discussion {
 // `knitter` is their name, which is left out once they've deleted their account.
 pub data Signed { id: Text, knitter: Text?, value: Number, note: Text }
 
-pub fn master_report(id: Str, draft: Pattern, reviews: [Review], members: Members) -> MasterReport {
+pub fn master_report(
+  id: Str,
+  revision: Int,
+  draft: Pattern,
+  reviews: [Review],
+  members: Members,
+) -> MasterReport {
   claim master.is_combined(draft, reviews, result.pattern)
 
   // Each size's verdict was worked out from the very numbers that this pattern shows for it.
@@ -89,7 +96,7 @@ pub fn master_report(id: Str, draft: Pattern, reviews: [Review], members: Member
     )
   }
 
-  MasterReport { id, pattern: combined, sizes, stitch_counts, competing, folded_in }
+  MasterReport { id, revision, pattern: combined, sizes, stitch_counts, competing, folded_in }
 }
 
 spec fn tells(shown: Outcome, size: Str, worked: Sheet) -> Bool {
@@ -101,6 +108,7 @@ spec fn tells(shown: Outcome, size: Str, worked: Sheet) -> Bool {
 
 pub data SizeReport is Json {
   title: Text,
+  revision: Int,
   outcome: format.Flat<Outcome>,
   gauge: Gauge,
   pieces: List<Piece<Number>>,
@@ -123,6 +131,7 @@ pub fn size_report(one: OneSize, members: Members) -> SizeReport {
   (worked, printed) = (one.work_out(), one.printed())
   SizeReport {
     title: one.title(),
+    revision: one.revision(),
     outcome: format.Flat(outcome(one.name(), worked)),
     gauge: one.gauge(),
     pieces: worked.pieces,

@@ -2,7 +2,7 @@
 import server/private_rows { Private }
 import server/saved_state { Tx }
 import server/store
-import ./pattern { Pattern }
+import ./edition { Edition, SizeKey }
 import ./review { Review }
 import ./rights { Writer }
 
@@ -12,12 +12,11 @@ const max_assignments_removed = 1_000
 
 pub data PatternIndexes { designer: store.Index<Text> }
 
-pub PatternIndexes is store.Indexes<Text, Private<Pattern>> {
-  fn add_keys(edit self, _id: Text, row: Private<Pattern>) { @designer.add(row.owner) }
+pub PatternIndexes is store.Indexes<Text, Private<Edition>> {
+  fn add_keys(edit self, _id: Text, row: Private<Edition>) { @designer.add(row.owner) }
 }
 
-// `size` is a position in the pattern's sizes.
-pub data Assignment { size: Size }
+pub data Assignment { size: SizeKey }
 
 pub data KnitterIndexes { member: store.Index<Text> }
 
@@ -27,14 +26,14 @@ pub KnitterIndexes is store.Indexes<(Text, Text), Assignment> {
 
 // A `Private` row is owned by its pattern's designer, and can only be opened in access.stet.
 pub type State {
-  // Each pattern as its designer wrote it, by id.
-  pub patterns: store.Table<Text, Private<Pattern>, store.InMemory, PatternIndexes> = store.Table(),
+  // Each pattern as its designer last wrote it, by id.
+  pub patterns: store.Table<Text, Private<Edition>, store.InMemory, PatternIndexes> = store.Table(),
 
   // The size that each test knitter has, by pattern and member.
   pub knitters: store.Table<(Text, Text), Assignment, store.InMemory, KnitterIndexes> =
     store.Table(),
 
-  // The corrections and decisions for each size, by pattern and size.
+  // The corrections and decisions for each size, by pattern and size key.
   // A size that has had none has no row.
   pub reviews: store.Table<(Text, Int), Private<Review>> = store.Table(),
 }

@@ -1,6 +1,6 @@
 // These tests break each rule in `State.rules` on purpose. The routes never do, so nothing else
 // would notice if a rule were weakened or removed.
-import ./pattern { Number, Place }
+import ./pattern { Number, Pattern, Place }
 import ./review { Correction, Note }
 import ./samples { pullover }
 
@@ -26,7 +26,7 @@ fn anns_pattern() -> State {
 }
 
 fn put_pattern(edit state: State, designer: Str, id: Str, title: pattern.Title = "Vest") {
-  state.patterns.put(id, Private(designer, Pattern { ..pullover(), title }))
+  state.patterns.put(id, Private(designer, Edition.first(Pattern { ..pullover(), title })))
 }
 
 fn assign(edit state: State, member: Str, size: Size, id: Str = "p") {

@@ -1,7 +1,9 @@
 #!/usr/bin/env python3
-"""Opens data that was stored before a seam could have shaped parts.
+"""Opens data that was stored before a seam could have shaped parts, and before revisions.
 
 old_data.tar.gz is the data folder that commit 34e3b31 left after Ann stored the set-in sleeve.
+old_test_knit.tar.gz is the one that commit 5c2afda left during a test knit of example.json: Bo had
+corrected M, Cy had corrected L, and Ann had decided a number of S.
 """
 import json
 import os
@@ -9,9 +11,6 @@ import pathlib
 import subprocess
 import tarfile
 import urllib.request
-
-with tarfile.open(pathlib.Path(__file__).with_suffix(".tar.gz")) as archive:
-    archive.extractall()
 
 
 def call(token, path, body=None):
@@ -22,8 +21,12 @@ def call(token, path, body=None):
     return json.load(urllib.request.urlopen(request, timeout=60))
 
 
+def log_in(name):
+    return call(None, "/login", {"name": name, "password": "a long password"})["token"]
+
+
 def check_set_in():
-    ann = call(None, "/login", {"name": "ann", "password": "a long password"})["token"]
+    ann = log_in("ann")
     [listed] = call(ann, "/patterns")["patterns"]
     report = call(ann, f"/patterns/{listed['id']}")
     assert report["pattern"]["seams"] == [{
@@ -37,12 +40,36 @@ def check_set_in():
     assert shown == [("failing", 361.4, 400.0), ("sound", 404.3, 400.0)], shown
 
 
+def check_test_knit():
+    ann = log_in("ann")
+    [listed] = call(ann, "/patterns")["patterns"]
+    path = f"/patterns/{listed['id']}"
+    report = call(ann, path)
+    assert report["revision"] == 1
+    folded_in = [(each["size"], each["instruction"], each["merged"]) for each in report["folded_in"]]
+    assert folded_in == [("S", "cuff", 16), ("M", "body-start", 102), ("L", "side", 96)], folded_in
+    for name, size in [("bo", "M"), ("cy", "L")]:
+        knitter = log_in(name)
+        assert [each["size"] for each in call(knitter, "/assignments")["assignments"]] == [size]
+        view = call(knitter, f"{path}/sizes/{size}")
+        assert view["folded_in"][0]["corrections"][0]["knitter"] == name
+
+
+def run(folder, checks):
+    """Unpacks that data folder, and starts the server on it for each check."""
+    with tarfile.open(pathlib.Path(__file__).with_name(f"{folder}.tar.gz")) as archive:
+        archive.extractall(folder)
+    for check in checks:
+        env = {**os.environ, "DATA": f"{folder}/data"}
+        server = subprocess.Popen([os.environ["PROGRAM"]], stdout=subprocess.PIPE, env=env)
+        try:
+            assert server.stdout.readline(), "the server didn't start"
+            check()
+        finally:
+            server.kill()
+            server.wait()
+
+
 # The second start reads what the first has upgraded.
-for _ in range(2):
-    server = subprocess.Popen([os.environ["PROGRAM"]], stdout=subprocess.PIPE, env={**os.environ, "DATA": "data"})
-    try:
-        assert server.stdout.readline(), "the server didn't start"
-        check_set_in()
-    finally:
-        server.kill()
-        server.wait()
+run("old_data", [check_set_in, check_set_in])
+run("old_test_knit", [check_test_knit, check_test_knit])

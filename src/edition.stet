@@ -1,0 +1,50 @@
+// The current revision of a pattern, as it's stored.
+import error
+import server/store
+import ./pattern { Pattern }
+
+// What a size's knitters and its review are stored under. Unlike its position, this stays the same
+// from one revision to the next.
+pub type SizeKey = Size
+
+// `size_keys` has a key for each of the pattern's sizes, in their order.
+pub type Edition {
+  pub readonly revision: Int,
+  pub readonly pattern: Pattern,
+  pub readonly size_keys: List<SizeKey>,
+}
+  claim @size_keys.size == @pattern.sizes.size
+
+  // Two sizes with one key would share their knitters and corrections.
+  // allow(slow-guard): a pattern has at most 20 sizes.
+  claim every at in 0..@size_keys.size {
+    every earlier in 0..at { @size_keys[earlier] != @size_keys[at] }
+  }
+
+pub Edition is store.Row {
+  version = 2
+
+  // Before there were revisions, the row was the pattern alone, and a size's key was its position.
+  fn upgrade(take old: Pattern) -> Edition { Edition.first(old) }
+}
+
+pub fn Edition.first(take pattern: Pattern) -> Edition {
+  claim result.revision == 1 and result.pattern == old pattern
+  claim every at, key in result.size_keys { key == at }
+
+  size_keys = List.filled_by(pattern.sizes.size, at => SizeKey(at))
+  Edition { revision: 1, pattern, size_keys }
+}
+
+pub fn Edition.size_key(self, name: Str) -> SizeKey? { @size_keys[try @pattern.sizes.find(name)] }
+
+pub fn Edition.size_name(self, key: SizeKey) -> Str? { @pattern.sizes[try @size_keys.find(key)] }
+
+// Fails with 409 unless the revision that a client last saw is the current one.
+pub fn check_current(seen: Int, current: Int) {
+  claim succeeds == (seen == current)
+
+  if seen != current {
+    fail error.with_field(error.conflict("isn't the current one, which is {current}"), "revision")
+  }
+}
