@@ -115,7 +115,7 @@ fn printed_at(one: OneSize, place: Place) -> Number {
 }
 
 fn check_quotas(review: Review, knitter: Str) {
-  all = review.opinions.values().flat_map(opinions => opinions.corrections)
+  all = review.all_said().flat_map(opinions => opinions.corrections)
   if all.count(correction => correction.knitter == knitter) > max_for_knitter {
     fail error.conflict("You have too many corrections to this size.")
   }

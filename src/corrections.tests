@@ -17,3 +17,18 @@ test "a knitter has at most 250 corrections to a size, and a size has at most 1,
   expect check_quotas(review_by([("bo", 251)]), "bo") fails error.Error { status: 409, .. }
   expect check_quotas(review_by(full + [("flo", 1)]), "flo") fails error.Error { status: 409, .. }
 }
+
+test "corrections that are set aside count toward both limits" {
+  var review = review_by([("bo", 250), ("cy", 250), ("di", 250), ("ed", 249)])
+  review.revise(2, Map.of(review.opinions.keys(), place => (place, Number(1))), Map())
+  expect review.opinions.is_empty()
+
+  (knitter, room) = each(("bo", 0), ("flo", 1))
+  for i in 0..=room {
+    check_quotas(review, knitter)
+    correction = Correction { id: "new{i}", knitter, value: 1, note: "" }
+    review.correct(Place { instruction: "{i}", number: :rows }, correction)
+  }
+
+  expect check_quotas(review, knitter) fails error.Error { status: 409, .. }
+}

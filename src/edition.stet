@@ -1,7 +1,7 @@
 // The current revision of a pattern, as it's stored.
 import error
 import server/store
-import ./pattern { Pattern }
+import ./pattern { Name, Pattern }
 
 // What a size's knitters and its review are stored under. Unlike its position, this stays the same
 // from one revision to the next.
@@ -36,7 +36,7 @@ pub fn Edition.first(take pattern: Pattern) -> Edition {
   Edition { revision: 1, pattern, size_keys }
 }
 
-pub fn Edition.size_key(self, name: Str) -> SizeKey? { @size_keys[try @pattern.sizes.find(name)] }
+pub fn Edition.size_key(self, name: Name) -> SizeKey? { @size_keys[try @pattern.sizes.find(name)] }
 
 pub fn Edition.size_name(self, key: SizeKey) -> Str? { @pattern.sizes[try @size_keys.find(key)] }
 

@@ -10,6 +10,8 @@ pub data Correction { id: Text, knitter: Text, value: Number, note: Note }
 // All that has been said about one number. `decision` is the designer's.
 pub data Opinions { decision: Number? = none, corrections: List<Correction> = [] }
 
+pub fn Opinions.is_empty(self) -> Bool { @decision is none and @corrections.is_empty() }
+
 // The number that goes into the master.
 pub fn Opinions.merged(self, printed: Number) -> Number {
   claim if not @compete() {
@@ -35,7 +37,26 @@ pub fn Opinions.compete(self) -> Bool {
   @corrections.any(correction => correction.value != agreed)
 }
 
-pub type Review { pub readonly opinions: Map<Place, Opinions> = Map() }
+// Returns false unless this knitter has a correction with that id.
+fn Opinions.withdraw(edit self, knitter: Str, id: Str) -> Bool {
+  at = @corrections.find_where(each => each.knitter == knitter and each.id == id) else return false
+  _ = @corrections.remove(at)
+  true
+}
+
+// A number that this revision stopped printing. A later one may print it, and drop it again.
+pub data Dropped { revision: Int, place: Place }
+
+// What had been said about a dropped number, and the value that was last printed for it.
+pub data SetAside { printed: Number, opinions: Opinions }
+
+pub type Review {
+  pub readonly opinions: Map<Place, Opinions> = Map(),
+
+  // Oldest revision first, and then as the pattern had them.
+  pub readonly set_aside: Map<Dropped, SetAside> = Map(),
+}
+
 pub Review is store.Row
 
 pub fn Review.new() -> Review { Review {} }
@@ -48,6 +69,20 @@ pub fn Review.about(self, place: Place) -> Opinions {
   }
 
   @opinions.get(place) else Opinions {}
+}
+
+pub fn Review.aside(self, dropped: Dropped) -> Opinions {
+  claim match @set_aside.get(dropped) {
+    some(entry) => result == entry.opinions
+    none => result.decision is none and result.corrections.is_empty()
+  }
+
+  @set_aside.get(dropped)?.opinions else Opinions {}
+}
+
+// All that has been said about this size, including what's set aside.
+pub fn Review.all_said(self) -> List<Opinions> {
+  @opinions.values() + @set_aside.map((_, entry) => entry.opinions)
 }
 
 pub fn Review.number(self, place: Place, printed: Number) -> Number {
@@ -74,6 +109,7 @@ pub fn Review.correct(edit self, place: Place, correction: Correction) {
   }
 
   claim every other: Place { other == place or @about(other) == (old self).about(other) }
+  claim identical(@set_aside, old @set_aside)
 
   edit opinions = @opinions.get_or_insert(place, Opinions {})
   opinions.corrections.retain(earlier => earlier.knitter != correction.knitter)
@@ -94,28 +130,52 @@ pub fn Review.withdraw(edit self, knitter: Str, id: Str) -> Bool {
     every now in @about(place).corrections { (old self).about(place).corrections.has(now) }
   }
 
-  // A knitter can always withdraw their own.
-  claim result == any place: Place {
-    any earlier in (old self).about(place).corrections {
-      earlier.knitter == knitter and earlier.id == id
+  // The same goes for what's set aside.
+  claim every dropped: Dropped {
+    every earlier in (old self).aside(dropped).corrections {
+      (earlier.knitter == knitter and earlier.id == id) or @aside(dropped).corrections.has(earlier)
     }
   }
 
+  claim every dropped: Dropped {
+    @aside(dropped).decision == (old self).aside(dropped).decision
+  }
+
+  claim every dropped, now in @set_aside {
+    (old @set_aside).get(dropped) is some(was)
+      and now.printed == was.printed
+      and every kept in now.opinions.corrections { was.opinions.corrections.has(kept) }
+  }
+
+  // A knitter can always withdraw their own.
+  claim result
+    == ((any place: Place { is_in((old self).about(place), knitter, id) })
+      or any dropped: Dropped { is_in((old self).aside(dropped), knitter, id) })
+
   claim if result {
-    any place: Place {
+    (any place: Place {
       @about(place).corrections.size == (old self).about(place).corrections.size - 1
-    }
+    })
+      or any dropped: Dropped {
+        @aside(dropped).corrections.size == (old self).aside(dropped).corrections.size - 1
+      }
   }
 
   for place in @opinions.keys() {
-    edit opinions = @opinions[place]
-    at = opinions.corrections.find_where(each => each.knitter == knitter and each.id == id)
-      else continue
-    _ = opinions.corrections.remove(at)
+    if @opinions[place].withdraw(knitter, id) { return true }
+  }
+
+  for dropped in @set_aside.keys() {
+    if not @set_aside[dropped].opinions.withdraw(knitter, id) { continue }
+    @set_aside.retain((_, entry) => not entry.opinions.is_empty())
     return true
   }
 
   false
+}
+
+spec fn is_in(opinions: Opinions, knitter: Str, id: Str) -> Bool {
+  any correction in opinions.corrections { correction.knitter == knitter and correction.id == id }
 }
 
 // The designer fixes a number. Only the corrections that they name are closed, so one that arrived
@@ -128,8 +188,30 @@ pub fn Review.decide(edit self, place: Place, value: Number, settles: [Text]) {
 
   claim every now in @about(place).corrections { (old self).about(place).corrections.has(now) }
   claim every other: Place { other == place or @about(other) == (old self).about(other) }
+  claim identical(@set_aside, old @set_aside)
 
   edit opinions = @opinions.get_or_insert(place, Opinions {})
   opinions.decision = value
   opinions.corrections.retain(earlier => not settles.has(earlier.id))
+}
+
+// Carries this review over to a new revision. `was` has the numbers that the last one printed, in
+// its order, and `now` has the new values of those that are still there.
+pub fn Review.revise(edit self, revision: Int, was: Map<Place, Number>, now: Map<Place, Number>) {
+  require @set_aside.all((dropped, _) => dropped.revision < revision)
+
+  for place, printed in was {
+    edit opinions = @opinions.get(place) else continue
+    if opinions.is_empty() { continue }
+    match now.get(place) {
+      some(value) => if value != printed { opinions.decision = value }
+      none => {
+        entry = SetAside { printed, opinions: replace(edit opinions, Opinions {}) }
+        @set_aside[Dropped { revision, place }] = entry
+      }
+    }
+  }
+
+  // Or else each id that was ever corrected would stay in the row.
+  @opinions.retain((_, opinions) => not opinions.is_empty())
 }

@@ -54,3 +54,60 @@ test "a decision stands when a knitter corrects its number, or withdraws" {
   expect review.withdraw("bo", "bo-16")
   expect review.outcome() == (20, false)
 }
+
+// Revises a pattern whose only number is the hem's 14 rows.
+fn Review.reprint(edit self, revision: Int, rows: Number?) {
+  var now = Map<Place, Number>()
+  if rows is some(value) { now[hem] = value }
+  @revise(revision, Map.of_pairs([(hem, Number(14))]), now)
+}
+
+test "printing the same value leaves all as it was" {
+  var review = Review {}
+  review.says("bo", 16)
+  if each(true, false) { review.decide(hem, 20, []) }
+  before = copy review
+  review.reprint(2, 14)
+  expect review == before
+}
+
+test "printing another value decides it, and closes no correction" {
+  var review = Review {}
+  review.says("bo", 16)
+  if each(true, false) { review.decide(hem, 20, []) }
+  (value, is_disputed) = each((Number(16), false), (Number(18), true))
+  review.reprint(2, value)
+  expect review.about(hem).decision == value and review.about(hem).corrections.size == 1
+  expect review.outcome() == (value, is_disputed)
+}
+
+test "a number whose only correction was withdrawn is neither decided nor set aside" {
+  var review = Review {}
+  review.says("bo", 16)
+  expect review.withdraw("bo", "bo-16")
+  review.reprint(2, each(some(18), none))
+  expect review == Review {}
+}
+
+test "what's set aside counts for nothing, and only a withdrawal changes it" {
+  var review = Review {}
+  review.says("bo", 16)
+  review.says("cy", 18)
+  said = copy review.about(hem)
+  review.reprint(2, none)
+  expect review.outcome() == (14, false)
+
+  review.says("bo", 20)
+  review.decide(hem, 20, ["bo-16", "cy-18"])
+  review.reprint(3, 22)
+  review.reprint(4, none)
+  (first, second) = (Dropped { revision: 2, place: hem }, Dropped { revision: 4, place: hem })
+  expect review.set_aside.keys() == [first, second]
+  expect review.set_aside[first] == SetAside { printed: 14, opinions: said }
+
+  expect not review.withdraw("bo", "cy-18")
+  expect review.withdraw("bo", "bo-16") and review.withdraw("bo", "bo-20")
+  expect review.aside(first).corrections.map(correction => correction.id) == ["cy-18"]
+  expect review.withdraw("cy", "cy-18")
+  expect review.set_aside.keys() == [second] and review.aside(second) == Opinions { decision: 22 }
+}

@@ -1,18 +1,26 @@
 // How one write may change a size's review. `State.rules` asks this of every write, so it calls
 // none of the functions that edit a review.
 import ./pattern { Place }
-import ./review { Opinions, Review }
+import ./review { Dropped, Opinions, Review, SetAside }
 
 // Who is writing, and whether they knit this size or designed its pattern. They may do both.
 pub data Writer { id: Text, knits: Bool, designs: Bool }
 
 pub fn Writer.may_edit(self, was: Review, now: Review) -> Bool {
-  claim result == every place: Place { @may_change(was.about(place), now.about(place)) }
+  claim result
+    == ((every place: Place { @may_change(was.about(place), now.about(place)) })
+      and every dropped: Dropped {
+        @may_change_set_aside(was.set_aside.get(dropped), now.set_aside.get(dropped))
+      })
 
   was.opinions.all((place, earlier) => @may_change(earlier, now.about(place)))
     and now.opinions.all(
       (place, later) => was.opinions.has(place) or @may_change(Opinions {}, later)
     )
+    and was.set_aside.all(
+      (dropped, earlier) => @may_change_set_aside(earlier, now.set_aside.get(dropped))
+    )
+    and now.set_aside.all((dropped, _) => was.set_aside.has(dropped))
 }
 
 fn Writer.may_change(self, was: Opinions, now: Opinions) -> Bool {
@@ -31,4 +39,19 @@ fn Writer.may_change(self, was: Opinions, now: Opinions) -> Bool {
     now.corrections.all(each => (@knits and each.knitter == @id) or was.corrections.has(each))
 
   keeps_decision and loses_none and forges_none
+}
+
+// Only a revision sets anything aside, and all that can happen to it then is that a knitter
+// withdraws their own correction.
+fn Writer.may_change_set_aside(self, was: SetAside?, now: SetAside?) -> Bool {
+  if was == now { return true }
+  SetAside { printed, opinions } = was else return false
+  left = now else SetAside { printed, opinions: Opinions {} }
+
+  left.printed == printed
+    and left.opinions.decision == opinions.decision
+    and left.opinions.corrections.all(each => opinions.corrections.has(each))
+    and opinions.corrections.all(
+      each => (@knits and each.knitter == @id) or left.opinions.corrections.has(each)
+    )
 }

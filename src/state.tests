@@ -76,13 +76,30 @@ test "only its knitters and the designer change a size, and its review lasts" {
   expect not is_allowed(each("ann", "bo"), state => state.reviews.remove(("p", 0)))
 }
 
-// Bo and Cy knit the first size, and have corrected its hem. Ann has decided its side.
-fn may_edit(user_id: Str, make_edit: fn(edit Review), ann_knits: Size = 1) -> Bool {
-  var before = anns_pattern(), review = Review()
-  assign(edit before, "cy", 0)
-  assign(edit before, "ann", ann_knits)
+// Bo and Cy have corrected the hem, and Ann has decided the side.
+fn discussed() -> Review {
+  var review = Review()
   for knitter in ["bo", "cy"] { review.correct(hem, correction(knitter)) }
   review.decide(side, 80, [])
+  review
+}
+
+// The same review, once that revision has dropped all of its numbers.
+fn set_aside(take review: Review, revision: Int = 1, printed: Number = 1) -> Review {
+  review.revise(revision, Map.of(review.opinions.keys(), place => (place, printed)), Map())
+  review
+}
+
+// Bo and Cy knit the first size, whose review starts as `earlier`.
+fn may_edit(
+  user_id: Str,
+  make_edit: fn(edit Review),
+  ann_knits: Size = 1,
+  earlier: Review = discussed(),
+) -> Bool {
+  var before = anns_pattern(), review = copy earlier
+  assign(edit before, "cy", 0)
+  assign(edit before, "ann", ann_knits)
   before.reviews.put(("p", 0), Private("ann", review))
   make_edit(edit review)
   is_allowed_from(before, user_id, state => state.reviews.put(("p", 0), Private("ann", review)))
@@ -120,6 +137,35 @@ test "only the designer decides a number or closes corrections, and a decision s
     review = Review()
     for knitter in ["bo", "cy"] { review.correct(hem, correction(knitter)) }
   })
+}
+
+test "what's set aside changes only when a knitter withdraws their own correction" {
+  (writer, earlier) = (each("ann", "bo"), set_aside(discussed()))
+  for knitter in ["bo", "cy"] {
+    expect may_edit(writer, review => { _ = review.withdraw(knitter, "by-{knitter}") }, 1, earlier)
+      == (writer == knitter)
+  }
+
+  var altered = discussed(), redecided = discussed(), undecided = Review()
+  altered.correct(hem, correction("bo", 2))
+  redecided.decide(side, 82, [])
+  for knitter in ["bo", "cy"] { undecided.correct(hem, correction(knitter)) }
+  for later in [
+    discussed(),
+    set_aside(discussed(), revision: 2),
+    set_aside(discussed(), printed: 2),
+    set_aside(altered),
+    set_aside(redecided),
+    set_aside(undecided),
+  ] {
+    expect not may_edit(writer, review => { review = later }, 1, earlier)
+  }
+}
+
+test "nothing is set aside without a revision" {
+  var own = Review()
+  own.correct(hem, correction("bo"))
+  expect not may_edit(each("ann", "bo"), review => { review = set_aside(review) }, earlier: own)
 }
 
 test "nothing of a deleted pattern is kept" {
