@@ -12,8 +12,10 @@ import ./reports { MasterReport }
 import ./state { State, database }
 
 pub fn add_routes(edit router: http.Router<Text>) {
+  options = http.Options { max_body: drafts.max_bytes }
+
   // allow(mass-assignment): a Pattern has only what its designer writes.
-  router.with(http.Options { max_body: 1 << 20 }, group => group.write("POST /patterns", create))
+  router.with(options, group => group.write("POST /patterns", create))
   router.read("GET /patterns", list)
   router.read("GET /patterns/:id", show)
   router.write("DELETE /patterns/:id", delete)

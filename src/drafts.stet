@@ -3,6 +3,7 @@
 import error { Sentence }
 import ./pattern { Graded, Name, Pattern, Repeat, max_sizes }
 
+pub const max_bytes = 1 << 20
 const max_pieces = 20
 const max_instructions = 500
 const max_group = 50

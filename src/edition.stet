@@ -36,6 +36,20 @@ pub fn Edition.first(take pattern: Pattern) -> Edition {
   Edition { revision: 1, pattern, size_keys }
 }
 
+// A size that's still there keeps its key, and a new one gets a key that no old size has.
+pub fn Edition.next(self, take pattern: Pattern) -> Edition {
+  require every at in 0..pattern.sizes.size {
+    every earlier in 0..at { pattern.sizes[earlier] != pattern.sizes[at] }
+  }
+
+  unused = (@size_keys.max() else 0) + 1
+  size_keys = List.filled_by(pattern.sizes.size, at => {
+    @size_key(pattern.sizes[at]) else SizeKey(unused + at)
+  })
+
+  Edition { revision: @revision + 1, pattern, size_keys }
+}
+
 pub fn Edition.size_key(self, name: Name) -> SizeKey? { @size_keys[try @pattern.sizes.find(name)] }
 
 pub fn Edition.size_name(self, key: SizeKey) -> Str? { @pattern.sizes[try @size_keys.find(key)] }

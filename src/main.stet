@@ -15,6 +15,7 @@ import ./corrections
 import ./designing
 import ./knitters
 import ./privacy
+import ./revising
 import ./sizes
 import ./state { database }
 
@@ -31,6 +32,7 @@ claim never uses private_rows.read_as except [
 fn add_routes(edit router: http.Router<Text>) {
   accounts.add_routes(edit router)
   designing.add_routes(edit router)
+  revising.add_routes(edit router)
   knitters.add_routes(edit router)
   sizes.add_routes(edit router)
   corrections.add_routes(edit router)

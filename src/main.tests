@@ -6,7 +6,7 @@ import server/request_search
 import server/scenarios { Reply, TestClient, anonymous, as_user, day, kill, start, wait }
 import server/two_worlds
 import ./pattern { Field }
-import ./samples { pullover_json, set_in_json, shaped_json, swatch_json }
+import ./samples { edited, pullover_json, set_in_json, shaped_json, swatch_json, waisted_json }
 import ./service_model { Fit, Member, Model, Said, Spot, Value, cuff }
 
 fn with_server(scenario: fn()) { scenarios.run(main, scenario) }
@@ -589,6 +589,70 @@ test "a new pattern is revision 1, and a correction or a decision may say so" wi
   })
 }
 
+fn revise(designer: TestClient, path: Str, revision: Int, draft: Str) -> Reply {
+  designer.put(path, at_revision(revision, "\{\"pattern\":{draft}}"))
+}
+
+fn verdicts(master: Reply) -> List<Text> {
+  List.filled_by(master.int_at("sizes.size"), i => master.text_at("sizes.{i}.verdict"))
+}
+
+// A number of one of the body's instructions in every size, such as "0.stitches".
+fn in_body(master: Reply, at: Str) -> Text { master.json_at("pattern.pieces.0.instructions.{at}") }
+
+test "a revision keeps the knitters and what's folded in, even across a restart" with scenarios {
+  with_server(() => {
+    TestKnit { ann, bo, path, .. } = corrected_knit()
+    first = ann.get(path)
+    reply = revise(ann, path, 1, waisted_json())
+    expect reply.status() == 200 and reply.int_at("revision") == 2
+    expect reply.text_at("id") == first.text_at("id")
+
+    for _ in 0..2 {
+      master = ann.get(path)
+      expect master.int_at("revision") == 2 and bo.get("{path}/sizes/M").int_at("revision") == 2
+      expect in_body(master, "0.stitches") == "[90,102,106]"
+      expect in_body(master, "3.rows") == "[84,84,96]"
+      expect master.json_at("stitch_counts.2") == `{"instruction":"waist","leaves":[88,100,104]}`
+      expect verdicts(master) == ["sound", "sound", "sound"]
+      expect master.json_at("folded_in") == first.json_at("folded_in")
+      expect not master.body.contains(`"decision"`)
+      expect bo.get("/assignments").text_at("assignments.0.title") == "Harbour II"
+      kill()
+      start([])
+    }
+  })
+}
+
+test "a revision that's stale, malformed or someone else's changes nothing" with scenarios {
+  with_server(() => {
+    TestKnit { ann, bo, path, .. } = corrected_knit()
+    _ = revise(ann, path, 1, waisted_json())
+    master = ann.get(path).body
+    for other in [0, 1, 3] {
+      expect revise(ann, path, other, waisted_json()).status() == 409
+    }
+
+    short = edited(waisted_json(), `"rows": [1, 1, 1], "decrease"`, `"rows": [1, 1], "decrease"`)
+    refused = revise(ann, path, 2, short)
+    expect refused.status() == 400 and refused.text_at("field") == "waist.rows"
+    expect ann.put(path, "\{\"pattern\":{waisted_json()}}").status() == 400
+    for other in [bo, sign_up("di")] {
+      for draft in [waisted_json(), short, "7"] {
+        expect revise(other, path, 2, draft).status() == 404
+      }
+    }
+
+    side = change("side", "rows", 80)
+    expect bo.post("{path}/sizes/M/corrections", at_revision(1, side)).status() == 409
+    expect ann.post("{path}/sizes/M/decisions", at_revision(1, side)).status() == 409
+    expect ann.get(path).body == master
+    for body in [at_revision(2, side), side] {
+      expect bo.post("{path}/sizes/M/corrections", body).status() == 201
+    }
+  })
+}
+
 test "an old session needs the password to delete the account" with scenarios {
   with_server(() => {
     ann = sign_up("ann")
@@ -602,6 +666,10 @@ test "an old session needs the password to delete the account" with scenarios {
 fn set_up_customer(name: Str) -> Customer {
   (designer, knitter, spare) = (sign_up(name), sign_up("{name}-m"), sign_up("{name}-spare"))
   path = publish(designer, swatch_json(name))
+
+  // The test repeats any request that has the customer's name in it, which a revision won't allow.
+  expect revise(designer, publish(designer, swatch_json(name)), 1, swatch_json("Swatch")).status()
+    == 200
   expect assign(designer, path, "{name}-m", "M").status() == 200
   expect assign(designer, path, name, "S").status() == 200
   spare_id = assign(designer, path, "{name}-spare", "M").text_at("member")
@@ -621,7 +689,10 @@ fn set_up_customer(name: Str) -> Customer {
   second_session = log_in(name)
   Customer {
     people: [designer, knitter],
-    refused: [(knitter, "POST /patterns/:id/sizes/:size/decisions")],
+    refused: [
+      (knitter, "POST /patterns/:id/sizes/:size/decisions"),
+      (knitter, "PUT /patterns/:id"),
+    ],
     leavers: [
       (spare, designer.new_request("DELETE", "{path}/knitters/{spare_id}", "")),
       (second_session, second_session.new_request("POST", "/logout", "")),
@@ -666,6 +737,8 @@ test "a knitter can't tell what happens to other sizes and patterns" with scenar
       _ = publish(ann, band(1))
       ann.post("{path}/sizes/M/corrections", change("S", "stitches", 2))
     })
+
+    expect revise(bo, path, 1, band(1)).status() == 404
   })
 }
 

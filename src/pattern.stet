@@ -180,3 +180,32 @@ pub fn Pattern.numbers(self) -> List<(Place, Graded)> {
 pub fn Pattern.numbers_in(self, size: Size) -> Map<Place, Number> {
   Map.of(@numbers(), ((place, graded)) => (place, graded[size]))
 }
+
+// The same, for just the instructions that `earlier` had too, with the same `do`.
+pub fn Pattern.numbers_kept_from(self, earlier: Pattern, size: Size) -> Map<Place, Number> {
+  (was, now) = (earlier.kinds(), @kinds())
+  @numbers_in(size).filter((place, _) => was.get(place.instruction) == now.get(place.instruction))
+}
+
+type Kind = cast_on | bind_off | work | repeat
+
+// Each instruction's `do`, by its id. A row in a group counts as `work`.
+fn Pattern.kinds(self) -> Map<Name, Kind> {
+  var kinds = Map<Name, Kind>()
+  for piece in @pieces {
+    for instruction in piece.instructions {
+      kinds[instruction.id()] = match instruction {
+        :cast_on(_) => :cast_on
+        :bind_off(_) => :bind_off
+        :work(_) => :work
+        :repeat(_) => :repeat
+      }
+
+      if instruction is :repeat(repeat) {
+        for row in repeat.group { kinds[row.id] = :work }
+      }
+    }
+  }
+
+  kinds
+}

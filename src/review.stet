@@ -80,6 +80,10 @@ pub fn Review.aside(self, dropped: Dropped) -> Opinions {
   @set_aside.get(dropped)?.opinions else Opinions {}
 }
 
+pub fn Review.is_empty(self) -> Bool {
+  @opinions.all((_, opinions) => opinions.is_empty()) and @set_aside.is_empty()
+}
+
 // All that has been said about this size, including what's set aside.
 pub fn Review.all_said(self) -> List<Opinions> {
   @opinions.values() + @set_aside.map((_, entry) => entry.opinions)

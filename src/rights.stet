@@ -55,3 +55,33 @@ fn Writer.may_change_set_aside(self, was: SetAside?, now: SetAside?) -> Bool {
       each => (@knits and each.knitter == @id) or left.opinions.corrections.has(each)
     )
 }
+
+// A revision may decide a number that has been discussed, or set aside all that was said about it.
+// It may do nothing else.
+pub fn loses_nothing(was: Review, now: Review, revision: Int) -> Bool {
+  claim result
+    == ((every place: Place { is_carried_over(was, now, Dropped { revision, place }) })
+      and (every dropped, entry in was.set_aside { now.set_aside.get(dropped) == entry })
+      and every dropped, _ in now.set_aside {
+        was.set_aside.has(dropped) or dropped.revision == revision
+      })
+
+  was.opinions.all((place, _) => is_carried_over(was, now, Dropped { revision, place }))
+    and now.opinions.all((place, _) => is_carried_over(was, now, Dropped { revision, place }))
+    and was.set_aside.all((dropped, entry) => now.set_aside.get(dropped) == entry)
+    and now.set_aside.all((dropped, _) => {
+      if dropped.revision != revision { return was.set_aside.has(dropped) }
+      is_carried_over(was, now, dropped)
+    })
+}
+
+// What was said about the number is either still on it, or set aside whole as `dropped`.
+fn is_carried_over(was: Review, now: Review, dropped: Dropped) -> Bool {
+  (earlier, later) = (was.about(dropped.place), now.about(dropped.place))
+  if now.set_aside.get(dropped) is some(entry) {
+    return entry.opinions == earlier and later.is_empty()
+  }
+
+  is_decided = later.decision is not none and not earlier.is_empty()
+  later.corrections == earlier.corrections and (is_decided or later.decision == earlier.decision)
+}

@@ -55,3 +55,16 @@ pub fn set_in_json(cap: Str, scoop: Str) -> Text {
 pub fn shaped_json(instruction: Str, shaped: Str) -> Text {
   json.object().put("instruction", instruction).put("shaped", shaped).finish()
 }
+
+// The same JSON, with the one place that has `from` changed.
+pub fn edited(draft: Str, from: Str, to: Str) -> Text {
+  expect draft.count(from) == 1
+  draft.replace(from, to)
+}
+
+// The pullover with a new title, and a decrease after its hem.
+pub fn waisted_json() -> Text {
+  side = `{"do": "work", "id": "side"`
+  waist = `{"do": "work", "id": "waist", "rows": [1, 1, 1], "decrease": [2, 2, 2]},`
+  edited(edited(pullover_json(), "Harbour Pullover", "Harbour II"), side, waist + side)
+}

@@ -9,6 +9,7 @@ import ./rights { Writer }
 const max_patterns = 100
 const max_knitters = 200
 const max_assignments_removed = 1_000
+const max_decisions_set_aside = 1_000
 
 pub data PatternIndexes { designer: store.Index<Text> }
 
@@ -80,6 +81,18 @@ pub fn State.is_knitter(self, id: Str, member: Str, size: Int) -> Bool {
   @knitters.get((id, member))?.size == size
 }
 
+// Only the rules may call these two, since they open a row of any owner. They show it to nobody.
+fn opened<T>(row: Private<T>) -> read T {
+  row.read(private_rows.read_as(row.owner)) else panic("a row opens for its owner")
+}
+
+// The revision that a write has given this pattern, if it has revised it.
+fn new_revision(before: State, after: State, id: Str) -> Int? {
+  was = try before.patterns.read(id, row => opened(row).revision)
+  now = try after.patterns.read(id, row => opened(row).revision)
+  if now == was { none } else { now }
+}
+
 pub State is saved_state.Stored {
   keeps_members = true
 
@@ -89,12 +102,35 @@ pub State is saved_state.Stored {
 
     by_designer = patterns.all_changes(before.patterns, (_, was, now) => match (was, now) {
       (none, some(row)) | (some(row), none) => row.owner == tx.user_id
-      else => was == now
+      (some(earlier), some(later)) =>
+        earlier == later or (earlier.owner == tx.user_id and later.owner == tx.user_id)
+      (none, none) => true
     })
 
     kept_by_designer =
-      tx.keeps_rule("only its designer adds or removes a pattern, and nobody edits it", by_designer)
+      tx.keeps_rule("only its designer adds, revises or removes a pattern", by_designer)
     proved require kept_by_designer
+
+    sizes_last = patterns.all_changes(before.patterns, (id, was, now) => {
+      (earlier, later) = (opened(was else return true), opened(now else return true))
+      if earlier == later { return true }
+      knitters_stay = knitters.all().under(id).to_list().all(((key, assigned)) => {
+        before.knitters.get(key) == assigned
+          and later.size_name(assigned.size) == earlier.size_name(assigned.size)
+      })
+
+      reviews_stay = earlier.size_keys.all(key => {
+        later.size_name(key) == earlier.size_name(key) or not reviews.has((id, key))
+      })
+
+      later.revision - 1 == earlier.revision and knitters_stay and reviews_stay
+    })
+
+    kept_sizes_last = tx.keeps_rule(
+      "a pattern changes only by its next revision, where knitters and reviews keep their size",
+      sizes_last,
+    )
+    proved require kept_sizes_last
 
     assigned_by_designer = knitters.all_changes(before.knitters, ((id, member), _, now) => {
       if now is not none { return after.is_designer(id, tx.user_id) }
@@ -108,7 +144,7 @@ pub State is saved_state.Stored {
     proved require kept_assigned_by_designer
 
     own_size = reviews.all_changes(before.reviews, ((id, size), _, now) => {
-      row = now else return not patterns.has(id)
+      row = now else return not patterns.has(id) or new_revision(before, after, id) is not none
       may_change = before.is_knitter(id, tx.user_id, size) or before.is_designer(id, tx.user_id)
       may_change and after.is_designer(id, row.owner)
     })
@@ -121,11 +157,12 @@ pub State is saved_state.Stored {
 
     // A review is read here only to compare it with itself, so this shows it to nobody.
     rights_kept = reviews.all_changes(before.reviews, ((id, size), was, now) => {
-      row = now else return true
-      reader = private_rows.read_as(row.owner)
-      earlier = match was {
-        some(stored) => stored.read(reader) else return false
-        none => Review()
+      if now is none and not patterns.has(id) { return true }
+      if was is some(first) and now is some(second) and first.owner != second.owner { return false }
+      earlier = if was is some(row) { opened(row) } else { Review() }
+      later = if now is some(row) { opened(row) } else { Review() }
+      if new_revision(before, after, id) is some(revision) {
+        return rights.loses_nothing(earlier, later, revision)
       }
 
       writer = Writer {
@@ -134,7 +171,7 @@ pub State is saved_state.Stored {
         designs: before.is_designer(id, tx.user_id),
       }
 
-      writer.may_edit(earlier, row.read(reader) else return false)
+      writer.may_edit(earlier, later)
     })
 
     kept_rights = tx.keeps_rule("nobody changes what another has said about a number", rights_kept)
@@ -166,6 +203,16 @@ pub State is saved_state.Stored {
         ((id, _), _, _) => knitters.count_under(id) <= max_knitters,
       ),
       message: "This pattern has too many test knitters.",
+    )
+
+    tx.guard_rule(
+      "a size has at most 1,000 decisions set aside",
+      reviews.all_changes(before.reviews, (_, _, now) => {
+        set_aside = opened(now else return true).set_aside
+        set_aside.count((_, entry) => entry.opinions.decision is not none)
+          <= max_decisions_set_aside
+      }),
+      message: "A size would have too many decisions set aside.",
     )
 
     tx.guard_rule(

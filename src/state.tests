@@ -33,7 +33,7 @@ fn assign(edit state: State, member: Str, size: Size, id: Str = "p") {
   state.knitters.put((id, member), Assignment { size })
 }
 
-test "only its designer adds or removes a pattern, and nobody edits it" {
+test "only its designer adds or removes a pattern, and nobody edits it but by a revision" {
   expect is_allowed("ann", state => state.remove_pattern("p"))
   expect not is_allowed("bo", state => state.remove_pattern("p"))
   expect not is_allowed("bo", state => put_pattern(edit state, "ann", "q"))
@@ -166,6 +166,78 @@ test "nothing is set aside without a revision" {
   var own = Review()
   own.correct(hem, correction("bo"))
   expect not may_edit(each("ann", "bo"), review => { review = set_aside(review) }, earlier: own)
+}
+
+// Saves the next revision of Ann's pattern, with these sizes.
+fn revise(edit state: State, sizes: List<pattern.Name> = ["S", "M", "L"], owner: Str = "ann") {
+  was = opened(state.patterns.get("p") else panic("Ann has a pattern"))
+  state.patterns.put("p", Private(owner, was.next(Pattern { ..was.pattern, sizes })))
+}
+
+test "only its designer revises a pattern, by one revision at a time" {
+  expect is_allowed("ann", state => revise(edit state))
+  expect not is_allowed("bo", state => revise(edit state, owner: each("ann", "bo")))
+  expect not is_allowed("ann", state => revise(edit state, owner: "bo"))
+  expect not is_allowed("ann", state => for _ in 0..2 { revise(edit state) })
+}
+
+test "a revision leaves each knitter and each review with their size" {
+  expect is_allowed("ann", state => revise(edit state, ["XL", "S"]))
+  expect not is_allowed("ann", state => {
+    revise(edit state)
+    assign(edit state, each("bo", "cy"), 1)
+  })
+
+  (has_knitter, has_review) = (each(true, false), each(true, false))
+  is_accepted = is_allowed("ann", state => {
+    revise(edit state, ["Small", "M", "L"])
+    if not has_knitter { state.knitters.remove(("p", "bo")) }
+    if not has_review { state.reviews.remove(("p", 0)) }
+  })
+
+  expect is_accepted == not (has_knitter or has_review)
+}
+
+// Whether Ann may make that change to the first size's review as she saves revision 2.
+fn may_revise(earlier: Review, later: Review?) -> Bool {
+  var before = anns_pattern()
+  before.reviews.put(("p", 0), Private("ann", earlier))
+  is_allowed_from(before, "ann", state => {
+    revise(edit state)
+    match later {
+      some(review) => state.reviews.put(("p", 0), Private("ann", review))
+      none => state.reviews.remove(("p", 0))
+    }
+  })
+}
+
+test "a revision decides or sets aside what was said, and loses none of it" {
+  var decided = discussed(), closed = discussed(), altered = discussed(), unasked = discussed()
+  decided.decide(each(hem, side), 5, [])
+  expect may_revise(discussed(), decided) and may_revise(discussed(), set_aside(discussed(), 2))
+
+  closed.decide(hem, 5, ["by-bo"])
+  altered.correct(hem, correction("bo", note: "Lovely"))
+  unasked.decide(Place { ..hem, number: :plus }, 5, [])
+  for wrong in [Review(), closed, altered, unasked] {
+    expect not may_revise(discussed(), wrong) and not may_revise(discussed(), set_aside(wrong, 2))
+  }
+
+  expect not may_revise(discussed(), set_aside(discussed(), 3))
+  expect not may_revise(each(discussed(), set_aside(discussed())), none)
+  for later in [Review(), discussed(), set_aside(discussed(), 2), set_aside(decided)] {
+    expect not may_revise(set_aside(discussed()), later)
+  }
+}
+
+test "a size has at most 1,000 decisions set aside" {
+  count = each(1_000, 1_001)
+  var review = set_aside(discussed())
+  for i in 1..count {
+    review.decide(Place { instruction: "{i}", number: :rows }, 1, [])
+  }
+
+  expect may_revise(review, set_aside(review, 2)) == (count == 1_000)
 }
 
 test "nothing of a deleted pattern is kept" {
