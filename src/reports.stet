@@ -19,6 +19,7 @@ pub data MasterReport is Json {
   stitch_counts: List<GradedCount>,
   competing: List<Discussion>,
   folded_in: List<Discussion>,
+  set_aside: List<PastDiscussion>,
 }
 
 pub data Outcome { size: Text, verdict: Verdict, first_failure: Explained?, edges: List<Join> }
@@ -34,6 +35,17 @@ pub data Discussion {
   number: Field,
   printed: Number,
   merged: Number,
+  decision: Number?,
+  corrections: List<Signed>,
+}
+
+// What had been said about a number when `revision` set it aside.
+pub data PastDiscussion {
+  size: Text,
+  instruction: Text,
+  number: Field,
+  printed: Number,
+  revision: Int,
   decision: Number?,
   corrections: List<Signed>,
 }
@@ -63,6 +75,7 @@ pub fn master_report(
   }
 
   var sizes = List<Outcome>(), competing = List<Discussion>(), folded_in = List<Discussion>()
+  var set_aside = List<PastDiscussion>()
   var stitch_counts = draft.pieces.flat_map(piece => {
     piece.instructions.map(instruction => GradedCount { instruction: instruction.id(), leaves: [] })
   })
@@ -79,6 +92,7 @@ pub fn master_report(
     printed = draft.numbers_in(size)
     competing.append(discussions(name, printed, reviews[size], members, competing: true))
     folded_in.append(discussions(name, printed, reviews[size], members, competing: false))
+    set_aside.append(past_discussions(name, reviews[size], members))
     leaves = Map.of(sheet.all_counts(worked.knitted), count => (count.instruction, count.leaves))
     for edit graded in stitch_counts { graded.leaves.push(leaves.get(graded.instruction)) }
   }
@@ -96,7 +110,16 @@ pub fn master_report(
     )
   }
 
-  MasterReport { id, revision, pattern: combined, sizes, stitch_counts, competing, folded_in }
+  MasterReport {
+    id,
+    revision,
+    pattern: combined,
+    sizes,
+    stitch_counts,
+    competing,
+    folded_in,
+    set_aside,
+  }
 }
 
 spec fn tells(shown: Outcome, size: Str, worked: Sheet) -> Bool {
@@ -117,6 +140,7 @@ pub data SizeReport is Json {
   rows: List<Row>,
   competing: List<Discussion>,
   folded_in: List<Discussion>,
+  set_aside: List<PastDiscussion>,
 }
 
 pub fn size_report(one: OneSize, members: Members) -> SizeReport {
@@ -140,6 +164,7 @@ pub fn size_report(one: OneSize, members: Members) -> SizeReport {
     rows: worked.knitted.flat_map(piece => piece.chart.rows),
     competing: discussions(one.name(), printed, one.review, members, competing: true),
     folded_in: discussions(one.name(), printed, one.review, members, competing: false),
+    set_aside: past_discussions(one.name(), one.review, members),
   }
 }
 
@@ -203,6 +228,18 @@ spec fn quotes(discussion: Discussion, place: Place, opinions: Opinions) -> Bool
       shown = discussion.corrections[at]
       shown.id == made.id and shown.value == made.value and shown.note == made.note
     }
+}
+
+fn past_discussions(size: Str, review: Review, members: Members) -> List<PastDiscussion> {
+  review.set_aside.map((dropped, entry) => PastDiscussion {
+    size,
+    instruction: dropped.place.instruction,
+    number: dropped.place.number,
+    printed: entry.printed,
+    revision: dropped.revision,
+    decision: entry.opinions.decision,
+    corrections: entry.opinions.corrections.map(correction => signed(correction, members)),
+  })
 }
 
 fn signed(correction: Correction, members: Members) -> Signed {

@@ -62,9 +62,14 @@ pub fn edited(draft: Str, from: Str, to: Str) -> Text {
   draft.replace(from, to)
 }
 
+// One of the pullover's instructions, as it's written there.
+pub const side_json: Str = `{"do": "work", "id": "side", "rows": [84, 84, 90]},`
+
 // The pullover with a new title, and a decrease after its hem.
 pub fn waisted_json() -> Text {
-  side = `{"do": "work", "id": "side"`
   waist = `{"do": "work", "id": "waist", "rows": [1, 1, 1], "decrease": [2, 2, 2]},`
-  edited(edited(pullover_json(), "Harbour Pullover", "Harbour II"), side, waist + side)
+  edited(edited(pullover_json(), "Harbour Pullover", "Harbour II"), side_json, waist + side_json)
 }
+
+// The pullover with these instructions in place of `side`.
+pub fn with_side(instructions: Str) -> Text { edited(pullover_json(), side_json, instructions) }
