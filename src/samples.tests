@@ -1,6 +1,6 @@
 // The patterns that the tests share. The pullover is the one in README.md.
 import json
-import ./pattern { Entry, Name, Number, Pattern, Seam }
+import ./pattern { Entry, Graded, Name, Number, Pattern, Seam }
 
 const example: [u8] = embed "../example.json"
 
@@ -73,3 +73,11 @@ pub fn waisted_json() -> Text {
 
 // The pullover with these instructions in place of `side`.
 pub fn with_side(instructions: Str) -> Text { edited(pullover_json(), side_json, instructions) }
+
+// The same pattern with other sizes. Each has a name, and takes its numbers from an old position.
+pub fn resized(draft: Str, sizes: [(Name, Int)]) -> Text {
+  was = json.decode<Pattern>(draft)
+  pieces =
+    was.pieces.map(piece => piece.map((_, graded) => Graded(sizes.map(size => graded[size.1]))))
+  json.encode(Pattern { ..was, sizes: sizes.map(size => size.0), pieces })
+}

@@ -13,11 +13,11 @@ import tarfile
 import urllib.request
 
 
-def call(token, path, body=None):
+def call(token, path, body=None, method=None):
     headers = {"content-type": "application/json"}
     if token:
         headers["authorization"] = f"Bearer {token}"
-    request = urllib.request.Request(os.environ["URL"] + path, body and json.dumps(body).encode(), headers)
+    request = urllib.request.Request(os.environ["URL"] + path, body and json.dumps(body).encode(), headers, method=method)
     return json.load(urllib.request.urlopen(request, timeout=60))
 
 
@@ -40,19 +40,29 @@ def check_set_in():
     assert shown == [("failing", 361.4, 400.0), ("sound", 404.3, 400.0)], shown
 
 
-def check_test_knit():
+def sizes_reversed(part):
+    if isinstance(part, dict):
+        return {key: value[::-1] if key == "sizes" else sizes_reversed(value) for key, value in part.items()}
+    if isinstance(part, list):
+        return part[::-1] if isinstance(part[0], int) else [sizes_reversed(each) for each in part]
+    return part
+
+
+def check_test_knit(revision, order):
+    """Checks that everyone has their size and their corrections, and then reverses the sizes."""
     ann = log_in("ann")
     [listed] = call(ann, "/patterns")["patterns"]
     path = f"/patterns/{listed['id']}"
     report = call(ann, path)
-    assert report["revision"] == 1
+    assert report["revision"] == revision and report["set_aside"] == []
     folded_in = [(each["size"], each["instruction"], each["merged"]) for each in report["folded_in"]]
-    assert folded_in == [("S", "cuff", 16), ("M", "body-start", 102), ("L", "side", 96)], folded_in
+    assert folded_in == [("S", "cuff", 16), ("M", "body-start", 102), ("L", "side", 96)][::order], folded_in
     for name, size in [("bo", "M"), ("cy", "L")]:
         knitter = log_in(name)
         assert [each["size"] for each in call(knitter, "/assignments")["assignments"]] == [size]
         view = call(knitter, f"{path}/sizes/{size}")
         assert view["folded_in"][0]["corrections"][0]["knitter"] == name
+    call(ann, path, {"revision": revision, "pattern": sizes_reversed(report["pattern"])}, "PUT")
 
 
 def run(folder, checks):
@@ -72,4 +82,4 @@ def run(folder, checks):
 
 # The second start reads what the first has upgraded.
 run("old_data", [check_set_in, check_set_in])
-run("old_test_knit", [check_test_knit, check_test_knit])
+run("old_test_knit", [lambda: check_test_knit(1, order=1), lambda: check_test_knit(2, order=-1)])
