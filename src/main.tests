@@ -10,7 +10,7 @@ import ./samples {
   edited, pullover_json, resized, set_in_json, shaped_json, side_json, swatch_json, waisted_json,
   with_side,
 }
-import ./service_model { Fit, Member, Model, Said, Spot, Value, cuff }
+import ./service_model { Cuff, Fit, Member, Model, Said, Spot, Value }
 
 fn with_server(scenario: fn()) { scenarios.run(main, scenario) }
 
@@ -1042,23 +1042,29 @@ type Action =
   | trespass(Member, Fit, Spot)
   | withdraw(Member, nth: u8)
   | decide(Fit, Spot, Value, settles: Value?)
+  | revise(Revision)
   | crash
 
-type Actions = List<Action> where it.size <= 16
+type Revision = reprint(Fit, Spot, Value) | toggle_repeat | toggle_small | reverse_sizes | send_back
+
+type Actions = List<Action> where it.size <= 20
 
 fn act(clients: [TestClient], path: Str, edit model: Model, action: Action) {
   match action {
     :assign(member, size) => {
-      expect assign(clients[0], path, member.name, size.name).status() == 200
-      model.knits[member] = size
+      status = assign(clients[0], path, member.name, size.name).status()
+      expect status == if model.cuff.sizes.has(size) { 200 } else { 400 }
+      if status == 200 { model.knits[member] = size }
     }
     :correct(by, spot, value) => {
       size = model.knits.get(by) else :small
       body = change(spot.instruction, spot.name, value)
       reply = clients[Int(by)].post("{path}/sizes/{size.name}/corrections", body)
-      expect reply.status() == model.status(by, size, model.knits.has(by), 201)
+      success = if model.cuff.printed(size, spot) is none { 400 } else { 201 }
+      expect reply.status() == model.status(by, size, model.knits.has(by), success)
       if reply.status() != 201 { return }
-      model.said.retain(said => (said.by, said.size, said.spot) != (by, size, spot))
+      replaced = model.about(size, spot).filter(said => said.by == by)
+      model.said.retain(said => not replaced.has(said))
       model.said.push(Said { id: reply.text_at("id"), by, size, spot, value })
       expect reply.int_at("merged") == model.number(size, spot)
       expect reply.json_at("is_competing") == "{model.competes(size, spot)}"
@@ -1082,16 +1088,44 @@ fn act(clients: [TestClient], path: Str, edit model: Model, action: Action) {
       ids = model.said.first_items(settles else 0).map(said => said.id)
       body = decision(spot.instruction, spot.name, value, ids)
       reply = clients[0].post("{path}/sizes/{size.name}/decisions", body)
+      success = if model.cuff.printed(size, spot) is none { 400 } else { 200 }
+      expect reply.status() == if model.cuff.sizes.has(size) { success } else { 404 }
+      if reply.status() != 200 { return }
       model.decided[(size, spot)] = value
-      model.said.retain(said => not (ids.has(said.id) and (said.size, said.spot) == (size, spot)))
+      closed = model.about(size, spot).filter(said => ids.has(said.id))
+      model.said.retain(said => not closed.has(said))
       expect reply.int_at("merged") == value
       expect reply.json_at("is_competing") == "{model.competes(size, spot)}"
+    }
+    :revise(revision) => {
+      before = clients[0].get(path)
+      next = revised(model, revision)
+      draft = if revision is :send_back { before.json_at("pattern") } else { next.json() }
+      reply = revise(clients[0], path, model.revision, draft)
+      expect reply.status() == if model.revise(next) { 200 } else { 409 }
+      if revision is :send_back {
+        after = clients[0].get(path)
+        for same in ["pattern", "sizes"] { expect after.json_at(same) == before.json_at(same) }
+      }
     }
     :crash => {
       kill()
       start([])
     }
   }
+}
+
+fn revised(model: Model, revision: Revision) -> Cuff {
+  var next = copy model.cuff
+  match revision {
+    :reprint(size, spot, value) => next.changed[(size, spot)] = value
+    :toggle_repeat => next.has_repeat = not next.has_repeat
+    :toggle_small => next.sizes = if next.sizes.has(:small) { [:medium] } else { [:medium, :small] }
+    :reverse_sizes => next.sizes.reverse()
+    :send_back => next = model.combined()
+  }
+
+  next
 }
 
 // The numbers that are listed under `list`, each in a line with all that was said about it.
@@ -1103,8 +1137,24 @@ fn discussed(reply: Reply, list: Str) -> List<Text> {
       (reply.text_at("{one}.id"), reply.text_at("{one}.knitter"), reply.int_at("{one}.value"))
     })
 
-    "{reply.text_at("{at}.size")} {reply.text_at("{at}.number")} {reply.int_at("{at}.merged")} {said}"
+    (size, number) = (reply.text_at("{at}.size"), reply.text_at("{at}.number"))
+    outcome = reply.int_at(if list == "set_aside" { "{at}.revision" } else { "{at}.merged" })
+    is_decided = reply.json_at(at).contains(`"decision"`)
+    decision = if is_decided { reply.int_at("{at}.decision") } else { none }
+    line(size, number, reply.int_at("{at}.printed"), outcome, decision, said)
   })
+}
+
+// `outcome` is the merged number, or else the revision that set it aside.
+fn line(
+  size: Str,
+  number: Str,
+  printed: Int,
+  outcome: Int,
+  decision: Int?,
+  said: [(Text, Text, Int)],
+) -> Text {
+  "{size} {number} {printed} {outcome} {decision.map(value => "{value}") else "undecided"} {said}"
 }
 
 fn expected(model: Model, size: Fit, competing: Bool) -> List<Text> {
@@ -1112,18 +1162,35 @@ fn expected(model: Model, size: Fit, competing: Bool) -> List<Text> {
     said = model.about(size, spot).map(each => (each.id, "{each.by.name}", each.value))
     is_discussed = not said.is_empty() or model.decided.has((size, spot))
     if not is_discussed or model.competes(size, spot) != competing { return none }
-    "{size.name} {spot.name} {model.number(size, spot)} {said}"
+    printed = model.cuff.printed(size, spot) else panic("it was discussed, and isn't set aside")
+    decision = model.decided.get((size, spot))
+    line(size.name, spot.name, printed, model.number(size, spot), decision, said)
+  })
+}
+
+fn expected_aside(model: Model, size: Fit) -> List<Text> {
+  model.gone.filter(gone => gone.size == size).filter_map(gone => {
+    said = model.about(size, gone.spot, gone.revision)
+      .map(each => (each.id, "{each.by.name}", each.value))
+    if said.is_empty() and gone.decision is none { return none }
+    line(size.name, gone.spot.name, gone.printed, gone.revision, gone.decision, said)
   })
 }
 
 fn expect_agreement(clients: [TestClient], path: Str, model: Model) {
-  master = clients[0].get(path)
-  expect discussed(master, "competing") == Fit.all.flat_map(size => expected(model, size, true))
-  expect discussed(master, "folded_in") == Fit.all.flat_map(size => expected(model, size, false))
-  for at, size in Fit.all {
-    (stitches, multiple) = (model.number(size, :stitches), model.number(size, :multiple))
+  (master, sizes) = (clients[0].get(path), model.cuff.sizes)
+  expect master.int_at("revision") == model.revision
+  expect discussed(master, "competing") == sizes.flat_map(size => expected(model, size, true))
+  expect discussed(master, "folded_in") == sizes.flat_map(size => expected(model, size, false))
+  expect discussed(master, "set_aside") == sizes.flat_map(size => expected_aside(model, size))
+  for at, size in sizes {
+    stitches = model.number(size, :stitches)
     expect master.int_at("pattern.pieces.0.instructions.0.stitches.{at}") == stitches
-    expect master.int_at("pattern.pieces.0.instructions.1.across.multiple.{at}") == multiple
+    if model.cuff.has_repeat {
+      expect master.int_at("pattern.pieces.0.instructions.1.across.multiple.{at}")
+        == model.number(size, :multiple)
+    }
+
     expect master.text_at("sizes.{at}.verdict") == model.verdict(size)
     expect master.json_at("stitch_counts.1.leaves.{at}")
       == if model.verdict(size) == "failing" { "null" } else { "{stitches}" }
@@ -1136,6 +1203,7 @@ fn expect_agreement(clients: [TestClient], path: Str, model: Model) {
       expect seen.int_at("rows.0.leaves") == stitches
       expect discussed(seen, "competing") == expected(model, size, true)
       expect discussed(seen, "folded_in") == expected(model, size, false)
+      expect discussed(seen, "set_aside") == expected_aside(model, size)
     }
   }
 }
@@ -1144,7 +1212,7 @@ test "the server agrees with a plain model of a test knit" (actions: Actions) wi
   set_time_limit(5m)
   with_server(() => {
     clients = Member.all.map(member => sign_up(member.name))
-    path = publish(clients[0], cuff)
+    path = publish(clients[0], Cuff {}.json())
     var model = Model {}
     for action in [Action.assign(:bo, :medium), :assign(:cy, :medium)] + actions {
       act(clients, path, edit model, action)

@@ -1,4 +1,5 @@
 // A plain model of one test knit, written from NOTES.md. main.tests compares the server with it.
+import json
 
 // Ann is the designer, and may knit too.
 pub type Member = ann | bo | cy
@@ -14,25 +15,53 @@ pub table Spot | instruction: Str {
   multiple     | "rib"
 }
 
-pub const cuff: Str = `
-  {"title":"Cuff","sizes":["small","medium"],"gauge":{"stitches":1,"rows":1},
-  "pieces":[{"name":"cuff","instructions":[{"do":"cast_on","id":"on","stitches":[4,6]},
-  {"do":"work","id":"rib","rows":[1,1],"across":{"multiple":[2,2],"plus":[0,0]}}]}]}
-  `
+// What Ann prints. Without `has_repeat`, the rib has no `multiple`.
+pub data Cuff {
+  sizes: List<Fit> = [:small, :medium],
+  has_repeat: Bool = true,
+  changed: Map<(Fit, Spot), Int> = Map(),
+}
+
+pub fn Cuff.printed(self, size: Fit, spot: Spot) -> Int? {
+  if not @sizes.has(size) or (spot == :multiple and not @has_repeat) { return none }
+  @changed.get((size, spot)) else if spot == :stitches { size.stitches } else { 2 }
+}
+
+pub fn Cuff.json(self) -> Text {
+  across = if @has_repeat { `,"across":{"multiple":MULTIPLE,"plus":PLUS}` } else { "" }
+  draft = `{"title":"Cuff","sizes":SIZES,"gauge":{"stitches":1,"rows":1},"pieces":[{"name":"cuff",`
+    + `"instructions":[{"do":"cast_on","id":"on","stitches":STITCHES},`
+    + `{"do":"work","id":"rib","rows":ROWS`
+    + across
+    + `}]}]}`
+  draft
+    .replace("SIZES", json.encode(@sizes.map(size => "{size.name}")))
+    .replace("STITCHES", json.encode(@sizes.filter_map(size => @printed(size, :stitches))))
+    .replace("MULTIPLE", json.encode(@sizes.filter_map(size => @printed(size, :multiple))))
+    .replace("PLUS", json.encode(@sizes.map(_ => 0)))
+    .replace("ROWS", json.encode(@sizes.map(_ => 1)))
+}
 
 // With so few, corrections often agree, and the repeat often fits.
 pub type Value = Int where 2 <= it <= 4
 
-pub data Said { id: Text, by: Member, size: Fit, spot: Spot, value: Int }
+// `aside` is the revision that set it aside.
+pub data Said { id: Text, by: Member, size: Fit, spot: Spot, value: Int, aside: Int? = none }
+
+// A number that a revision stopped printing, whether or not anything had been said about it.
+pub data Gone { revision: Int, size: Fit, spot: Spot, printed: Int, decision: Int? }
 
 pub data Model {
+  revision: Int = 1,
+  cuff: Cuff = Cuff {},
+  gone: List<Gone> = [],
   knits: Map<Member, Fit> = Map(),
   said: List<Said> = [],
   decided: Map<(Fit, Spot), Int> = Map(),
 }
 
 pub fn Model.may_see(self, member: Member, size: Fit) -> Bool {
-  member == :ann or @knits.get(member) == size
+  @cuff.sizes.has(size) and (member == :ann or @knits.get(member) == size)
 }
 
 // The status for a request that only some of those who see a size may make.
@@ -40,8 +69,8 @@ pub fn Model.status(self, member: Member, size: Fit, is_allowed: Bool, success: 
   if is_allowed { success } else if @may_see(member, size) { 403 } else { 404 }
 }
 
-pub fn Model.about(self, size: Fit, spot: Spot) -> List<Said> {
-  @said.filter(said => said.size == size and said.spot == spot)
+pub fn Model.about(self, size: Fit, spot: Spot, aside: Int? = none) -> List<Said> {
+  @said.filter(said => said.size == size and said.spot == spot and said.aside == aside)
 }
 
 fn Model.values(self, size: Fit, spot: Spot) -> Set<Int> {
@@ -54,10 +83,59 @@ pub fn Model.competes(self, size: Fit, spot: Spot) -> Bool { @values(size, spot)
 
 pub fn Model.number(self, size: Fit, spot: Spot) -> Int {
   if @values(size, spot).keys() is [agreed] { return agreed }
-  @decided.get((size, spot)) else if spot == :stitches { size.stitches } else { 2 }
+  @decided.get((size, spot)) else @cuff.printed(size, spot) else panic("it isn't printed")
 }
 
 pub fn Model.verdict(self, size: Fit) -> Text {
-  if @number(size, :stitches) % @number(size, :multiple) != 0 { return "failing" }
+  if @cuff.has_repeat and @number(size, :stitches) % @number(size, :multiple) != 0 {
+    return "failing"
+  }
+
   if Spot.all.any(spot => @competes(size, spot)) { "disputed" } else { "sound" }
+}
+
+fn Model.is_in_use(self, size: Fit) -> Bool {
+  @knits.values().has(size)
+    or @said.any(said => said.size == size)
+    or @decided.any((number, _) => number.0 == size)
+    or @gone.any(gone => gone.size == size and gone.decision is not none)
+}
+
+// Returns false, and changes nothing, if that would leave out a size that's in use.
+pub fn Model.revise(edit self, next: Cuff) -> Bool {
+  if Fit.all.any(size => @is_in_use(size) and not next.sizes.has(size)) { return false }
+  @revision += 1
+  for size in Fit.all {
+    for spot in Spot.all { @reprint(size, spot, next.printed(size, spot)) }
+  }
+
+  @cuff = next
+  true
+}
+
+fn Model.reprint(edit self, size: Fit, spot: Spot, value: Int?) {
+  printed = @cuff.printed(size, spot) else return
+  if value is some(other) {
+    if other != printed and not @values(size, spot).is_empty() { @decided[(size, spot)] = other }
+    return
+  }
+
+  revision = @revision
+  decision = @decided.swap_remove((size, spot))
+  @gone.push(Gone { revision, size, spot, printed, decision })
+  for edit said in @said {
+    if (said.size, said.spot) == (size, spot) and said.aside is none { said.aside = revision }
+  }
+}
+
+// The cuff as the master shows it.
+pub fn Model.combined(self) -> Cuff {
+  var cuff = copy @cuff
+  for size in Fit.all {
+    for spot in Spot.all {
+      if @cuff.printed(size, spot) is not none { cuff.changed[(size, spot)] = @number(size, spot) }
+    }
+  }
+
+  cuff
 }
