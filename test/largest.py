@@ -99,6 +99,40 @@ def verdicts(report):
     return [size["verdict"] for size in report["sizes"]]
 
 
+def check_revisions(designer, path, draft):
+    """Reverses the sizes, and then sets aside all that was said about the first."""
+    call(designer, "PUT", path, {"revision": 1, "pattern": {**draft, "sizes": SIZES[::-1]}})
+    assert verdicts(call(designer, "GET", path)) == ["sound"] * 19 + ["disputed"]
+    renamed = json.loads(json.dumps(draft).replace("xxx", "yyy"))
+    call(designer, "PUT", path, {"revision": 2, "pattern": renamed})
+    report = call(designer, "GET", path)
+    assert verdicts(report) == ["sound"] * 20
+    assert [len(each["corrections"]) for each in report["set_aside"]] == [0] + [4] * 249
+
+
+def of_length(length):
+    """A pattern whose JSON has exactly that many bytes. A quotation mark takes two."""
+    draft = largest(1, 1)
+    missing = length - len(json.dumps(draft, separators=(",", ":")))
+    for piece in draft["pieces"]:
+        for row in piece["instructions"][1]["group"]:
+            quotes = min(missing, 1000)
+            row["text"] = ('"' * quotes).ljust(1000, "k")
+            missing -= quotes
+    assert missing == 0
+    return draft
+
+
+def check_length_limit(designer):
+    """A revision may be exactly as long as a new pattern."""
+    longest, too_long = of_length(1 << 20), of_length((1 << 20) + 1)
+    call(designer, "POST", "/patterns", too_long, 413)
+    path = "/patterns/" + call(designer, "POST", "/patterns", longest, 201)["id"]
+    call(designer, "PUT", path, {"revision": 1, "pattern": too_long}, 413)
+    call(designer, "PUT", path, {"revision": 1, "pattern": longest})
+    call(designer, "DELETE", path, status=204)
+
+
 def delete_largest_account():
     """A designer with 100 patterns of 200 knitters leaves, without holding up other writers."""
     designer = join("zoe")
@@ -120,47 +154,55 @@ def delete_largest_account():
         time.sleep(0.5)
 
 
-server = start()
-try:
-    ann = join("ann")
-    check_steepest(ann)
-    for first_rows, times in [(0, 10_000), (1, 4_998)]:
-        path = "/patterns/" + call(ann, "POST", "/patterns", largest(first_rows, times), 201)["id"]
-        assert verdicts(call(ann, "GET", path)) == ["sound"] * 20
-
-    # Four knitters fill one size with competing corrections.
-    size = f"{path}/sizes/{SIZES[0]}"
-    for value, knitter in enumerate(["bo", "cy", "di", "ed"]):
-        token = join(knitter)
-        call(ann, "POST", f"{path}/knitters", {"name": knitter, "size": SIZES[0]})
-        for i in range(251):
-            correction = {"instruction": name(i // 20, 1 + i % 20), "number": "plus", "value": value, "note": "n" * 500}
-            call(token, "POST", f"{size}/corrections", correction, 201 if i < 250 else 409)
-
-    server.kill()
-    server.wait()
+def main():
     server = start()
-    report = call(ann, "GET", path)
-    assert verdicts(report) == ["disputed"] + ["sound"] * 19
-    assert [len(each["corrections"]) for each in report["competing"]] == [4] * 250
-    assert len(call(token, "GET", size)["rows"]) == 100_000
-    assert len(call(token, "GET", "/assignments")["assignments"]) == 1
+    try:
+        ann = join("ann")
+        check_steepest(ann)
+        check_length_limit(ann)
+        for first_rows, times in [(0, 10_000), (1, 4_998)]:
+            path = "/patterns/" + call(ann, "POST", "/patterns", largest(first_rows, times), 201)["id"]
+            assert verdicts(call(ann, "GET", path)) == ["sound"] * 20
 
-    first = report["competing"][0]
-    settles = [correction["id"] for correction in first["corrections"]]
-    decision = {"instruction": first["instruction"], "number": "plus", "value": 0, "settles": settles}
-    assert not call(ann, "POST", f"{size}/decisions", decision)["is_competing"]
-    call(token, "DELETE", f"{size}/corrections/{report['competing'][1]['corrections'][3]['id']}", status=204)
-    call(ann, "DELETE", path, status=204)
-    assert len(call(ann, "GET", "/patterns")["patterns"]) == 1
+        # Four knitters fill one size with competing corrections.
+        size = f"{path}/sizes/{SIZES[0]}"
+        for value, knitter in enumerate(["bo", "cy", "di", "ed"]):
+            token = join(knitter)
+            call(ann, "POST", f"{path}/knitters", {"name": knitter, "size": SIZES[0]})
+            for i in range(251):
+                correction = {"instruction": name(i // 20, 1 + i % 20), "number": "plus", "value": value, "note": "n" * 500}
+                call(token, "POST", f"{size}/corrections", correction, 201 if i < 250 else 409)
 
-    delete_largest_account()
+        server.kill()
+        server.wait()
+        server = start()
+        report = call(ann, "GET", path)
+        assert verdicts(report) == ["disputed"] + ["sound"] * 19
+        assert [len(each["corrections"]) for each in report["competing"]] == [4] * 250
+        assert len(call(token, "GET", size)["rows"]) == 100_000
+        assert len(call(token, "GET", "/assignments")["assignments"]) == 1
 
-    server.terminate()
-    assert server.wait(10) == 0, "the server didn't stop cleanly"
+        first = report["competing"][0]
+        settles = [correction["id"] for correction in first["corrections"]]
+        decision = {"instruction": first["instruction"], "number": "plus", "value": 0, "settles": settles}
+        assert not call(ann, "POST", f"{size}/decisions", decision)["is_competing"]
+        check_revisions(ann, path, report["pattern"])
+        call(token, "DELETE", f"{size}/corrections/{report['competing'][1]['corrections'][3]['id']}", status=204)
+        call(ann, "DELETE", path, status=204)
+        assert len(call(ann, "GET", "/patterns")["patterns"]) == 1
 
-    # The store logs any change that's large or slow enough to make other writers wait.
-    stalls = [line for line in open("log") if "store: a change" in line]
-    assert not stalls, stalls
-finally:
-    server.kill()
+        delete_largest_account()
+
+        server.terminate()
+        assert server.wait(10) == 0, "the server didn't stop cleanly"
+
+        # The store logs any change that's large or slow enough to make other writers wait.
+        stalls = [line for line in open("log") if "store: a change" in line]
+        assert not stalls, stalls
+    finally:
+        server.kill()
+
+
+# slow/largest_revision.py imports the helpers above.
+if __name__ == "__main__":
+    main()
