@@ -50,6 +50,12 @@ pub fn reviews(state: State, viewer: Viewer, id: Str) -> List<Review> {
       and every size, review in result { is_stored_review(state, id, keys[size], review) }
   }
 
+  claim if succeeds {
+    every key in designed(state, viewer, id).size_keys {
+      if state.reviews.row((id, key)) is some(stored) { stored.owner == viewer.id }
+    }
+  }
+
   reader = private_rows.read_as(viewer.id)
   designed(state, viewer, id).size_keys.map(key => review_of(state, reader, id, key))
 }
@@ -114,13 +120,13 @@ spec fn may_see(state: State, viewer: Viewer, id: Str, key: Int) -> Bool {
   state.patterns.get(id)?.owner == viewer.id or state.knitters.get((id, viewer.id))?.size == key
 }
 
-spec fn is_stored_pattern(state: State, id: Str, edition: Edition) -> Bool {
+pub spec fn is_stored_pattern(state: State, id: Str, edition: Edition) -> Bool {
   state.patterns.row(id) is some(stored)
     and stored.read(private_rows.read_as(stored.owner)) == edition
 }
 
 // The review is this size's own, and is empty if nothing has been said about it.
-spec fn is_stored_review(state: State, id: Str, key: SizeKey, review: Review) -> Bool {
+pub spec fn is_stored_review(state: State, id: Str, key: SizeKey, review: Review) -> Bool {
   stored = state.reviews.row((id, key)) else return review.opinions.is_empty()
   stored.read(private_rows.read_as(stored.owner)) is some(row) and identical(row, review)
 }

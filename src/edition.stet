@@ -42,6 +42,15 @@ pub fn Edition.next(self, take pattern: Pattern) -> Edition {
     every earlier in 0..at { pattern.sizes[earlier] != pattern.sizes[at] }
   }
 
+  claim result.revision == @revision + 1 and result.pattern == old pattern
+
+  // Knitters and corrections stay with their size, and no size takes over another's.
+  claim every at, key in result.size_keys {
+    name = result.pattern.sizes[at]
+    (if @size_key(name) is some(kept) { key == kept })
+      and (if @size_name(key) is some(earlier) { name == earlier })
+  }
+
   unused = (@size_keys.max() else 0) + 1
   size_keys = List.filled_by(pattern.sizes.size, at => {
     @size_key(pattern.sizes[at]) else SizeKey(unused + at)
@@ -52,7 +61,15 @@ pub fn Edition.next(self, take pattern: Pattern) -> Edition {
 
 pub fn Edition.size_key(self, name: Name) -> SizeKey? { @size_keys[try @pattern.sizes.find(name)] }
 
-pub fn Edition.size_name(self, key: SizeKey) -> Str? { @pattern.sizes[try @size_keys.find(key)] }
+pub fn Edition.size_name(self, key: SizeKey) -> Str? {
+  // The rules and the routes both call this, so only its claims would notice a slip in it.
+  claim (result is none) == not @size_keys.has(key)
+  claim every at, listed in @size_keys {
+    if listed == key { result is some(name) and name == @pattern.sizes[at] }
+  }
+
+  @pattern.sizes[try @size_keys.find(key)]
+}
 
 // Fails with 409 unless the revision that a client last saw is the current one.
 pub fn check_current(seen: Int, current: Int) {

@@ -74,6 +74,9 @@ pub fn master_report(
     shows_rivals(result.competing, name, draft.numbers_in(size), reviews[size])
   }
 
+  // And all that has been set aside.
+  claim every size, name in draft.sizes { shows_set_aside(result.set_aside, name, reviews[size]) }
+
   var sizes = List<Outcome>(), competing = List<Discussion>(), folded_in = List<Discussion>()
   var set_aside = List<PastDiscussion>()
   var stitch_counts = draft.pieces.flat_map(piece => {
@@ -146,6 +149,7 @@ pub data SizeReport is Json {
 pub fn size_report(one: OneSize, members: Members) -> SizeReport {
   claim result.pieces == one.work_out().pieces
   claim tells(result.outcome.value, one.name(), one.work_out())
+  claim shows_set_aside(result.set_aside, one.name(), one.review)
 
   // Each row of a chart starts with what the last one left, so the charts are sent whole and in
   // order, with the counts that the verdict came from.
@@ -223,14 +227,19 @@ spec fn quotes(discussion: Discussion, place: Place, opinions: Opinions) -> Bool
   discussion.instruction == place.instruction
     and discussion.number == place.number
     and discussion.decision == opinions.decision
-    and discussion.corrections.size == opinions.corrections.size
-    and every at, made in opinions.corrections {
-      shown = discussion.corrections[at]
-      shown.id == made.id and shown.value == made.value and shown.note == made.note
-    }
+    and quotes_all(discussion.corrections, opinions.corrections)
+}
+
+spec fn quotes_all(quoted: [Signed], corrections: [Correction]) -> Bool {
+  quoted.size == corrections.size and every at, made in corrections {
+    shown = quoted[at]
+    shown.id == made.id and shown.value == made.value and shown.note == made.note
+  }
 }
 
 fn past_discussions(size: Str, review: Review, members: Members) -> List<PastDiscussion> {
+  claim shows_set_aside(result, size, review)
+
   review.set_aside.map((dropped, entry) => PastDiscussion {
     size,
     instruction: dropped.place.instruction,
@@ -240,6 +249,20 @@ fn past_discussions(size: Str, review: Review, members: Members) -> List<PastDis
     decision: entry.opinions.decision,
     corrections: entry.opinions.corrections.map(correction => signed(correction, members)),
   })
+}
+
+spec fn shows_set_aside(shown: [PastDiscussion], size: Str, review: Review) -> Bool {
+  every dropped, entry in review.set_aside {
+    any past in shown {
+      past.size == size
+        and past.instruction == dropped.place.instruction
+        and past.number == dropped.place.number
+        and past.revision == dropped.revision
+        and past.printed == entry.printed
+        and past.decision == entry.opinions.decision
+        and quotes_all(past.corrections, entry.opinions.corrections)
+    }
+  }
 }
 
 fn signed(correction: Correction, members: Members) -> Signed {

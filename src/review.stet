@@ -39,6 +39,9 @@ pub fn Opinions.compete(self) -> Bool {
 
 // Returns false unless this knitter has a correction with that id.
 fn Opinions.withdraw(edit self, knitter: Str, id: Str) -> Bool {
+  claim result == is_in(old self, knitter, id)
+  claim if not result { identical(self, old self) }
+
   at = @corrections.find_where(each => each.knitter == knitter and each.id == id) else return false
   _ = @corrections.remove(at)
   true
@@ -165,13 +168,22 @@ pub fn Review.withdraw(edit self, knitter: Str, id: Str) -> Bool {
       }
   }
 
-  for place in @opinions.keys() {
+  places = @opinions.keys()
+  for done, place in places {
+    invariant identical(self, old self)
+    invariant every at in 0..done { not is_in((old self).about(places[at]), knitter, id) }
+
     if @opinions[place].withdraw(knitter, id) { return true }
   }
 
-  for dropped in @set_aside.keys() {
+  entries = @set_aside.keys()
+  for done, dropped in entries {
+    invariant identical(self, old self)
+    invariant every at in 0..done { not is_in((old self).aside(entries[at]), knitter, id) }
+
     if not @set_aside[dropped].opinions.withdraw(knitter, id) { continue }
     @set_aside.retain((_, entry) => not entry.opinions.is_empty())
+    prove @aside(dropped).corrections.size == (old self).aside(dropped).corrections.size - 1
     return true
   }
 
@@ -204,7 +216,34 @@ pub fn Review.decide(edit self, place: Place, value: Number, settles: [Text]) {
 pub fn Review.revise(edit self, revision: Int, was: Map<Place, Number>, now: Map<Place, Number>) {
   require @set_aside.all((dropped, _) => dropped.revision < revision)
 
+  claim every place: Place {
+    is_revised(old self, self, Dropped { revision, place }, was.get(place), now.get(place))
+  }
+
+  // What was set aside before stays as it is.
+  claim every dropped: Dropped {
+    dropped.revision == revision or @set_aside.get(dropped) == (old @set_aside).get(dropped)
+  }
+
+  // Printing the number that the master shows doesn't change it, or start or end a dispute.
+  claim every place, printed in was {
+    shown = (old self).number(place, printed)
+    if now.get(place) == shown {
+      @number(place, shown) == shown
+        and @about(place).compete() == (old self).about(place).compete()
+    }
+  }
+
   for place, printed in was {
+    invariant every other: Place {
+      done = if _rest.has(other) { none } else { was.get(other) }
+      is_revised(old self, self, Dropped { revision, place: other }, done, now.get(other))
+    }
+
+    invariant every dropped: Dropped {
+      dropped.revision == revision or @set_aside.get(dropped) == (old @set_aside).get(dropped)
+    }
+
     edit opinions = @opinions.get(place) else continue
     if opinions.is_empty() { continue }
     match now.get(place) {
@@ -218,4 +257,27 @@ pub fn Review.revise(edit self, revision: Int, was: Map<Place, Number>, now: Map
 
   // Or else each id that was ever corrected would stay in the row.
   @opinions.retain((_, opinions) => not opinions.is_empty())
+}
+
+// What a revision does to one number, whose value was `printed` and is now `value`.
+pub spec fn is_revised(
+  before: Review,
+  after: Review,
+  dropped: Dropped,
+  printed: Number?,
+  value: Number?,
+) -> Bool {
+  (earlier, later) = (before.about(dropped.place), after.about(dropped.place))
+  entry = after.set_aside.get(dropped)
+  is_discussed = earlier.decision is not none or earlier.corrections.size > 0
+  if printed is none or not is_discussed or value == printed {
+    later == earlier and entry is none
+  } else if value is not none {
+    later.decision == value and later.corrections == earlier.corrections and entry is none
+  } else {
+    later.decision is none
+      and later.corrections.is_empty()
+      and entry?.opinions == earlier
+      and entry?.printed == printed
+  }
 }

@@ -8,9 +8,10 @@ import server/verbs { Verbs }
 import ./access
 import ./drafts
 import ./edition { Edition }
-import ./pattern { Pattern }
-import ./review { Review }
-import ./state { State, database }
+import ./pattern { Pattern, Place }
+import ./review { Dropped, Review }
+import ./rights
+import ./state { State, database, keeps_sizes, new_revision, review_in }
 
 pub fn add_routes(edit router: http.Router<Text>) {
   // The body has room for the largest pattern, and for what's around it.
@@ -38,22 +39,91 @@ fn revise(
 
   drafts.check_shape(new.pattern)
   database.write(request, caller, (state, tx) => {
-    viewer = access.writer_for(tx)
-    was = access.designed(state, viewer, id)
+    was = access.designed(state, access.writer_for(tx), id)
     edition.check_current(new.revision, was.revision)
     now = was.next(new.pattern)
-    reviews = access.reviews(state, viewer, id)
-
-    keep_knitters(edit state, tx, id, was, now)
-    keep_reviews(edit state, tx, id, was, now, reviews)
-    state.patterns.put(id, Private(tx.user_id, now))
+    save(edit state, tx, id, was, now)
     http.json_of(200, Revised { id, revision: now.revision })
   })
 }
 
+// Stores `now` in place of `was`. The claims are what `State.rules` needs to know about that.
+fn save(edit state: State, tx: Tx, id: Str, was: Edition, now: Edition) {
+  proved require access.is_stored_pattern(state, id, was) and now.revision == was.revision + 1
+  proved require every key in was.size_keys {
+    now.size_keys.has(key) == (now.size_name(key) == was.size_name(key))
+  }
+
+  claim state.patterns.differs_only_at((old state).patterns, id)
+  claim if succeeds { state.patterns.row(id) == Private(tx.user_id, now) }
+  claim every key: (Text, Text) {
+    state.knitters.row(key) == (old state).knitters.row(key)
+      or (state.knitters.row(key) is none and key.0 == id)
+  }
+
+  claim if succeeds { keeps_sizes(old state, state, id, was, now) }
+  claim if succeeds {
+    every key: (Text, Int) {
+      (earlier, later) = ((old state).reviews.row(key), state.reviews.row(key))
+      identical(earlier, later)
+        or (key.0 == id
+          and (earlier?.owner else tx.user_id) == tx.user_id
+          and (later?.owner else tx.user_id) == tx.user_id)
+    }
+  }
+
+  claim if succeeds {
+    every key: (Text, Int) {
+      (earlier, later) = ((old state).reviews.row(key), state.reviews.row(key))
+      identical(earlier, later)
+        or (new_revision(old state, state, key.0) is some(revision)
+          and rights.loses_nothing(review_in(earlier), review_in(later), revision))
+    }
+  }
+
+  reviews = access.reviews(state, access.writer_for(tx), id)
+  spec before = state
+  keep_knitters(edit state, tx, id, was, now)
+  keep_reviews(edit state, tx, id, was, now, reviews)
+  prove every size, key in was.size_keys {
+    identical(review_in(before.reviews.row((id, key))), reviews[size])
+  }
+
+  prove every size, key in was.size_keys {
+    identical(before.reviews.row((id, key)), state.reviews.row((id, key)))
+      or rights.loses_nothing(reviews[size], review_in(state.reviews.row((id, key))), now.revision)
+  }
+
+  state.patterns.put(id, Private(tx.user_id, now))
+}
+
 // Fails with 409 if the revision leaves out a size that has a knitter.
 fn keep_knitters(edit state: State, tx: Tx, id: Str, was: Edition, now: Edition) {
-  for ((_, member), assigned) in state.knitters.all().under(id).to_list() {
+  // Nobody is given a size, and only a deleted account loses theirs.
+  claim every key: (Text, Text) {
+    state.knitters.row(key) == (old state).knitters.row(key)
+      or (state.knitters.row(key) is none and key.0 == id and tx.members.get(key.1) is none)
+  }
+
+  claim if succeeds {
+    every member: Text {
+      if state.knitters.row((id, member)) is some(assigned) {
+        now.size_name(assigned.size) == was.size_name(assigned.size)
+      }
+    }
+  }
+
+  knitters = state.knitters.all().under(id).to_list()
+  for done, ((_, member), assigned) in knitters {
+    invariant every key: (Text, Text) {
+      state.knitters.row(key) == (old state).knitters.row(key)
+        or (state.knitters.row(key) is none and key.0 == id and tx.members.get(key.1) is none)
+    }
+
+    invariant every (key, earlier) in knitters[..done] {
+      state.knitters.row(key) is none or now.size_name(earlier.size) == was.size_name(earlier.size)
+    }
+
     name = was.size_name(assigned.size) else panic("a size lasts while it has a knitter")
     if now.size_name(assigned.size) == name { continue }
     if tx.members.get(member) is not none { fail still_in_use(name) }
@@ -66,7 +136,46 @@ fn keep_knitters(edit state: State, tx: Tx, id: Str, was: Edition, now: Edition)
 // Fails with 409 if the revision leaves out a size about which anything has been said. `reviews`
 // are in the order of the old sizes.
 fn keep_reviews(edit state: State, tx: Tx, id: Str, was: Edition, now: Edition, reviews: [Review]) {
+  proved require reviews.size == was.size_keys.size
+
+  claim every other: (Text, Int) {
+    (other.0 == id and any key in was.size_keys { key == other.1 })
+      or identical(state.reviews.row(other), (old state).reviews.row(other))
+  }
+
+  claim if succeeds {
+    every size, key in was.size_keys {
+      is_kept(
+        (old state).reviews.row((id, key)),
+        state.reviews.row((id, key)),
+        tx.user_id,
+        was,
+        now,
+        size,
+        reviews[size],
+      )
+    }
+  }
+
   for size, key in was.size_keys {
+    invariant every other: (Text, Int) {
+      (other.0 == id and any done in 0..size { was.size_keys[done] == other.1 })
+        or identical(state.reviews.row(other), (old state).reviews.row(other))
+    }
+
+    invariant every done in 0..size {
+      at = (id, was.size_keys[done])
+      is_kept(
+        (old state).reviews.row(at),
+        state.reviews.row(at),
+        tx.user_id,
+        was,
+        now,
+        done,
+        reviews[done],
+      )
+    }
+
     earlier = reviews[size]
     new_size = now.size_keys.find(key) else {
       if not earlier.is_empty() { fail still_in_use(was.pattern.sizes[size]) }
@@ -74,12 +183,48 @@ fn keep_reviews(edit state: State, tx: Tx, id: Str, was: Edition, now: Edition, 
       continue
     }
 
-    if earlier.is_empty() { continue }
-    var later = copy earlier
-    kept = now.pattern.numbers_kept_from(was.pattern, new_size)
-    later.revise(now.revision, was.pattern.numbers_in(size), kept)
+    later = carried_over(earlier, was, size, now, new_size)
     if later != earlier { state.reviews.put((id, key), Private(tx.user_id, later)) }
   }
+}
+
+// The row of the size that was at that position goes only with its size, and only if it was empty.
+// Otherwise it holds the review as `carried_over` leaves it.
+spec fn is_kept(
+  before: Private<Review>?,
+  after: Private<Review>?,
+  designer: Str,
+  was: Edition,
+  now: Edition,
+  size: Size,
+  earlier: Review,
+) -> Bool {
+  if size >= was.size_keys.size { return false }
+  new_size =
+    now.size_keys.find(was.size_keys[size]) else return earlier.is_empty() and after is none
+  carried_over(earlier, was, size, now, new_size) returns _ and {
+    later = carried_over(earlier, was, size, now, new_size)
+    identical(after, if later == earlier { before } else { some(Private(designer, later)) })
+  }
+}
+
+// The review of a size that was at one position, and is now at another.
+fn carried_over(earlier: Review, was: Edition, size: Size, now: Edition, new_size: Size) -> Review {
+  claim rights.loses_nothing(earlier, result, now.revision)
+  claim every place: Place {
+    review.is_revised(
+      earlier,
+      result,
+      Dropped { revision: now.revision, place },
+      was.pattern.numbers_in(size).get(place),
+      now.pattern.numbers_kept_from(was.pattern, new_size).get(place),
+    )
+  }
+
+  var later = copy earlier
+  kept = now.pattern.numbers_kept_from(was.pattern, new_size)
+  later.revise(now.revision, was.pattern.numbers_in(size), kept)
+  later
 }
 
 fn still_in_use(size: Str) -> error.Error {

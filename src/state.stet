@@ -81,16 +81,40 @@ pub fn State.is_knitter(self, id: Str, member: Str, size: Int) -> Bool {
   @knitters.get((id, member))?.size == size
 }
 
-// Only the rules may call these two, since they open a row of any owner. They show it to nobody.
+// These three open a row of any owner, so only the rules and claims may call them. A claim in
+// main.stet sees to that.
 fn opened<T>(row: Private<T>) -> read T {
   row.read(private_rows.read_as(row.owner)) else panic("a row opens for its owner")
 }
 
+pub fn review_in(row: Private<Review>?) -> Review { opened(row else return Review()) }
+
 // The revision that a write has given this pattern, if it has revised it.
-fn new_revision(before: State, after: State, id: Str) -> Int? {
+pub fn new_revision(before: State, after: State, id: Str) -> Int? {
+  claim match (before.patterns.row(id), after.patterns.row(id)) {
+    (some(first), some(second)) => {
+      (earlier, later) = (opened(first).revision, opened(second).revision)
+      result == if earlier == later { none } else { some(later) }
+    }
+    else => result is none
+  }
+
   was = try before.patterns.read(id, row => opened(row).revision)
   now = try after.patterns.read(id, row => opened(row).revision)
   if now == was { none } else { now }
+}
+
+// After a revision, each knitter and each review that's left has the size that it had before.
+pub fn keeps_sizes(before: State, after: State, id: Str, was: Edition, now: Edition) -> Bool {
+  knitters_stay = after.knitters.all().under(id).to_list().all(((key, assigned)) => {
+    before.knitters.get(key) == assigned
+      and now.size_name(assigned.size) == was.size_name(assigned.size)
+  })
+
+  knitters_stay
+    and was.size_keys.all(
+      key => now.size_name(key) == was.size_name(key) or not after.reviews.has((id, key))
+    )
 }
 
 pub State is saved_state.Stored {
@@ -113,17 +137,9 @@ pub State is saved_state.Stored {
 
     sizes_last = patterns.all_changes(before.patterns, (id, was, now) => {
       (earlier, later) = (opened(was else return true), opened(now else return true))
-      if earlier == later { return true }
-      knitters_stay = knitters.all().under(id).to_list().all(((key, assigned)) => {
-        before.knitters.get(key) == assigned
-          and later.size_name(assigned.size) == earlier.size_name(assigned.size)
-      })
-
-      reviews_stay = earlier.size_keys.all(key => {
-        later.size_name(key) == earlier.size_name(key) or not reviews.has((id, key))
-      })
-
-      later.revision - 1 == earlier.revision and knitters_stay and reviews_stay
+      earlier == later
+        or (later.revision - 1 == earlier.revision
+          and keeps_sizes(before, after, id, earlier, later))
     })
 
     kept_sizes_last = tx.keeps_rule(
@@ -157,25 +173,28 @@ pub State is saved_state.Stored {
 
     // A review is read here only to compare it with itself, so this shows it to nobody.
     rights_kept = reviews.all_changes(before.reviews, ((id, size), was, now) => {
-      if now is none and not patterns.has(id) { return true }
-      if was is some(first) and now is some(second) and first.owner != second.owner { return false }
-      earlier = if was is some(row) { opened(row) } else { Review() }
-      later = if now is some(row) { opened(row) } else { Review() }
-      if new_revision(before, after, id) is some(revision) {
-        return rights.loses_nothing(earlier, later, revision)
-      }
-
+      row = now else return true
+      if was is some(stored) and stored.owner != row.owner { return false }
+      if new_revision(before, after, id) is not none { return true }  // The next rule covers this.
       writer = Writer {
         id: tx.user_id,
         knits: before.is_knitter(id, tx.user_id, size),
         designs: before.is_designer(id, tx.user_id),
       }
 
-      writer.may_edit(earlier, later)
+      writer.may_edit(review_in(was), opened(row))
     })
 
     kept_rights = tx.keeps_rule("nobody changes what another has said about a number", rights_kept)
     proved require kept_rights
+
+    nothing_lost = reviews.all_changes(before.reviews, ((id, _), was, now) => {
+      revision = new_revision(before, after, id) else return true
+      rights.loses_nothing(review_in(was), review_in(now), revision)
+    })
+
+    kept_nothing_lost = tx.keeps_rule("a revision loses nothing that was said", nothing_lost)
+    proved require kept_nothing_lost
 
     nothing_left = patterns.all_changes(before.patterns, (id, _, now) => {
       now is not none or (knitters.count_under(id) == 0 and reviews.count_under(id) == 0)
