@@ -176,10 +176,8 @@ pub fn Review.withdraw(edit self, knitter: Str, id: Str) -> Bool {
     if @opinions[place].withdraw(knitter, id) { return true }
   }
 
-  entries = @set_aside.keys()
-  for done, dropped in entries {
+  for dropped in @set_aside.keys() {
     invariant identical(self, old self)
-    invariant every at in 0..done { not is_in((old self).aside(entries[at]), knitter, id) }
 
     if not @set_aside[dropped].opinions.withdraw(knitter, id) { continue }
     @set_aside.retain((_, entry) => not entry.opinions.is_empty())
