@@ -127,7 +127,8 @@ pub spec fn is_stored_pattern(state: State, id: Str, edition: Edition) -> Bool {
 
 // The review is this size's own, and is empty if nothing has been said about it.
 pub spec fn is_stored_review(state: State, id: Str, key: SizeKey, review: Review) -> Bool {
-  stored = state.reviews.row((id, key)) else return review.opinions.is_empty()
+  stored = state.reviews.row((id, key))
+    else return review.opinions.is_empty() and review.set_aside.is_empty()
   stored.read(private_rows.read_as(stored.owner)) is some(row) and identical(row, review)
 }
 

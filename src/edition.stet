@@ -59,7 +59,12 @@ pub fn Edition.next(self, take pattern: Pattern) -> Edition {
   Edition { revision: @revision + 1, pattern, size_keys }
 }
 
-pub fn Edition.size_key(self, name: Name) -> SizeKey? { @size_keys[try @pattern.sizes.find(name)] }
+pub fn Edition.size_key(self, name: Name) -> SizeKey? {
+  claim (result is none) == not @pattern.sizes.has(name)
+  claim if result is some(key) { @size_name(key) is some(found) and found == name }
+
+  @size_keys[try @pattern.sizes.find(name)]
+}
 
 pub fn Edition.size_name(self, key: SizeKey) -> Str? {
   // The rules and the routes both call this, so only its claims would notice a slip in it.
