@@ -31,7 +31,8 @@ None.
 - A seam names whole instructions, and not the rows in a group. Repeats don't nest. The gauge and the ease are the same for all sizes, and can't be corrected.
 - A revision replaces the whole pattern, and counts as one even if nothing in it changes. Earlier revisions aren't kept.
 - A revision is refused with 404 for anyone but the designer, then as a new pattern would be, and then with 409. A correction or a decision with a `revision` that isn't current gets 409, even if its number is no longer printed.
-- Sizes are known by name, so renaming one leaves it out. One that has a knitter, a correction or a decision can't be left out, and the 409 names the first such size in `field`. A deleted account isn't a knitter.
+- A revision's `pattern` has the same 1 MiB as a new one. The master's `pattern` spells out defaults such as `"text": ""`, so one that's very near the limit may get 413 when it's sent back.
+- Sizes are known by name, so renaming one leaves it out. One that has a knitter, a correction or a decision can't be left out, and the 409 names one such size in `field`. A deleted account isn't a knitter.
 - An instruction is known by its id and its `do`, wherever it moves. A row in a group counts as `work`.
 - A revision's number is compared with the one last printed, and not with the master's. If they differ, it's the designer's decision, but only where the number has a correction or a decision. A withdrawn correction isn't one.
 - What's set aside stays aside, and counts toward no number and no verdict. Only its author's withdrawal changes it. One revision's entries are in the order that `competing` had, where a repeat's group comes before its `times` or `until`.
@@ -41,7 +42,7 @@ None.
 - Only a number that the designer printed can be corrected. A correction that equals the printed number is a vote for it.
 - A decision stands until the designer makes another, or a revision sets it aside. A later correction that differs competes with it. An id in `settles` that's no longer there is ignored.
 - The knitters of a size see each other's corrections to it, with their names.
-- Anyone may join, and nothing limits how often a member calls. One account can store some 400 MB, a correction rewrites up to 600 KB, and a pattern of a few KB can have a reply of 28 MB.
+- Anyone may join, and nothing limits how often a member calls. One account can store some 400 MB, a correction rewrites up to 800 KB, a revision up to 17 MB, and a pattern of a few KB can have a reply of 28 MB.
 - A designer may give any member a size, themselves included. The member doesn't have to agree, and can be given it again after they leave. A member has one size in a pattern.
 - Corrections and their notes stay when their knitter leaves, changes size or deletes their account, so the master doesn't change. A deleted account's name is no longer shown, and its patterns are deleted within a few seconds.
 - A knitter who has left or changed size can no longer withdraw a correction, and it still counts. The designer can only close it by a decision on that number.

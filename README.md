@@ -1,6 +1,6 @@
 # Sweater Sizes Master Pattern
 
-An HTTP service for test-knitting a multi-size pattern. A designer stores the pattern and gives each test knitter one size. The service folds their corrections into the master, follows the stitch count through every row, and measures the edges that are sewn together. The designer gets the combined pattern, the competing corrections, and each size's first failing instruction.
+An HTTP service for test-knitting a multi-size pattern. A designer stores the pattern and gives each test knitter one size. The service folds their corrections into the master, follows the stitch count through every row, and measures the edges that are sewn together. The designer gets the combined pattern, the competing corrections, and each size's first failing instruction, and can revise the pattern while it's being knitted.
 
 It's for a designer and knitters who trust each other: anyone who can reach it may join, and any member can give another a size without asking. A public server would need invitations and rate limits in front of it.
 
@@ -8,7 +8,7 @@ It's for a designer and knitters who trust each other: anyone who can reach it m
     stet build
     tmp/main
 
-It listens on 127.0.0.1:8080 and keeps its data in data/. `HOST`, `PORT` and `DATA` change those. It opens data from before there were shaped parts, but going back to such a release takes a backup.
+It listens on 127.0.0.1:8080 and keeps its data in data/. `HOST`, `PORT` and `DATA` change those. It opens data from before there were shaped parts or revisions, but going back to such a release takes a backup.
 
 In another shell, Ann stores [example.json](example.json), and Bo corrects size M:
 
@@ -54,20 +54,50 @@ There are two limits:
 - A plain id is measured by its rows alone, however many stitches those rows gain or lose. Mark each part that slopes.
 - A shaped part is straight, so a curve has to be written as several instructions.
 
+## Revising a pattern
+Send the `revision` that you last saw, with the whole new pattern. Read the master's `folded_in` first, to see what your knitters have changed. Here Ann gives the pullover a new title, and splits `side` in two:
+
+    python3 - > revision.json <<'END'
+    import json
+    pattern = json.load(open("example.json"))
+    pattern["title"] = "Harbour II"
+    pattern["pieces"][0]["instructions"][2:3] = [
+        {"do": "work", "id": "lower", "rows": [40, 40, 44]},
+        {"do": "work", "id": "upper", "rows": [44, 44, 46]},
+    ]
+    print(json.dumps({"revision": 1, "pattern": pattern}))
+    END
+    curl -s -X PUT $api/patterns/$id --oauth2-bearer $ann --json @revision.json
+
+The reply has `revision` 2. Bo still knits M, and his 100 stitches are still folded in. A correction to `side` would now be under `set_aside`.
+
+Sizes are known by name. You may add or reorder them, but can't leave out one that has a knitter, a correction or a decision. Instructions are known by id, wherever they move, so long as their `do` is the same. For each number that has a correction or a decision:
+
+| If you print | Then |
+|-|-|
+| The same value as in the last revision | All stays as it was |
+| Another value | That's your decision. Corrections that differ compete with it |
+| No such number, or the id has another `do` | Its corrections and its decision are set aside for good. They count toward no number and no verdict |
+
+**Give an instruction a new id when its meaning changes.** The service doesn't read your `text`, so if `side` becomes a collar and keeps its id, the corrections to the side's rows apply to the collar.
+
 ## Routes
 | Route | Who | What |
 |-|-|-|
 | `POST /join`, `POST /login` | anyone | Takes `{name, password}`, and gives a bearer `token`. `POST /logout` and `DELETE /me` undo them |
 | `POST /patterns`, `GET /patterns` | any member | Stores a pattern, or lists your own |
-| `GET /patterns/:id` | designer | The combined `pattern`, its `stitch_counts`, the `competing` corrections, and under `sizes` each one's `verdict` (`sound`, `disputed` or `failing`), `first_failure` and `edges` |
+| `GET /patterns/:id` | designer | The `revision`, the combined `pattern`, its `stitch_counts`, the corrections that are `competing`, `folded_in` or `set_aside`, and under `sizes` each one's `verdict` (`sound`, `disputed` or `failing`), `first_failure` and `edges` |
+| `PUT /patterns/:id` | designer | Takes `{revision, pattern}`, and gives `id` and the next `revision`. It's 409 if `revision` isn't current |
 | `DELETE /patterns/:id` | designer | Deletes it, with its corrections |
 | `POST /patterns/:id/knitters`, `GET` the same | designer | Gives a member a size, with `{name, size}`, or lists them |
 | `DELETE /patterns/:id/knitters/:member` | designer, or that knitter | Ends that |
 | `GET /assignments` | any member | The sizes that you knit. Pass its `next` as `?from=` for more |
-| `GET /patterns/:id/sizes/:size` | designer, or its knitters | That size alone: its numbers, verdict, `rows`, and the corrections that are `competing` or `folded_in` |
+| `GET /patterns/:id/sizes/:size` | designer, or its knitters | That size alone: the `revision`, its numbers, verdict, `rows`, and the corrections that are `competing`, `folded_in` or `set_aside` |
 | `POST …/sizes/:size/corrections` | its knitters | `{instruction, number, value, note}`, in place of your last for that number |
 | `DELETE …/sizes/:size/corrections/:correction` | its author, while they knit that size | Withdraws it |
 | `POST …/sizes/:size/decisions` | designer | `{instruction, number, value, settles}` fixes a number, and closes the corrections whose ids are in `settles` |
+
+A correction or a decision may also carry the `revision` that it's about, and gets 409 if that isn't current.
 
 ## What's proved
 The proofs trust the library's sign-in and store, and say nothing of a request that panics.
@@ -86,10 +116,17 @@ The proofs trust the library's sign-in and store, and say nothing of a request t
 - The two lengths worked out for a seam differ by more than its ease just when it doesn't match. With no shaped part, it's judged by its exact lengths, and those shown are within 0.1 mm of them. With one, they're the true lengths to the nearest 0.1 mm, except that within 0.001 mm of a tie they may go either way. Copying them into `edges` and the `message` is only tested.
 - Marking a part as shaped changes none of a size's numbers, rows or stitch counts, and nor does any other change to the seams. An edge's `stitches` and `rows` leave out its slopes.
 
+**Revisions** (edition.stet, review.stet, revising.stet, reports.stet)
+- A size that's still there by name keeps its knitters and what was said about it. A size is left out only if it has no correction, no decision, and no knitter who still has an account.
+- A number that's still printed keeps its corrections. Another value for it becomes the decision just if it had a correction or a decision. All that was said about any other number is set aside, with the value last printed. Finding which numbers are still printed, with the same `do`, is only tested.
+- Printing the value that the master shows changes neither that number nor whether its corrections compete. That sending back the whole `pattern` does so for every number, and so keeps every verdict, is only tested.
+- All that's set aside is listed in the master, and in its size's view, with each correction's id, value and note. The list's order and the authors' names are only tested.
+
 **Every write,** by any route, including one that's added later (state.stet, rights.stet). These are also checked as the server runs.
 - A correction is made or altered only by its own knitter, while they knit that size. It's dropped only by them, by the designer on a number that has a decision, or with its whole pattern.
-- Only the designer makes or changes a decision, and it's never removed while the pattern lasts.
-- Only its designer adds or deletes a pattern, and nobody edits one. Nothing of a deleted pattern stays in the tables.
+- Only the designer makes or changes a decision, and it's never removed while the pattern lasts, though a revision may set it aside.
+- A revision leaves each correction, with its id, author, value and note, on the same id and number in the same size, or else sets it aside. Nothing else sets anything aside, and after that only its author's withdrawal changes it.
+- Only its designer adds, revises or deletes a pattern, and each change to one is its next revision. No revision gives a knitter another size. Nothing of a deleted pattern stays in the tables.
 - Only the designer assigns sizes, though a knitter may leave.
 - No write lowers the number of patterns by more than one, so a deleted account's go one at a time.
 
@@ -100,8 +137,8 @@ That a decision closes just the corrections that it names, and that withdrawing 
 - No reply or refusal to the three GETs under `/patterns/:id` depends on the corrections or decisions for a size that its caller may not see, or, for a stranger, on what the pattern says. The proof stops at the reply's value, and trusts each handler to pass the real caller. It says nothing of timing.
 
 ## What's only tested or checked
-- Checked on every write, and not proved: the limits of 100 patterns and 200 knitters, and of 1,000 assignments removed at once.
+- Checked on every write, and not proved: the limits of 100 patterns and 200 knitters, of 1,000 decisions set aside in a size, and of 1,000 assignments removed at once.
 - Tested against a plain model: that the routes accept what they should, save what was sent, and reply with the right values.
-- Tested by comparing two worlds: that a knitter can't tell what's printed for another size, that a stranger can't tell that a pattern exists, and that the two lists and the writes give nothing away.
-- Tested by example: that a malformed pattern or shaped part is refused, that a seam's entries are shown as they were sent, that data from before shaped parts opens with the same verdicts, that a stored size's name works in a URL, the limits on corrections, the largest pattern, and that deleting the largest account holds nobody up. The proofs go by instructions' ids, and that no two share one is only tested.
-- Tested by simulation: that acknowledged changes survive races, crashes and a full disk, and that a deleted account's patterns all go.
+- Tested by comparing two worlds: that a knitter can't tell what's printed for another size or what a revision does to it, that a stranger can't tell that a pattern exists, and that the two lists and the writes give nothing away.
+- Tested by example: that a malformed pattern or shaped part is refused, that a seam's entries are shown as they were sent, that data from before shaped parts opens with the same verdicts, that a test knit from before revisions opens and can be revised, that a stale revision is refused, that a stored size's name works in a URL, the limits on corrections, the largest pattern, and that deleting the largest account holds nobody up. slow/largest_revision.py revises the fullest test knit, and is run by hand. The proofs go by instructions' ids, and that no two share one is only tested.
+- Tested by simulation: that acknowledged changes survive races, crashes and a full disk, that a revision is saved whole or not at all, and that a deleted account's patterns all go.
