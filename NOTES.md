@@ -17,6 +17,8 @@ None.
 11. A revision loses nothing that a knitter said. Each correction keeps its id, author, value and note, and is either on the same number of the same instruction in the same size, or listed as set aside.
 12. Only I revise my pattern, and no revision gives a knitter another size, or shows them one.
 13. Sending back the master's own `pattern` changes none of its numbers, and no verdict.
+14. Writing a number once, in place of a list that repeats it, changes no stitch count and no verdict.
+15. The patterns that are already stored give the same replies as before.
 
 ## Other rules
 - Pieces are checked in order, and then seams. A failure inside a repeat's group names the row's instruction. Later pieces are still counted after one fails.
@@ -29,12 +31,13 @@ None.
 - In any other seam, edges are compared exactly, and shown to 0.1 mm. If they don't match, the longer is rounded up and the shorter down.
 - The master and a size's view show each entry of an edge in the form in which it was sent.
 - A seam names whole instructions, and not the rows in a group. Repeats don't nest. The gauge and the ease are the same for all sizes, and can't be corrected.
+- A number that's written once is still corrected and decided one size at a time, by rule 1. The master shows it as a single number while all sizes have the same value, even if that isn't the printed one, and otherwise as a list. Sending that list back prints a list.
 - A revision replaces the whole pattern, and counts as one even if nothing in it changes. Earlier revisions aren't kept.
 - A revision is refused with 404 for anyone but the designer, then as a new pattern would be, and then with 409. A correction or a decision with a `revision` that isn't current gets 409, even if its number is no longer printed.
-- A revision's `pattern` has the same 1 MiB as a new one. The master's `pattern` spells out defaults such as `"text": ""`, so one that's very near the limit may get 413 when it's sent back.
+- A revision's `pattern` has the same 1 MiB as a new one. The master's `pattern` spells out defaults such as `"text": ""`, and numbers that were written once and now differ by size, so one that's very near the limit may get 413 when it's sent back.
 - Sizes are known by name, so renaming one leaves it out. One that has a knitter, a correction or a decision can't be left out, and the 409 names one such size in `field`. A deleted account isn't a knitter.
 - An instruction is known by its id and its `do`, wherever it moves. A row in a group counts as `work`.
-- A revision's number is compared with the one last printed, and not with the master's. If they differ, it's the designer's decision, but only where the number has a correction or a decision. A withdrawn correction isn't one.
+- A revision's number is compared with the one last printed for that size, in either form, and not with the master's. If they differ, it's the designer's decision, but only where the number has a correction or a decision. A withdrawn correction isn't one.
 - What's set aside stays aside, and counts toward no number and no verdict. Only its author's withdrawal changes it. One revision's entries are in the order that `competing` had, where a repeat's group comes before its `times` or `until`.
 - A `text` is shown to every size as it's written, so "Cast on 90 (98, 106)" shows each knitter all three.
 - A correction is folded in at once, unless it disagrees with another correction to the same number, or with the designer's decision about it. Then they compete, and the number is the designer's own. There's no majority vote.
