@@ -1,9 +1,12 @@
 #!/usr/bin/env python3
-"""Opens data that was stored before a seam could have shaped parts, and before revisions.
+"""Opens data that was stored before a seam could have shaped parts, before revisions, and before a
+number could be written once.
 
 old_data.tar.gz is the data folder that commit 34e3b31 left after Ann stored the set-in sleeve.
 old_test_knit.tar.gz is the one that commit 5c2afda left during a test knit of example.json: Bo had
 corrected M, Cy had corrected L, and Ann had decided a number of S.
+old_replies.tar.gz is the one that commit a074624 left with a revised test knit and a pattern of one
+size. Its replies.json has what that build sent for each GET.
 """
 import json
 import os
@@ -13,12 +16,16 @@ import tarfile
 import urllib.request
 
 
-def call(token, path, body=None, method=None):
+def send(token, path, body=None, method=None):
     headers = {"content-type": "application/json"}
     if token:
         headers["authorization"] = f"Bearer {token}"
     request = urllib.request.Request(os.environ["URL"] + path, body and json.dumps(body).encode(), headers, method=method)
-    return json.load(urllib.request.urlopen(request, timeout=60))
+    return urllib.request.urlopen(request, timeout=60).read().decode()
+
+
+def call(token, path, body=None, method=None):
+    return json.loads(send(token, path, body, method))
 
 
 def log_in(name):
@@ -65,6 +72,12 @@ def check_test_knit(revision, order):
     call(ann, path, {"revision": revision, "pattern": sizes_reversed(report["pattern"])}, "PUT")
 
 
+def check_replies():
+    tokens = {name: log_in(name) for name in ["ann", "bo"]}
+    for name, path, reply in json.loads(pathlib.Path("old_replies/replies.json").read_text()):
+        assert send(tokens[name], path) == reply, path
+
+
 def run(folder, checks):
     """Unpacks that data folder, and starts the server on it for each check."""
     with tarfile.open(pathlib.Path(__file__).with_name(f"{folder}.tar.gz")) as archive:
@@ -83,3 +96,4 @@ def run(folder, checks):
 # The second start reads what the first has upgraded.
 run("old_data", [check_set_in, check_set_in])
 run("old_test_knit", [lambda: check_test_knit(1, order=1), lambda: check_test_knit(2, order=-1)])
+run("old_replies", [check_replies, check_replies])
