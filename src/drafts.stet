@@ -1,7 +1,7 @@
 // What a pattern needs before it's stored. Its arithmetic may still be wrong, since that's what
 // test knitting is for.
 import error { Sentence }
-import ./pattern { Graded, Name, Pattern, Repeat, max_sizes }
+import ./pattern { Name, Pattern, Printed, Repeat, max_sizes }
 
 pub const max_bytes = 1 << 20
 const max_pieces = 20
@@ -9,7 +9,7 @@ const max_instructions = 500
 const max_group = 50
 const max_seams = 50
 
-// Fails with 400 unless every name means one thing, and every number is given for every size.
+// Fails with 400 unless every name means one thing, and every list has a number for each size.
 pub fn check_shape(draft: Pattern) {
   demand(1 <= draft.sizes.size <= max_sizes, "sizes", "must list 1 to {max_sizes} sizes")
   demand(1 <= draft.pieces.size <= max_pieces, "pieces", "must list 1 to {max_pieces} pieces")
@@ -42,9 +42,10 @@ pub fn check_shape(draft: Pattern) {
   check_unique(ids + draft.seams.map(seam => seam.id), "is the id of two instructions")
   check_edges(draft)
 
-  for (place, graded) in draft.numbers() {
+  for (place, printed) in draft.numbers() {
+    :graded(numbers) = printed else continue
     field = "{place.instruction}.{place.number.name}"
-    demand(graded.size == draft.sizes.size, field, "must have one number for each size")
+    demand(numbers.size == draft.sizes.size, field, "must have one number for each size")
   }
 }
 
@@ -57,7 +58,7 @@ fn fits_in_path(name: Name) -> Bool {
     and name.split_in(separators).all(part => part != "." and part != "..")
 }
 
-fn check_repeat(repeat: Repeat<Graded>) {
+fn check_repeat(repeat: Repeat<Printed>) {
   has_one_end = (repeat.times is none) != (repeat.until is none)
   demand(has_one_end, repeat.id, "must have either times or until")
   demand(1 <= repeat.group.size <= max_group, repeat.id, "must have a group of 1 to {max_group}")

@@ -47,7 +47,7 @@ test "a pattern has at most 500 instructions" {
   var draft = pullover()
   edit sleeve = draft.pieces[1]
   for i in 11..count {
-    sleeve.instructions.push(:cast_on(CastOn { id: "{i}", stitches: [1, 1, 1] }))
+    sleeve.instructions.push(:cast_on(CastOn { id: "{i}", stitches: :graded([1, 1, 1]) }))
   }
 
   expect refusal(draft).is_empty() == (count == 500)

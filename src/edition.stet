@@ -1,7 +1,7 @@
 // The current revision of a pattern, as it's stored.
 import error
 import server/store
-import ./pattern { Name, Pattern }
+import ./pattern { Gauge, Graded, Name, Pattern, Piece, Printed, Seam, Title }
 
 // What a size's knitters and its review are stored under. Unlike its position, this stays the same
 // from one revision to the next.
@@ -22,11 +22,44 @@ pub type Edition {
   }
 
 pub Edition is store.Row {
+  version = 3
+
+  fn upgrade(take old: EditionV2) -> Edition {
+    PatternV1 { title, sizes, gauge, pieces: listed, seams } = old.pattern
+    pieces = listed.map(piece => piece.map((_, numbers) => Printed.graded(numbers)))
+    pattern = Pattern { title, sizes, gauge, pieces, seams }
+    Edition { revision: old.revision, pattern, size_keys: old.size_keys }
+  }
+}
+
+// An edition as it was stored before a number could be written once.
+type EditionV2 { revision: Int, pattern: PatternV1, size_keys: List<SizeKey> }
+  claim @size_keys.size == @pattern.sizes.size
+
+  // allow(slow-guard): a pattern has at most 20 sizes.
+  claim every at in 0..@size_keys.size {
+    every earlier in 0..at { @size_keys[earlier] != @size_keys[at] }
+  }
+
+pub EditionV2 is store.Row {
   version = 2
 
   // Before there were revisions, the row was the pattern alone, and a size's key was its position.
-  fn upgrade(take old: Pattern) -> Edition { Edition.first(old) }
+  fn upgrade(take old: PatternV1) -> EditionV2 {
+    size_keys = List.filled_by(old.sizes.size, at => SizeKey(at))
+    EditionV2 { revision: 1, pattern: old, size_keys }
+  }
 }
+
+data PatternV1 {
+  title: Title,
+  sizes: List<Name>,
+  gauge: Gauge,
+  pieces: List<Piece<Graded>>,
+  seams: List<Seam> = [],
+}
+
+pub PatternV1 is store.Row
 
 pub fn Edition.first(take pattern: Pattern) -> Edition {
   claim result.revision == 1 and result.pattern == old pattern

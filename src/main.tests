@@ -7,8 +7,8 @@ import server/scenarios { Reply, TestClient, anonymous, as_user, day, kill, star
 import server/two_worlds
 import ./pattern { Field }
 import ./samples {
-  edited, pullover_json, resized, set_in_json, shaped_json, side_json, swatch_json, waisted_json,
-  with_side,
+  edited, pullover_json, resized, set_in_json, shaped_json, short_pullover_json, side_json,
+  swatch_json, waisted_json, with_side,
 }
 import ./service_model { Cuff, Fit, Member, Model, Said, Spot, Value }
 
@@ -906,6 +906,89 @@ test "what's set aside is listed by size, then by revision, then as the pattern 
       "M hem rows 14 in 3: [1]",
       "L side rows 90 in 2: [96]",
     ]
+  })
+}
+
+// The eight numbers that the short pullover has once, as the master shows them.
+fn shared_numbers(master: Reply) -> List<Text> {
+  [
+    "0.instructions.1.rows",
+    "0.instructions.1.across.multiple",
+    "0.instructions.1.across.plus",
+    "1.instructions.1.rows",
+    "1.instructions.1.across.multiple",
+    "1.instructions.1.across.plus",
+    "1.instructions.2.group.0.rows",
+    "1.instructions.2.group.0.increase",
+  ].map(at => master.json_at("pattern.pieces.{at}"))
+}
+
+test "a number that's written once is shown once, and is knitted like a list that repeats it"
+    with scenarios {
+  with_server(() => {
+    TestKnit { ann, bo, path: long, .. } = test_knit()
+    path = publish(ann, short_pullover_json())
+    _ = assign(ann, path, "bo", "M")
+    for _ in 0..2 {
+      master = ann.get(path)
+      expect shared_numbers(master) == ["14", "4", "2", "14", "4", "0", "1", "2"]
+      expect in_body(master, "2.rows") == "[84,84,90]"
+      expect master.json_at("stitch_counts.1") == `{"instruction":"hem","leaves":[90,98,106]}`
+      expect master.json_at("stitch_counts.7") == `{"instruction":"taper","leaves":[60,70,80]}`
+      expect verdicts(master) == ["sound", "sound", "sound"]
+      expect bo.get("{path}/sizes/M").body == bo.get("{long}/sizes/M").body
+      kill()
+      start([])
+    }
+  })
+}
+
+test "a list stays a list, even if its numbers are alike or there's only one size" with scenarios {
+  with_server(() => {
+    ann = sign_up("ann")
+    expect in_body(ann.get(publish(ann)), "1.rows") == "[14,14,14]"
+    one_size = edited(band(1), `["S","M"]`, `["S"]`)
+    for stitches in ["14", "[14]"] {
+      master = ann.get(publish(ann, edited(one_size, "[1,1]", stitches)))
+      expect in_body(master, "0.stitches") == stitches
+    }
+  })
+}
+
+test "a number that's written once is followed through every size" with scenarios {
+  with_server(() => {
+    ann = sign_up("ann")
+    draft = edited(edited(short_pullover_json(), "[90, 98, 106]", "90"), "[60, 70, 80]", "60")
+    master = ann.get(publish(ann, draft))
+    expect master.json_at("stitch_counts.0") == `{"instruction":"body-start","leaves":[90,90,90]}`
+    expect master.json_at("stitch_counts.7") == `{"instruction":"taper","leaves":[60,60,60]}`
+    expect verdicts(master) == ["sound", "failing", "failing"]
+    for (size, mm) in [(1, "350.0"), (2, "400.0")] {
+      expect master.text_at("sizes.{size}.first_failure.instruction") == "set-in"
+      expect master.text_at("sizes.{size}.first_failure.message")
+        == "An edge of 300.0 mm is sewn to one of {mm} mm, with 0 mm of ease."
+    }
+  })
+}
+
+fn with_hem(rows: Str) -> Text {
+  edited(short_pullover_json(), `end.", "rows": 14`, `end.", "rows": ` + rows)
+}
+
+test "a number that's written once is a whole number from 0 to 10,000" with scenarios {
+  with_server(() => {
+    ann = sign_up("ann")
+    path = publish(ann, with_hem("0"))
+    master = ann.get(path)
+    expect in_body(master, "1.rows") == "0" and verdicts(master) == ["sound", "sound", "sound"]
+    for bad in ["10001", "-1", "14.5", `"14"`, "[14]", "[]", "null", "true", `{"once":14}`] {
+      expect ann.post("/patterns", with_hem(bad)).status() == 400
+      expect revise(ann, path, 1, with_hem(bad)).status() == 400
+    }
+
+    expect ann.get(path).body == master.body and ann.get("/patterns").int_at("patterns.size") == 1
+    expect revise(ann, path, 1, with_hem("10000")).status() == 200
+    expect in_body(ann.get(path), "1.rows") == "10000"
   })
 }
 

@@ -1,6 +1,6 @@
 // Folds corrections into a pattern. Each size has its own Review, and `reviews` lists them in the
 // order of the pattern's sizes.
-import ./pattern { Graded, Number, Pattern, Piece, Place }
+import ./pattern { Number, Pattern, Piece, Place, Printed }
 import ./places
 import ./review { Review }
 
@@ -8,7 +8,9 @@ import ./review { Review }
 pub fn pieces_in(draft: Pattern, size: Size, review: Review) -> List<Piece<Number>> {
   claim is_corrected(draft, size, review, result)
 
-  draft.pieces.map(piece => piece.map((place, printed) => review.number(place, printed[size])))
+  draft.pieces.map(
+    piece => piece.map((place, printed) => review.number(place, printed.in_size(size)))
+  )
 }
 
 // The whole pattern, with every size's corrections.
@@ -19,10 +21,18 @@ pub fn combine(draft: Pattern, reviews: [Review]) -> Pattern {
   Pattern { ..draft, pieces }
 }
 
-fn merge(place: Place, printed: Graded, reviews: [Review]) -> Graded {
+// A number that was written once stays that short, unless the sizes have come to differ.
+fn merge(place: Place, printed: Printed, reviews: [Review]) -> Printed {
   claim is_merged(place, printed, reviews, result)
 
-  List.filled_by(printed.size, size => reviews[size].number(place, printed[size]))
+  match printed {
+    :graded(numbers) =>
+      :graded(List.filled_by(numbers.size, size => reviews[size].number(place, numbers[size])))
+    :once(number) => {
+      merged = reviews.map(review => review.number(place, number))
+      if merged.all(other => other == merged[0]) { :once(merged[0]) } else { :graded(merged) }
+    }
+  }
 }
 
 // Each number is merged from what was said about its own place, and nothing else changes.
@@ -33,7 +43,7 @@ pub spec fn is_corrected(
   pieces: [Piece<Number>],
 ) -> Bool {
   places.line_up(draft.pieces, pieces, (place, printed, number) => {
-    size < printed.size and number == review.about(place).merged(printed[size])
+    printed.get(size) is some(own) and number == review.about(place).merged(own)
   })
 }
 
@@ -45,14 +55,23 @@ pub spec fn is_combined(draft: Pattern, reviews: [Review], combined: Pattern) ->
     })
 }
 
-spec fn is_merged(place: Place, printed: Graded, reviews: [Review], merged: Graded) -> Bool {
-  merged.size == printed.size <= reviews.size
-    and every size, number in merged { number == reviews[size].about(place).merged(printed[size]) }
+spec fn is_merged(place: Place, printed: Printed, reviews: [Review], merged: Printed) -> Bool {
+  has_its_form = match (printed, merged) {
+    (:once(_), :once(_)) => true
+    (:once(_), :graded(numbers)) => numbers.size == reviews.size
+      and any number in numbers { number != numbers[0] }
+    (:graded(listed), :graded(numbers)) => numbers.size == listed.size <= reviews.size
+    (:graded(_), :once(_)) => false
+  }
+
+  has_its_form and every size, review in reviews {
+    merged.get(size) == printed.get(size).map(own => review.about(place).merged(own))
+  }
 }
 
 // The combined pattern has these pieces in that size, number for number.
 pub spec fn has_size(combined: Pattern, size: Int, pieces: [Piece<Number>]) -> Bool {
-  places.line_up(combined.pieces, pieces, (_, graded, number) => graded.get(size) == number)
+  places.line_up(combined.pieces, pieces, (_, printed, number) => printed.get(size) == number)
 }
 
 // The designer and a size's knitters read the same numbers for it.

@@ -21,6 +21,8 @@ test "a correction changes one number of one size, wherever it is" {
   (at, size) = (each(0..before.size), each(0..3))
   var reviews = List.filled(3, Review()), expected = copy before
   reviews[size] = corrected(before[at].0, 999)
-  expected[at].1[size] = 999
+  var numbers = List.filled_by(3, other => before[at].1.in_size(other))
+  numbers[size] = 999
+  expected[at].1 = :graded(numbers)
   expect combine(pullover(), reviews).numbers() == expected
 }

@@ -1,5 +1,5 @@
-// What a knitting pattern is made of. `N` is the type of its numbers: a `Graded` list with one for
-// each size in the designer's pattern, or a single `Number` once a size has been picked out.
+// What a knitting pattern is made of. `N` is the type of its numbers: `Printed` for all the sizes
+// in the designer's pattern, or a single `Number` once a size has been picked out.
 import json { Json }
 import server/store
 import ./places
@@ -9,6 +9,27 @@ pub const max_sizes = 20
 
 pub type Number = Int where 0 <= it <= max_number
 pub type Graded = List<Number> where it.size <= max_sizes
+
+// A number as the designer wrote it: once for all sizes, or in a list with one for each.
+pub type Printed = once(Number) | graded(Graded)
+pub Printed is Json { tag = :untagged }
+
+pub fn Printed.in_size(self, size: Size) -> Number {
+  claim @get(size) == result
+
+  match self {
+    :once(number) => number
+    :graded(numbers) => numbers[size]
+  }
+}
+
+// The same for claims, where a list may be too short.
+pub spec fn Printed.get(self, size: Int) -> Number? {
+  match self {
+    :once(number) => number
+    :graded(numbers) => numbers.get(size)
+  }
+}
 
 // The name of a size or a piece, or the id of an instruction. A size's name goes in a URL's path.
 pub type Name = Text
@@ -24,7 +45,7 @@ pub data Pattern is Json {
   title: Title,
   sizes: List<Name>,
   gauge: Gauge,
-  pieces: List<Piece<Graded>>,
+  pieces: List<Piece<Printed>>,
   seams: List<Seam> = [],
 }
 
@@ -161,14 +182,14 @@ fn Work.map<N, M: Owned>(self, f: fn(Place, N) -> M) -> Work<M> {
 fn at(instruction: Name, number: Field) -> Place { Place { instruction, number } }
 
 // Every number that the designer printed, with its place.
-pub fn Pattern.numbers(self) -> List<(Place, Graded)> {
+pub fn Pattern.numbers(self) -> List<(Place, Printed)> {
   // A proof can't follow `found` through the loops of `Piece.map`.
-  tested claim places.line_up(@pieces, @pieces, (place, graded, _) => result.has((place, graded)))
+  tested claim places.line_up(@pieces, @pieces, (place, printed, _) => result.has((place, printed)))
 
-  var found = List<(Place, Graded)>()
+  var found = List<(Place, Printed)>()
   for piece in @pieces {
-    _ = piece.map((place, graded) => {
-      found.push((place, graded))
+    _ = piece.map((place, printed) => {
+      found.push((place, printed))
       true
     })
   }
@@ -178,7 +199,7 @@ pub fn Pattern.numbers(self) -> List<(Place, Graded)> {
 
 // The numbers that the designer printed for one size.
 pub fn Pattern.numbers_in(self, size: Size) -> Map<Place, Number> {
-  Map.of(@numbers(), ((place, graded)) => (place, graded[size]))
+  Map.of(@numbers(), ((place, printed)) => (place, printed.in_size(size)))
 }
 
 // The same, for just the instructions that `earlier` had too, with the same `do`.

@@ -1,12 +1,22 @@
 // The patterns that the tests share. The pullover is the one in README.md.
 import json
-import ./pattern { Entry, Graded, Name, Number, Pattern, Seam }
+import ./pattern { Entry, Name, Number, Pattern, Printed, Seam }
 
 const example: [u8] = embed "../example.json"
 
 pub fn pullover_json() -> Text { example.utf8() else panic("example.json is text") }
 
 pub fn pullover() -> Pattern { json.decode<Pattern>(example) }
+
+// The same, with each of the eight numbers that all sizes share written once.
+pub fn short_pullover_json() -> Text {
+  var draft = pullover_json()
+  for number in [14, 4, 2, 0, 1] {
+    draft = draft.replace("[{number}, {number}, {number}]", "{number}")
+  }
+
+  draft
+}
 
 // A pattern with very few rows and every kind of number, for tests that send thousands of requests.
 pub fn swatch_json(title: Str) -> Text {
@@ -77,7 +87,9 @@ pub fn with_side(instructions: Str) -> Text { edited(pullover_json(), side_json,
 // The same pattern with other sizes. Each has a name, and takes its numbers from an old position.
 pub fn resized(draft: Str, sizes: [(Name, Int)]) -> Text {
   was = json.decode<Pattern>(draft)
-  pieces =
-    was.pieces.map(piece => piece.map((_, graded) => Graded(sizes.map(size => graded[size.1]))))
+  pieces = was.pieces.map(piece => piece.map((_, printed) => {
+    Printed.graded(sizes.map(size => printed.in_size(size.1)))
+  }))
+
   json.encode(Pattern { ..was, sizes: sizes.map(size => size.0), pieces })
 }
