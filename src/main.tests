@@ -154,9 +154,9 @@ fn change(instruction: Str, number: Str, value: Int) -> Text {
 // Ann's pullover is at `path`. Bo and Cy knit size M.
 data TestKnit { ann: TestClient, bo: TestClient, cy: TestClient, path: Text }
 
-fn test_knit() -> TestKnit {
+fn test_knit(draft: Str = pullover_json()) -> TestKnit {
   (ann, bo, cy) = (sign_up("ann"), sign_up("bo"), sign_up("cy"))
-  path = publish(ann)
+  path = publish(ann, draft)
   for name in ["bo", "cy"] { _ = assign(ann, path, name, "M") }
   TestKnit { ann, bo, cy, path }
 }
@@ -989,6 +989,122 @@ test "a number that's written once is a whole number from 0 to 10,000" with scen
     expect ann.get(path).body == master.body and ann.get("/patterns").int_at("patterns.size") == 1
     expect revise(ann, path, 1, with_hem("10000")).status() == 200
     expect in_body(ann.get(path), "1.rows") == "10000"
+  })
+}
+
+test "a correction to a list leaves the other numbers short, even when they're sent back"
+    with scenarios {
+  with_server(() => {
+    TestKnit { ann, bo, path, .. } = test_knit(short_pullover_json())
+    _ = bo.post("{path}/sizes/M/corrections", change("body-start", "stitches", 102))
+    master = ann.get(path)
+    expect in_body(master, "0.stitches") == "[90,102,106]" and in_body(master, "1.rows") == "14"
+    expect verdicts(master) == ["sound", "sound", "sound"]
+    expect revise(ann, path, 1, master.json_at("pattern")).status() == 200
+    expect ann.get(path).json_at("pattern") == master.json_at("pattern")
+  })
+}
+
+test "any number may be written once, and is still corrected or decided in one size alone"
+    with scenarios {
+  with_server(() => {
+    (ann, bo) = (sign_up("ann"), sign_up("bo"))
+    var draft = swatch_json("Swatch")
+    for list in ["[2,4]", "[1,1]", "[2,2]", "[0,0]", "[3,5]"] { draft = draft.replace(list, "2") }
+    path = publish(ann, draft)
+    _ = assign(ann, path, "bo", "M")
+    (sender, route) = if each(true, false) { (bo, "corrections") } else { (ann, "decisions") }
+    small = ann.get("{path}/sizes/S").body
+
+    for sent, (instruction, number, _) in swatch_numbers {
+      reply = sender.post("{path}/sizes/M/{route}", change(instruction, number, 100 + sent))
+      expect reply.int_at("merged") == 100 + sent
+      expect ann.get("{path}/sizes/S").body == small
+      (master, medium) = (ann.get(path), bo.get("{path}/sizes/M"))
+      for i, (_, _, at) in swatch_numbers {
+        expect in_body(master, at) == if i <= sent { "[2,{100 + i}]" } else { "2" }
+        expect medium.int_at("pieces.0.instructions.{at}") == if i <= sent { 100 + i } else { 2 }
+      }
+    }
+  })
+}
+
+test "a number that's written once is a list only while its sizes differ" with scenarios {
+  with_server(() => {
+    TestKnit { ann, bo, cy, path } = test_knit(short_pullover_json())
+    corrections = "{path}/sizes/M/corrections"
+    _ = bo.post(corrections, change("hem", "rows", 16))
+    expect in_body(ann.get(path), "1.rows") == "[14,16,14]"
+
+    rival = cy.post(corrections, change("hem", "rows", 18)).text_at("id")
+    expect in_body(ann.get(path), "1.rows") == "14"
+    expect verdicts(ann.get(path)) == ["sound", "disputed", "sound"]
+
+    _ = cy.delete("{corrections}/{rival}")
+    _ = ann.post("{path}/sizes/S/decisions", change("hem", "rows", 16))
+    expect in_body(ann.get(path), "1.rows") == "[16,16,14]"
+    _ = ann.post("{path}/sizes/L/decisions", change("hem", "rows", 16))
+    expect in_body(ann.get(path), "1.rows") == "16"
+  })
+}
+
+test "a number that's written once stays a list once that list is sent back" with scenarios {
+  with_server(() => {
+    TestKnit { ann, bo, path, .. } = test_knit(short_pullover_json())
+    _ = bo.post("{path}/sizes/M/corrections", change("hem", "rows", 16))
+    before = ann.get(path)
+    expect revise(ann, path, 1, before.json_at("pattern")).status() == 200
+    after = ann.get(path)
+    for same in ["pattern", "sizes"] { expect after.json_at(same) == before.json_at(same) }
+
+    _ = ann.post("{path}/sizes/M/decisions", change("hem", "rows", 14))
+    expect in_body(ann.get(path), "1.rows") == "[14,14,14]"
+  })
+}
+
+test "a new size takes the numbers that are written once" with scenarios {
+  with_server(() => {
+    ann = sign_up("ann")
+    var draft = short_pullover_json()
+    path = publish(ann, draft)
+    for (list, added) in [
+      (`"M", "L"`, `"XL"`),
+      ("90, 98, 106", "114"),
+      ("84, 84, 90", "90"),
+      ("42, 49, 56", "63"),
+      ("40, 44, 48", "52"),
+      ("60, 70, 80", "90"),
+      ("9, 7, 5", "5"),
+    ] {
+      draft = edited(draft, list, "{list}, {added}")
+    }
+
+    expect revise(ann, path, 1, draft).status() == 200
+    largest = ann.get("{path}/sizes/XL")
+    expect sewn(largest, "") == "sound: 90 0 450.0 to 0 126 450.0"
+    expect largest.int_at("pieces.0.instructions.1.rows") == 14
+    expect stitches_in(largest, "rows").count(row => row == "hem 114-114") == 14
+  })
+}
+
+test "a revision prints the same value whether it's written once or repeated in a list"
+    with scenarios {
+  with_server(() => {
+    TestKnit { ann, bo, path, .. } = test_knit()
+    _ = bo.post("{path}/sizes/M/corrections", change("cuff", "rows", 14))
+    said = ann.get(path).json_at("folded_in")
+    expect ann.get(path).int_at("folded_in.size") == 1 and not said.contains(`"decision"`)
+    (cuff, short) = ("pattern.pieces.1.instructions.1.rows", short_pullover_json())
+    for revision, (draft, rows) in [(short, "14"), (pullover_json(), "[14,14,14]"), (short, "14")] {
+      expect revise(ann, path, revision + 1, draft).status() == 200
+      expect ann.get(path).json_at(cuff) == rows and ann.get(path).json_at("folded_in") == said
+    }
+
+    _ = revise(ann, path, 4, edited(short, `"cuff", "rows": 14`, `"cuff", "rows": 16`))
+    master = ann.get(path)
+    expect master.json_at(cuff) == "16" and verdicts(master) == ["sound", "disputed", "sound"]
+    expect master.int_at("competing.0.decision") == 16
+    expect master.int_at("competing.0.corrections.0.value") == 14
   })
 }
 
