@@ -1120,7 +1120,7 @@ test "an old session needs the password to delete the account" with scenarios {
 // For the tests that try every route, a customer is a designer and their test knitters.
 fn set_up_customer(name: Str) -> Customer {
   (designer, knitter, spare) = (sign_up(name), sign_up("{name}-m"), sign_up("{name}-spare"))
-  path = publish(designer, swatch_json(name))
+  path = publish(designer, swatch_json(name).replace("[1,1]", "1"))  // It has both forms of number.
 
   // The test repeats any request that has the customer's name in it, which a revision won't allow.
   expect revise(designer, publish(designer, swatch_json(name)), 1, swatch_json("Swatch")).status()
@@ -1244,7 +1244,14 @@ type Action =
   | revise(Revision)
   | crash
 
-type Revision = reprint(Fit, Spot, Value) | toggle_repeat | toggle_small | reverse_sizes | send_back
+type Revision =
+  | reprint(Fit, Spot, Value)
+  | write_once(Spot, Value)
+  | spell_out(Spot)
+  | toggle_repeat
+  | toggle_small
+  | reverse_sizes
+  | send_back
 
 type Actions = List<Action> where it.size <= 20
 
@@ -1317,7 +1324,12 @@ fn act(clients: [TestClient], path: Str, edit model: Model, action: Action) {
 fn revised(model: Model, revision: Revision) -> Cuff {
   var next = copy model.cuff
   match revision {
-    :reprint(size, spot, value) => next.changed[(size, spot)] = value
+    :reprint(size, spot, value) => {
+      next.spell_out(spot)
+      next.changed[(size, spot)] = value
+    }
+    :write_once(spot, value) => next.once[spot] = value
+    :spell_out(spot) => next.spell_out(spot)
     :toggle_repeat => next.has_repeat = not next.has_repeat
     :toggle_small => next.sizes = if next.sizes.has(:small) { [:medium] } else { [:medium, :small] }
     :reverse_sizes => next.sizes.reverse()
@@ -1382,14 +1394,13 @@ fn expect_agreement(clients: [TestClient], path: Str, model: Model) {
   expect discussed(master, "competing") == sizes.flat_map(size => expected(model, size, true))
   expect discussed(master, "folded_in") == sizes.flat_map(size => expected(model, size, false))
   expect discussed(master, "set_aside") == sizes.flat_map(size => expected_aside(model, size))
+  expect in_body(master, "0.stitches") == model.combined().number_json(:stitches)
+  if model.cuff.has_repeat {
+    expect in_body(master, "1.across.multiple") == model.combined().number_json(:multiple)
+  }
+
   for at, size in sizes {
     stitches = model.number(size, :stitches)
-    expect master.int_at("pattern.pieces.0.instructions.0.stitches.{at}") == stitches
-    if model.cuff.has_repeat {
-      expect master.int_at("pattern.pieces.0.instructions.1.across.multiple.{at}")
-        == model.number(size, :multiple)
-    }
-
     expect master.text_at("sizes.{at}.verdict") == model.verdict(size)
     expect master.json_at("stitch_counts.1.leaves.{at}")
       == if model.verdict(size) == "failing" { "null" } else { "{stitches}" }
@@ -1407,12 +1418,14 @@ fn expect_agreement(clients: [TestClient], path: Str, model: Model) {
   }
 }
 
-test "the server agrees with a plain model of a test knit" (actions: Actions) with scenarios {
+test "the server agrees with a plain model of a test knit" (actions: Actions, is_short: Bool)
+    with scenarios {
   set_time_limit(5m)
   with_server(() => {
     clients = Member.all.map(member => sign_up(member.name))
-    path = publish(clients[0], Cuff {}.json())
     var model = Model {}
+    if is_short { model.cuff.once[:multiple] = 2 }
+    path = publish(clients[0], model.cuff.json())
     for action in [Action.assign(:bo, :medium), :assign(:cy, :medium)] + actions {
       act(clients, path, edit model, action)
       expect_agreement(clients, path, model)

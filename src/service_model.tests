@@ -15,16 +15,30 @@ pub table Spot | instruction: Str {
   multiple     | "rib"
 }
 
-// What Ann prints. Without `has_repeat`, the rib has no `multiple`.
+// What Ann prints. Without `has_repeat`, the rib has no `multiple`. `once` has the numbers that
+// are written once for all sizes.
 pub data Cuff {
   sizes: List<Fit> = [:small, :medium],
   has_repeat: Bool = true,
   changed: Map<(Fit, Spot), Int> = Map(),
+  once: Map<Spot, Int> = Map(),
 }
 
 pub fn Cuff.printed(self, size: Fit, spot: Spot) -> Int? {
   if not @sizes.has(size) or (spot == :multiple and not @has_repeat) { return none }
+  if @once.get(spot) is some(value) { return value }
   @changed.get((size, spot)) else if spot == :stitches { size.stitches } else { 2 }
+}
+
+// Writes that number as a list, with the same value in each size.
+pub fn Cuff.spell_out(edit self, spot: Spot) {
+  value = @once.swap_remove(spot) else return
+  for size in Fit.all { @changed[(size, spot)] = value }
+}
+
+pub fn Cuff.number_json(self, spot: Spot) -> Text {
+  if @once.get(spot) is some(value) { return "{value}" }
+  json.encode(@sizes.filter_map(size => @printed(size, spot)))
 }
 
 pub fn Cuff.json(self) -> Text {
@@ -36,8 +50,8 @@ pub fn Cuff.json(self) -> Text {
     + `}]}]}`
   draft
     .replace("SIZES", json.encode(@sizes.map(size => "{size.name}")))
-    .replace("STITCHES", json.encode(@sizes.filter_map(size => @printed(size, :stitches))))
-    .replace("MULTIPLE", json.encode(@sizes.filter_map(size => @printed(size, :multiple))))
+    .replace("STITCHES", @number_json(:stitches))
+    .replace("MULTIPLE", @number_json(:multiple))
     .replace("PLUS", json.encode(@sizes.map(_ => 0)))
     .replace("ROWS", json.encode(@sizes.map(_ => 1)))
 }
@@ -131,10 +145,12 @@ fn Model.reprint(edit self, size: Fit, spot: Spot, value: Int?) {
 // The cuff as the master shows it.
 pub fn Model.combined(self) -> Cuff {
   var cuff = copy @cuff
-  for size in Fit.all {
-    for spot in Spot.all {
-      if @cuff.printed(size, spot) is not none { cuff.changed[(size, spot)] = @number(size, spot) }
-    }
+  for spot in Spot.all {
+    sizes = Fit.all.filter(size => @cuff.printed(size, spot) is not none)
+    cuff.spell_out(spot)
+    for size in sizes { cuff.changed[(size, spot)] = @number(size, spot) }
+    values = Set.of(sizes.map(size => @number(size, spot)))
+    if @cuff.once.has(spot) and values.keys() is [value] { cuff.once[spot] = value }
   }
 
   cuff
