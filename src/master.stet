@@ -102,3 +102,28 @@ pub proof fn sizes_are_kept_apart(draft: Pattern, before: [Review], after: [Revi
     }
   }
 }
+
+// The two are the same, except that `short` may have a number once where `long` repeats it.
+pub spec fn is_shortened(long: [Piece<Printed>], short: [Piece<Printed>]) -> Bool {
+  places.line_up(long, short, (_, was, now) => match (was, now) {
+    (:graded(numbers), :once(number)) => every listed in numbers { listed == number }
+    else => was == now
+  })
+}
+
+pub proof fn shortening_keeps_pieces(
+  long: Pattern,
+  short: Pattern,
+  size: Size,
+  review: Review,
+  was: [Piece<Number>],
+  now: [Piece<Number>],
+) {
+  require is_shortened(long.pieces, short.pieces)
+  require is_corrected(long, size, review, was), is_corrected(short, size, review, now)
+
+  claim now == was
+
+  prove is_corrected(short, size, review, was)
+  prove places.line_up(was, now, (_, earlier, later) => earlier == later)
+}

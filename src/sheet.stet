@@ -4,7 +4,7 @@ import ./failure { Failure }
 import ./fit
 import ./master
 import ./misfit
-import ./pattern { Number, Pattern, Piece, Seam }
+import ./pattern { Number, Pattern, Piece, Printed, Seam }
 import ./review { Review }
 import ./seams { Join }
 
@@ -82,6 +82,29 @@ pub proof fn seams_change_no_stitch(draft: Pattern, other: List<Seam>, size: Siz
   claim if work_out(draft, size, review) returns was {
     if work_out(Pattern { ..draft, seams: other }, size, review) returns now {
       now.pieces == was.pieces and now.knitted == was.knitted
+    }
+  }
+}
+
+// Writing numbers once, in place of lists that repeat them, changes no count and no verdict.
+pub proof fn writing_once_changes_nothing(
+  draft: Pattern,
+  shorter: List<Piece<Printed>>,
+  size: Size,
+  review: Review,
+) {
+  require master.is_shortened(draft.pieces, shorter)
+
+  claim if work_out(draft, size, review) returns was {
+    if work_out(Pattern { ..draft, pieces: shorter }, size, review) returns now {
+      now.pieces == was.pieces and now.knitted == was.knitted and now.verdict == was.verdict
+    }
+  }
+
+  short = Pattern { ..draft, pieces: shorter }
+  if work_out(draft, size, review) returns was {
+    if work_out(short, size, review) returns now {
+      master.shortening_keeps_pieces(draft, short, size, review, was.pieces, now.pieces)
     }
   }
 }
