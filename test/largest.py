@@ -110,6 +110,33 @@ def check_revisions(designer, path, draft):
     assert [len(each["corrections"]) for each in report["set_aside"]] == [0] + [4] * 249
 
 
+def written_once(part):
+    """The same pattern, with one number in place of each list."""
+    if isinstance(part, dict):
+        return {key: written_once(value) for key, value in part.items()}
+    if isinstance(part, list):
+        return part[0] if isinstance(part[0], int) else [written_once(each) for each in part]
+    return part
+
+
+def check_written_once(designer):
+    """Shortens every number by a revision, and then makes one of them differ in the last size."""
+    draft = largest(1, 4_998)
+    path = "/patterns/" + call(designer, "POST", "/patterns", draft, 201)["id"]
+    size = f"{path}/sizes/{SIZES[-1]}"
+    long, long_view = call(designer, "GET", path), call(designer, "GET", size)
+    call(designer, "PUT", path, {"revision": 1, "pattern": written_once(draft)})
+    assert call(designer, "GET", path) == {**long, "revision": 2, "pattern": written_once(long["pattern"])}
+    assert call(designer, "GET", size) == {**long_view, "revision": 2}
+
+    call(designer, "POST", f"{size}/decisions", {"instruction": name(0, "on"), "number": "stitches", "value": 8})
+    expected = written_once(long["pattern"])
+    expected["pieces"][0]["instructions"][0]["stitches"] = [10_000] * 19 + [8]
+    assert call(designer, "GET", path)["pattern"] == expected
+    call(designer, "DELETE", path, status=204)
+    call(designer, "DELETE", "/patterns/" + call(designer, "POST", "/patterns", expected, 201)["id"], status=204)
+
+
 def of_length(length):
     """A pattern whose JSON has exactly that many bytes. A quotation mark takes two."""
     draft = largest(1, 1)
@@ -159,6 +186,7 @@ def main():
     try:
         ann = join("ann")
         check_steepest(ann)
+        check_written_once(ann)
         check_length_limit(ann)
         for first_rows, times in [(0, 10_000), (1, 4_998)]:
             path = "/patterns/" + call(ann, "POST", "/patterns", largest(first_rows, times), 201)["id"]
