@@ -8,7 +8,7 @@ It's for a designer and knitters who trust each other: anyone who can reach it m
     stet build
     tmp/main
 
-It listens on 127.0.0.1:8080 and keeps its data in data/. `HOST`, `PORT` and `DATA` change those. It opens data from before there were shaped parts or revisions, but going back to such a release takes a backup.
+It listens on 127.0.0.1:8080 and keeps its data in data/. `HOST`, `PORT` and `DATA` change those. It opens data from before there were shaped parts, revisions or numbers written once, but going back to such a release takes a backup.
 
 In another shell, Ann stores [example.json](example.json), and Bo corrects size M:
 
@@ -26,7 +26,7 @@ In another shell, Ann stores [example.json](example.json), and Bo corrects size 
 The master now casts on `[90, 100, 106]`. S and L are still sound, and M fails at `hem`: "A multiple of 4 plus 2 doesn't fit 100 stitches: it leaves 2 over."
 
 ## Patterns
-A pattern has a `title`, `sizes`, a `gauge` (`stitches` and `rows` over `mm`, which is 100 unless given), `pieces` and `seams`. Each instruction has an `id` and may have a `text`. Each of its numbers is a list with one for each size.
+A pattern has a `title`, `sizes`, a `gauge` (`stitches` and `rows` over `mm`, which is 100 unless given), `pieces` and `seams`. Each instruction has an `id` and may have a `text`. Each of its numbers is either a list with one for each size, or one number that all sizes share.
 
 | `do` | Numbers | Meaning |
 |-|-|-|
@@ -36,6 +36,14 @@ A pattern has a `title`, `sizes`, a `gauge` (`stitches` and `rows` over `mm`, wh
 | `repeat` | `times` or `until` | Works its `group`, a list of `work` instructions written without `do`, that many times or until that many stitches are on the needle |
 
 A seam has an `id`, and sews `edge` to `to`, which are lists of instruction ids and shaped parts. A cast-on or a bind-off adds its stitches to an edge, and any other id adds its rows. The two lengths may differ by `ease_mm`, which is 0 unless given.
+
+### Writing a number once
+These two are knitted alike, and one instruction may mix the forms:
+
+    {"do": "work", "id": "hem", "rows": [14, 14, 14], "across": {"multiple": [4, 4, 4], "plus": [2, 2, 2]}}
+    {"do": "work", "id": "hem", "rows": 14, "across": {"multiple": 4, "plus": 2}}
+
+The master's `pattern` keeps the form that you wrote, with one exception. A correction or a decision is always about one size, so if Bo corrects those `14` rows to 16 in M, the master shows `[14, 16, 14]`. It's a single number again when all sizes agree, unless you've sent that list back in a revision: a list stays a list.
 
 ### Shaped edges
 A pattern doesn't say at which edge its stitches are added or removed, so the seam says it. This one sets a sleeve's cap into an armhole:
@@ -71,7 +79,7 @@ Send the `revision` that you last saw, with the whole new pattern. Read the mast
 
 The reply has `revision` 2. Bo still knits M, and his 100 stitches are still folded in. A correction to `side` would now be under `set_aside`.
 
-Sizes are known by name. You may add or reorder them, but can't leave out one that has a knitter, a correction or a decision. Instructions are known by id, wherever they move, so long as their `do` is the same. For each number that has a correction or a decision:
+Sizes are known by name. You may add or reorder them, but can't leave out one that has a knitter, a correction or a decision. Instructions are known by id, wherever they move, so long as their `do` is the same. `14` and `[14, 14, 14]` print the same value. For each number that has a correction or a decision, in each size:
 
 | If you print | Then |
 |-|-|
@@ -104,6 +112,7 @@ The proofs trust the library's sign-in and store, and say nothing of a request t
 
 **Numbers** (master.stet, reports.stet)
 - Each number in the combined pattern is merged from the corrections to its own size and place, and nothing else in the pattern changes. So a correction to one size never changes another size's numbers.
+- In that pattern a list stays a list, and a number that was written once is a single number just when all sizes have the same value.
 - A size's numbers in that pattern are the ones that its verdict was worked out from, and that its knitters are shown.
 - Unless they compete, all corrections to a number equal the merged number. If they compete, it's the designer's.
 - Every competing correction to a printed number is in the designer's report. Listing the printed numbers is only tested.
@@ -115,10 +124,11 @@ The proofs trust the library's sign-in and store, and say nothing of a request t
 - A size is failing only if the instruction that it names doesn't fit, or takes its piece past the limit on rows or stitches, or is a seam whose edges differ. Every instruction and seam before that one fits. A repeat-until is itself blamed only if no number of passes lands on its target. The failure's `problem` and `message` are only tested.
 - The two lengths worked out for a seam differ by more than its ease just when it doesn't match. With no shaped part, it's judged by its exact lengths, and those shown are within 0.1 mm of them. With one, they're the true lengths to the nearest 0.1 mm, except that within 0.001 mm of a tie they may go either way. Copying them into `edges` and the `message` is only tested.
 - Marking a part as shaped changes none of a size's numbers, rows or stitch counts, and nor does any other change to the seams. An edge's `stitches` and `rows` leave out its slopes.
+- Writing a number once, in place of a list that repeats it, changes none of a size's numbers, rows or stitch counts, or its verdict.
 
 **Revisions** (edition.stet, review.stet, revising.stet, reports.stet)
 - A size that's still there by name keeps its knitters and what was said about it. A size is left out only if it has no correction, no decision, and no knitter who still has an account.
-- A number that's still printed keeps its corrections. Another value for it becomes the decision just if it had a correction or a decision. All that was said about any other number is set aside, with the value last printed. Finding which numbers are still printed, with the same `do`, is only tested.
+- A number that's still printed keeps its corrections. Another value for it becomes the decision just if it had a correction or a decision. All that was said about any other number is set aside, with the value last printed. Finding which numbers are still printed, with the same `do`, and their values in either form, is only tested.
 - Printing the value that the master shows changes neither that number nor whether its corrections compete. That sending back the whole `pattern` does so for every number, and so keeps every verdict, is only tested.
 - All that's set aside is listed in the master, and in its size's view, with each correction's id, value and note. The list's order and the authors' names are only tested.
 
@@ -140,5 +150,5 @@ That a decision closes just the corrections that it names, and that withdrawing 
 - Checked on every write, and not proved: the limits of 100 patterns and 200 knitters, of 1,000 decisions set aside in a size, and of 1,000 assignments removed at once.
 - Tested against a plain model: that the routes accept what they should, save what was sent, and reply with the right values.
 - Tested by comparing two worlds: that a knitter can't tell what's printed for another size or what a revision does to it, that a stranger can't tell that a pattern exists, and that the two lists and the writes give nothing away.
-- Tested by example: that a malformed pattern or shaped part is refused, that a seam's entries are shown as they were sent, that data from before shaped parts opens with the same verdicts, that a test knit from before revisions opens and can be revised, that a stale revision is refused, that a stored size's name works in a URL, the limits on corrections, the largest pattern, and that deleting the largest account holds nobody up. slow/largest_revision.py revises the fullest test knit, and is run by hand. The proofs go by instructions' ids, and that no two share one is only tested.
+- Tested by example: that a malformed pattern or shaped part is refused, that a seam's entries are shown as they were sent, that data from before shaped parts opens with the same verdicts, that a test knit from before revisions opens and can be revised, that patterns from before numbers could be written once give the same replies byte for byte, that a stale revision is refused, that a stored size's name works in a URL, the limits on corrections, the largest pattern, and that deleting the largest account holds nobody up. slow/largest_revision.py revises the fullest test knit, and is run by hand. The proofs go by instructions' ids, and that no two share one is only tested.
 - Tested by simulation: that acknowledged changes survive races, crashes and a full disk, that a revision is saved whole or not at all, and that a deleted account's patterns all go.
