@@ -108,47 +108,52 @@ Sizes are known by name. You may add or reorder them, but can't leave out one th
 A correction or a decision may also carry the `revision` that it's about, and gets 409 if that isn't current.
 
 ## What's proved
-The proofs trust the library's sign-in and store, and say nothing of a request that panics.
+The proofs trust the library's sign-in and store, and say nothing of a request that panics. Three gaps are shared by several of the rules below, and are only tested:
+- **The routes.** Except under "Every write", the proofs are about the functions that do the work. That each route gives them the real caller and the right data, and sends their answer, isn't proved.
+- **Looking up what you printed.** The lists of corrections, and every revision, look up which numbers a size prints and their values. The merged numbers and the verdicts are worked out without that lookup.
+- **Ids.** The proofs go by instructions' ids, and don't show that no two share one.
 
 **Numbers** (master.stet, reports.stet)
-- Each number in the combined pattern is merged from the corrections to its own size and place, and nothing else in the pattern changes. So a correction to one size never changes another size's numbers.
+- Each number in the master's `pattern` is merged from the corrections and the decision on that number in that size, and nothing else in the pattern changes. So a correction to one size never changes another size's numbers.
 - In that pattern a list stays a list, and a number that was written once is a single number just when all sizes have the same value.
 - A size's numbers in that pattern are the ones that its verdict was worked out from, and that its knitters are shown.
-- Unless they compete, all corrections to a number equal the merged number. If they compete, it's the designer's.
-- Every competing correction to a printed number is in the designer's report. Listing the printed numbers is only tested.
+- A number that you've decided has your value. Otherwise it has its corrections' value if they all agree, and your printed value if they don't, or if there are none.
+- The master lists every competing correction to a printed number, and all that's set aside. A size's view lists all that's set aside for it. Each of those corrections has its id, value and note. The rest is only tested: `folded_in`, `competing` in a size's view, the lists' order and the authors' names.
 
 **Verdicts** (chart.stet, seams.stet, sheet.stet)
 - Within a piece, each row starts with exactly the stitches that the previous row left. A size's `rows` are its pieces' rows in order, each piece starting from 0. That no row is missing from a piece, and what the rows inside an instruction leave, is only tested, against a stitch-by-stitch model.
-- A size's `stitch_counts` are the ones that its verdict came from. Setting them side by side in the designer's report is only tested.
-- A size is sound only if every instruction fits the stitches that reach it, no repeat leaves a remainder, a final bind-off leaves nothing, every seam's edges match within its ease, with each shaped part measured along its slope, and no corrections compete.
-- A size is failing only if the instruction that it names doesn't fit, or takes its piece past the limit on rows or stitches, or is a seam whose edges differ. Every instruction and seam before that one fits. A repeat-until is itself blamed only if no number of passes lands on its target. The failure's `problem` and `message` are only tested.
-- The two lengths worked out for a seam differ by more than its ease just when it doesn't match. With no shaped part, it's judged by its exact lengths, and those shown are within 0.1 mm of them. With one, they're the true lengths to the nearest 0.1 mm, except that within 0.001 mm of a tie they may go either way. Copying them into `edges` and the `message` is only tested.
-- Marking a part as shaped changes none of a size's numbers, rows or stitch counts, and nor does any other change to the seams. An edge's `stitches` and `rows` leave out its slopes.
-- Writing a number once, in place of a list that repeats it, changes none of a size's numbers, rows or stitch counts, or its verdict.
+- The `stitch_counts` in a size's view are the ones that its verdict came from. Setting them side by side in the master is only tested.
+- A size is sound only if every instruction fits the stitches that reach it, no repeat leaves a remainder, a final bind-off leaves nothing, every seam's edges match within its ease, and no corrections compete. Edges are measured as "Shaped edges" says, so a slope counts only where you've marked it.
+- A size is failing only if the instruction that it names doesn't fit, or takes its piece past the limit on rows or stitches, or is a seam whose edges differ. Every instruction and seam before that one fits. A repeat with `until` is itself blamed only if no number of passes lands on its target. The failure's `problem` and `message` are only tested.
+- A seam matches just when its two lengths differ by no more than its ease. With no shaped part, the verdict is that of the exact lengths, and the rounded ones are within 0.1 mm of them. With one, the lengths are rounded to the nearest 0.1 mm, either way within 0.001 mm of a tie. Copying the lengths into `edges` and the `message` is only tested.
+- No change to the seams, such as marking a part as shaped, changes a size's numbers, rows or stitch counts. An edge's `stitches` and `rows` leave out its slopes.
+- With the same corrections and decisions, a number that's written once gives the same numbers, rows, stitch counts and verdict as a list that repeats it. That a revision takes the two as the same value is only tested.
 
-**Revisions** (edition.stet, review.stet, revising.stet, reports.stet)
+**Revisions** (edition.stet, review.stet, revising.stet)
 - A size that's still there by name keeps its knitters and what was said about it. A size is left out only if it has no correction, no decision, and no knitter who still has an account.
-- A number that's still printed keeps its corrections. Another value for it becomes the decision just if it had a correction or a decision. All that was said about any other number is set aside, with the value last printed. Finding which numbers are still printed, with the same `do`, and their values in either form, is only tested.
+- A number that's still printed keeps its corrections. If you print another value for it, that becomes your decision just when the number had a correction or a decision.
+- When a number is no longer printed, its corrections and its decision are set aside, with the value last printed. Telling which numbers are still printed, with the same `do`, is only tested.
 - Printing the value that the master shows changes neither that number nor whether its corrections compete. That sending back the whole `pattern` does so for every number, and so keeps every verdict, is only tested.
-- All that's set aside is listed in the master, and in its size's view, with each correction's id, value and note. The list's order and the authors' names are only tested.
 
 **Every write,** by any route, including one that's added later (state.stet, rights.stet). These are also checked as the server runs.
 - A correction is made or altered only by its own knitter, while they knit that size. It's dropped only by them, by the designer on a number that has a decision, or with its whole pattern.
 - Only the designer makes or changes a decision, and it's never removed while the pattern lasts, though a revision may set it aside.
 - A revision leaves each correction, with its id, author, value and note, on the same id and number in the same size, or else sets it aside. Nothing else sets anything aside, and after that only its author's withdrawal changes it.
-- Only its designer adds, revises or deletes a pattern, and each change to one is its next revision. No revision gives a knitter another size. Nothing of a deleted pattern stays in the tables.
+- Only its designer adds, revises or deletes a pattern, and each change to one is its next revision. No revision gives a knitter another size.
+- Deleting a pattern deletes its assignments, corrections and decisions too. The store's files can still hold them all for a day.
 - Only the designer assigns sizes, though a knitter may leave.
 - No write lowers the number of patterns by more than one, so a deleted account's go one at a time.
 
-That a decision closes just the corrections that it names, and that withdrawing drops only the one that's named, is proved of the functions that do it (review.stet), and not of every route.
+A decision closes just the corrections that it names, and withdrawing drops only the one that's named. Those two are proved of the functions that do them (review.stet), and not of every route.
 
 **Who sees what** (access.stet, privacy.stet)
-- A whole pattern is opened only for its designer, and a size only for the designer or its knitters.
-- No reply or refusal to the three GETs under `/patterns/:id` depends on the corrections or decisions for a size that its caller may not see, or, for a stranger, on what the pattern says. The proof stops at the reply's value, and trusts each handler to pass the real caller. It says nothing of timing.
+- Only its designer can read the master, and only the designer and a size's knitters can read that size's view.
+- The three GETs under `/patterns/:id` tell a knitter nothing about another size's corrections or decisions, and a stranger nothing about what the pattern says. That covers refusals too, but not how long a reply takes.
+- It isn't proved that a knitter learns nothing of the numbers that you printed for another size. That's only tested, and a `text` is shown to every size as you wrote it.
 
 ## What's only tested or checked
 - Checked on every write, and not proved: the limits of 100 patterns and 200 knitters, of 1,000 decisions set aside in a size, and of 1,000 assignments removed at once.
 - Tested against a plain model: that the routes accept what they should, save what was sent, and reply with the right values.
 - Tested by comparing two worlds: that a knitter can't tell what's printed for another size or what a revision does to it, that a stranger can't tell that a pattern exists, and that the two lists and the writes give nothing away.
-- Tested by example: that a malformed pattern or shaped part is refused, that a seam's entries are shown as they were sent, that data from before shaped parts opens with the same verdicts, that a test knit from before revisions opens and can be revised, that patterns from before numbers could be written once give the same replies byte for byte, that a stale revision is refused, that a stored size's name works in a URL, the limits on corrections, the largest pattern, and that deleting the largest account holds nobody up. slow/largest_revision.py revises the fullest test knit, and is run by hand. The proofs go by instructions' ids, and that no two share one is only tested.
+- Tested by example: that a malformed pattern or shaped part is refused, that a seam's entries are shown as they were sent, that data from before shaped parts opens with the same verdicts, that a test knit from before revisions opens and can be revised, that patterns from before numbers could be written once give the same replies byte for byte, that a stale revision is refused, that a stored size's name works in a URL, the limits on corrections, the largest pattern, and that deleting the largest account holds nobody up. slow/largest_revision.py revises the fullest test knit, and is run by hand.
 - Tested by simulation: that acknowledged changes survive races, crashes and a full disk, that a revision is saved whole or not at all, and that a deleted account's patterns all go.
