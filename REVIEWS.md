@@ -28,3 +28,30 @@ Each of these follows README.md or NOTES.md, so none is a bug, but each could hu
 7. **A knitter who is moved can't withdraw.** Once Ann gives Bo L, withdrawing his correction to M gets 404, and it's still in the master. M can't be renamed either, though it has no knitter now.
 8. **What's set aside can fill a size.** Four knitters make 250 corrections each and leave, and a revision sets those aside. Every new correction to that size gets 409, and the designer's `settles` doesn't close them.
 9. **A pattern of exactly 1 MiB can't be sent back** as the master shows it. It gets 413.
+
+## 2027-01-07, second review, at 57ddb50
+One new bug, in accounts. I looked where the first review didn't, and found no wrong number or verdict, no lost correction and no panic. Its bug 1 is still there.
+
+### What I tried, on the built server
+- Members' names: case, accents, other scripts and email addresses, from joining to being given a size. Also logging out, a 21st session and wrong passwords.
+- Data written by the builds of 34e3b31, 5c2afda and a074624, upgraded directly and through each in turn, with kills as the new build started. Over 358 random patterns, all 2,975 replies were as before, apart from fields that have been added since. Sessions and idempotency keys lasted, and sending each master back changed no number or verdict.
+- Eight knitters and a revising designer at once, retrying through 40 kills while the journal was being rewritten. After 11,611 corrections and 1,280 revisions, none was lost or saved twice.
+- A full memory limit, and a journal that can't grow. Both give 507, and the server recovers. With memory full, reading, withdrawing and deleting still work.
+- The data folder removed, overwritten or swapped for a copy while in use. Writes then get 503. After the swap one more was accepted first, and went to the folder that had been moved away.
+- Fields on the wrong kind of instruction, nulls, text that JSON escapes, 1 MiB of nesting, keys or digits, paging through `/assignments`, and some 9,500 size names of several characters, such as `%2e` and emoji.
+
+### Bug
+**1. A member who joins with an email address as their name can never be given a size.** Many people will type one there. It happens to any name that has an `@` and doesn't begin with one, such as `knit@night` or `Bo @ Purl`.
+- Input: Bo sends `POST /join` with `{"name": "bo@example.com", "password": "a long password"}`. Ann stores example.json, and sends `POST /patterns/:id/knitters` with `{"name": "bo@example.com", "size": "M"}`.
+- Right answer: 200, and Bo knits M, or else 400 when he joins. NOTES.md says "A designer may give any member a size, themselves included", and no document rules out such a name.
+- What it did: joining got 200, and so did logging in. Ann got 400, "name: isn't a member's", also after a restart, and Bo gets 404 for M. Joining again gets 409, "that's already taken". The only hint is `"unconfirmed": true` in his reply, which no document explains and no route changes. A designer with such a name can store patterns, but can't give themselves a size.
+
+### For the owner to decide
+These go on from the first review's nine. None breaks a rule in README.md or NOTES.md. I saw 10 to 14, and 15 comes from the list of routes.
+
+10. **Sending the master back makes a knitter's typo yours.** Bo types 840 for the 84 rows of `side`. Ann sends the master's `pattern` back, as she would to change its title, and then Bo withdraws. M keeps 840 as her decision, and is sound. The 84 is no longer shown anywhere. If he withdraws between her reading and her sending, M has 840 and nothing is listed under `folded_in` at all.
+11. **A master that was read before a decision undoes it.** Ann reads the master with Bo's 90 rows for `side`, and then decides on 86, settling his correction. She sends back the `pattern` that she read. A decision doesn't change `revision`, so she gets 200 and not 409, and her decision is now 90.
+12. **A skipped instruction hides a short bind-off.** With `"stitches": 90` for `shoulders`, M and L fail, as 8 and 16 stitches are left. Put a `work` with 0 rows after it, and both are sound, though they knit just the same.
+13. **A knitter can't report a number that was left out.** If `side` should have had a `decrease`, Bo's correction gets 400, and there's no route for a note alone. He has to put it in the note of another number.
+14. **Names can look alike.** `аnn`, with a Cyrillic first letter, can join beside `ann`. Names are all that a correction shows of its author.
+15. **A password can't be changed or reset.** A designer who forgets hers loses her patterns when her session ends, which is 30 days after logging in, by the library's manual. One whose password leaks can only delete the account, and the patterns with it.
