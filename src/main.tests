@@ -592,8 +592,15 @@ test "a new pattern is revision 1, and a correction or a decision may say so" wi
   })
 }
 
-fn revise(designer: TestClient, path: Str, revision: Int, draft: Str) -> Reply {
-  designer.put(path, at_revision(revision, "\{\"pattern\":{draft}}"))
+fn revise(
+  designer: TestClient,
+  path: Str,
+  revision: Int,
+  draft: Str,
+  stamp: Text? = none,
+) -> Reply {
+  stamped = if stamp is some(seen) { "\"stamp\":{json.quote(seen)}," } else { "" }
+  designer.put(path, at_revision(revision, "\{{stamped}\"pattern\":{draft}}"))
 }
 
 fn verdicts(master: Reply) -> List<Text> {
@@ -1105,6 +1112,70 @@ test "a revision prints the same value whether it's written once or repeated in 
     expect master.json_at(cuff) == "16" and verdicts(master) == ["sound", "disputed", "sound"]
     expect master.int_at("competing.0.decision") == 16
     expect master.int_at("competing.0.corrections.0.value") == 14
+  })
+}
+
+fn stamp_in(master: Reply) -> Text? { json.parse(master.body).at("stamp").opt_text() }
+
+// Sends a master's `pattern` with its `revision` and `stamp`.
+fn send_back(designer: TestClient, path: Str, master: Reply) -> Reply {
+  revise(designer, path, master.int_at("revision"), master.json_at("pattern"), stamp_in(master))
+}
+
+test "an old copy of the master can't undo a decision, and a current one outlasts a restart"
+    with scenarios {
+  with_server(() => {
+    TestKnit { ann, bo, path, .. } = test_knit()
+    id = bo.post("{path}/sizes/M/corrections", change("side", "rows", 90)).text_at("id")
+    stale = ann.get(path)
+    _ = ann.post("{path}/sizes/M/decisions", decision("side", "rows", 86, [id]))
+    current = ann.get(path)
+    refused = send_back(ann, path, stale)
+    expect refused.status() == 409 and refused.text_at("field") == "stamp"
+    expect ann.get(path).body == current.body
+    expect current.int_at("revision") == 1 and in_body(current, "2.rows") == "[84,86,90]"
+
+    kill()
+    start([])
+    expect send_back(ann, path, current).int_at("revision") == 2
+    master = ann.get(path)
+    expect in_body(master, "2.rows") == "[84,86,90]"
+    expect verdicts(master) == ["sound", "sound", "sound"]
+  })
+}
+
+test "an old copy of the master can't bring back a withdrawn correction, but a vote leaves it current"
+    with scenarios {
+  with_server(() => {
+    TestKnit { ann, bo, path, .. } = test_knit()
+    corrections = "{path}/sizes/M/corrections"
+    typo = bo.post(corrections, change("side", "rows", 840)).text_at("id")
+    stale = ann.get(path)
+    _ = bo.delete("{corrections}/{typo}")
+    expect send_back(ann, path, stale).status() == 409
+
+    current = ann.get(path)
+    expect in_body(current, "2.rows") == "[84,84,90]"
+    _ = bo.post(corrections, change("cuff", "rows", 14))
+    expect send_back(ann, path, current).status() == 200
+  })
+}
+
+test "a stamp has to be the master's, and stands in for neither the revision nor the designer"
+    with scenarios {
+  with_server(() => {
+    TestKnit { ann, bo, path, .. } = test_knit()
+    master = ann.get(path)
+    for other in ["x", ""] {
+      expect revise(ann, path, 1, waisted_json(), other).status() == 409
+    }
+
+    expect ann.put(path, at_revision(1, "\{\"stamp\":5,\"pattern\":{waisted_json()}}")).status()
+      == 400
+    expect revise(ann, path, 1, casting_on("[90, 98]"), "x").status() == 400
+    expect revise(ann, path, 2, waisted_json(), stamp_in(master)).status() == 409
+    expect send_back(bo, path, master).status() == 404
+    expect ann.get(path).body == master.body
   })
 }
 
