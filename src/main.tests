@@ -10,7 +10,7 @@ import ./samples {
   edited, pullover_json, resized, set_in_json, shaped_json, short_pullover_json, side_json,
   swatch_json, waisted_json, with_side,
 }
-import ./service_model { Cuff, Fit, Member, Model, Said, Spot, Value }
+import ./service_model { Cuff, Fit, Member, Model, Reading, Said, Spot, Value }
 
 fn with_server(scenario: fn()) { scenarios.run(main, scenario) }
 
@@ -1161,6 +1161,44 @@ test "an old copy of the master can't bring back a withdrawn correction, but a v
   })
 }
 
+test "a decision that races with sending the master back isn't undone" with scenarios {
+  with_server(() => {
+    TestKnit { ann, bo, path, .. } = test_knit()
+    id = bo.post("{path}/sizes/M/corrections", change("side", "rows", 90)).text_at("id")
+    master = ann.get(path)
+    _ = simulate(only: [], () => tasks.map_index(2, i => match i {
+      0 => send_back(ann, path, master)
+      else => ann.post("{path}/sizes/M/decisions", decision("side", "rows", 86, [id]))
+    }))
+
+    expect in_body(ann.get(path), "2.rows") == "[84,86,90]"
+  })
+}
+
+test "a change to any part of the pattern makes a stamp stale, until it's changed back"
+    with scenarios {
+  with_server(() => {
+    ann = sign_up("ann")
+    path = publish(ann)
+    stamp = stamp_in(ann.get(path))
+    (from, to) = each(
+      ("Harbour", "Haven"),
+      (`"L"`, `"XL"`),
+      ("28", "29"),
+      (`"body"`, `"front"`),
+      ("a front", "one front"),
+      (`"even"`, `"plain"`),
+      ("[1, 1, 1]", "1"),
+      (`["sleeve-top"]`, `["cuff"]`),
+    )
+
+    expect revise(ann, path, 1, edited(pullover_json(), from, to), stamp).status() == 200
+    expect revise(ann, path, 2, pullover_json(), stamp).status() == 409
+    expect revise(ann, path, 2, pullover_json()).status() == 200
+    expect revise(ann, path, 3, pullover_json(), stamp).status() == 200
+  })
+}
+
 test "a stamp has to be the master's, and stands in for neither the revision nor the designer"
     with scenarios {
   with_server(() => {
@@ -1305,15 +1343,18 @@ test "a knitter can't tell what a revision does to another size" with scenarios 
 }
 
 // `correct` is for the member's own size if they have one, and `settles` counts the oldest
-// corrections of any number, so that it also names some that the decision isn't about.
+// corrections of any number, so that it also names some that the decision isn't about. A revision
+// with an `age` has the stamp that Ann read that many steps ago.
 type Action =
   | assign(Member, Fit)
   | correct(Member, Spot, Value)
   | trespass(Member, Fit, Spot)
   | withdraw(Member, nth: u8)
   | decide(Fit, Spot, Value, settles: Value?)
-  | revise(Revision)
+  | revise(Revision, age: Age?)
   | crash
+
+type Age = Int where 0 <= it <= 2
 
 type Revision =
   | reprint(Fit, Spot, Value)
@@ -1374,12 +1415,13 @@ fn act(clients: [TestClient], path: Str, edit model: Model, action: Action) {
       expect reply.int_at("merged") == value
       expect reply.json_at("is_competing") == "{model.competes(size, spot)}"
     }
-    :revise(revision) => {
+    :revise(revision, age) => {
       before = clients[0].get(path)
       next = revised(model, revision)
       draft = if revision is :send_back { before.json_at("pattern") } else { next.json() }
-      reply = revise(clients[0], path, model.revision, draft)
-      expect reply.status() == if model.revise(next) { 200 } else { 409 }
+      stamped = age.map(steps => copy model.readings.last_items(steps + 1)[0])
+      reply = revise(clients[0], path, model.revision, draft, stamped?.stamp)
+      expect reply.status() == if model.revise(next, stamped) { 200 } else { 409 }
       if revision is :send_back {
         after = clients[0].get(path)
         for same in ["pattern", "sizes"] { expect after.json_at(same) == before.json_at(same) }
@@ -1489,6 +1531,13 @@ fn expect_agreement(clients: [TestClient], path: Str, model: Model) {
   }
 }
 
+// Ann reads the master. It has an earlier one's stamp just if it has that one's pattern.
+fn read_master(designer: TestClient, path: Str, edit model: Model) {
+  stamp = stamp_in(designer.get(path))
+  for earlier in model.readings { expect (stamp == earlier.stamp) == model.is_current(earlier) }
+  model.readings.push(Reading { stamp, shown: model.combined().json() })
+}
+
 test "the server agrees with a plain model of a test knit" (actions: Actions, is_short: Bool)
     with scenarios {
   set_time_limit(5m)
@@ -1500,6 +1549,7 @@ test "the server agrees with a plain model of a test knit" (actions: Actions, is
     for action in [Action.assign(:bo, :medium), :assign(:cy, :medium)] + actions {
       act(clients, path, edit model, action)
       expect_agreement(clients, path, model)
+      read_master(clients[0], path, edit model)
     }
   })
 }

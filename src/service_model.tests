@@ -65,6 +65,10 @@ pub data Said { id: Text, by: Member, size: Fit, spot: Spot, value: Int, aside: 
 // A number that a revision stopped printing, whether or not anything had been said about it.
 pub data Gone { revision: Int, size: Fit, spot: Spot, printed: Int, decision: Int? }
 
+// A master that Ann has read: the stamp that the server sent, and the cuff that it should have
+// shown.
+pub data Reading { stamp: Text?, shown: Text }
+
 pub data Model {
   revision: Int = 1,
   cuff: Cuff = Cuff {},
@@ -72,6 +76,7 @@ pub data Model {
   knits: Map<Member, Fit> = Map(),
   said: List<Said> = [],
   decided: Map<(Fit, Spot), Int> = Map(),
+  readings: List<Reading> = [],
 }
 
 pub fn Model.may_see(self, member: Member, size: Fit) -> Bool {
@@ -115,8 +120,12 @@ fn Model.is_in_use(self, size: Fit) -> Bool {
     or @gone.any(gone => gone.size == size and gone.decision is not none)
 }
 
-// Returns false, and changes nothing, if that would leave out a size that's in use.
-pub fn Model.revise(edit self, next: Cuff) -> Bool {
+pub fn Model.is_current(self, reading: Reading) -> Bool { reading.shown == @combined().json() }
+
+// Returns false, and changes nothing, if that would leave out a size that's in use, or if it has
+// the stamp of a reading that isn't current.
+pub fn Model.revise(edit self, next: Cuff, stamped: Reading?) -> Bool {
+  if stamped is some(reading) and not @is_current(reading) { return false }
   if Fit.all.any(size => @is_in_use(size) and not next.sizes.has(size)) { return false }
   @revision += 1
   for size in Fit.all {
