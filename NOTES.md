@@ -18,7 +18,7 @@ None.
 12. Only I revise my pattern, and no revision gives a knitter another size, or shows them one.
 13. Sending back the master's own `pattern` changes none of its numbers, and no verdict.
 14. Writing a number once, in place of a list that repeats it, changes no stitch count and no verdict.
-15. The patterns that are already stored give the same replies as before.
+15. The patterns that are already stored give the same replies as before, but for `stamp`.
 
 ## Other rules
 - Pieces are checked in order, and then seams. A failure inside a repeat's group names the row's instruction. Later pieces are still counted after one fails.
@@ -34,6 +34,7 @@ None.
 - A number that's written once is still corrected and decided one size at a time, by rule 1. The master shows it as a single number while all sizes have the same value, even if that isn't the printed one, and otherwise as a list. Sending that list back prints a list.
 - A revision replaces the whole pattern, and counts as one even if nothing in it changes. Earlier revisions aren't kept.
 - A revision is refused with 404 for anyone but the designer, then as a new pattern would be, and then with 409. A correction or a decision with a `revision` that isn't current gets 409, even if its number is no longer printed.
+- A `stamp` is current while the master's `pattern` is the one that came with it, in every part and in the same form, and again if the pattern changes back. `revision` is checked first, and has to be current too. A `stamp` of null is no stamp, and an empty one gets 409.
 - A revision's `pattern` has the same 1 MiB as a new one. The master's `pattern` spells out defaults such as `"text": ""`, and numbers that were written once and now differ by size, so one that's very near the limit may get 413 when it's sent back.
 - Sizes are known by name, so renaming one leaves it out. One that has a knitter, a correction or a decision can't be left out, and the 409 names one such size in `field`. A deleted account isn't a knitter.
 - An instruction is known by its id and its `do`, wherever it moves. A row in a group counts as `work`.

@@ -10,10 +10,12 @@ import ./pattern { Gauge, Field, Number, Pattern, Piece, Place, Seam }
 import ./review { Correction, Opinions, Review }
 import ./seams { Join }
 import ./sheet { Sheet, Verdict }
+import ./stamps
 
 pub data MasterReport is Json {
   id: Text,
   revision: Int,
+  stamp: Text,
   pattern: Pattern,
   sizes: List<Outcome>,
   stitch_counts: List<GradedCount>,
@@ -61,6 +63,7 @@ pub fn master_report(
   members: Members,
 ) -> MasterReport {
   claim master.is_combined(draft, reviews, result.pattern)
+  claim result.stamp == stamps.stamp_of(result.pattern)
 
   // Each size's verdict was worked out from the very numbers that this pattern shows for it.
   claim result.sizes.size == draft.sizes.size <= reviews.size
@@ -116,6 +119,7 @@ pub fn master_report(
   MasterReport {
     id,
     revision,
+    stamp: stamps.stamp_of(combined),
     pattern: combined,
     sizes,
     stitch_counts,

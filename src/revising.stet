@@ -11,6 +11,7 @@ import ./edition { Edition }
 import ./pattern { Pattern, Place }
 import ./review { Dropped, Review }
 import ./rights
+import ./stamps
 import ./state { State, database, keeps_sizes, new_revision, review_in }
 
 pub fn add_routes(edit router: http.Router<Text>) {
@@ -19,8 +20,9 @@ pub fn add_routes(edit router: http.Router<Text>) {
   router.with(options, group => group.write("PUT /patterns/:id", revise))
 }
 
-// `revision` is the one that the designer last saw.
-data NewRevision is Json { revision: Int, pattern: Pattern }
+// `revision` is the one that the designer last saw, and `stamp` is that of the master that they
+// edited, if any.
+data NewRevision is Json { revision: Int, stamp: Text?, pattern: Pattern }
 data Revised is Json { id: Text, revision: Int }
 
 fn revise(
@@ -41,6 +43,10 @@ fn revise(
   database.write(request, caller, (state, tx) => {
     was = access.designed(state, access.writer_for(tx), id)
     edition.check_current(new.revision, was.revision)
+    if new.stamp is some(seen) {
+      stamps.check_current(seen, was.pattern, access.reviews(state, access.writer_for(tx), id))
+    }
+
     now = was.next(new.pattern)
     save(edit state, tx, id, was, now)
     http.json_of(200, Revised { id, revision: now.revision })

@@ -126,7 +126,9 @@ def check_written_once(designer):
     size = f"{path}/sizes/{SIZES[-1]}"
     long, long_view = call(designer, "GET", path), call(designer, "GET", size)
     call(designer, "PUT", path, {"revision": 1, "pattern": written_once(draft)})
-    assert call(designer, "GET", path) == {**long, "revision": 2, "pattern": written_once(long["pattern"])}
+    short = call(designer, "GET", path)
+    assert short.pop("stamp") != long.pop("stamp")
+    assert short == {**long, "revision": 2, "pattern": written_once(long["pattern"])}
     assert call(designer, "GET", size) == {**long_view, "revision": 2}
 
     call(designer, "POST", f"{size}/decisions", {"instruction": name(0, "on"), "number": "stitches", "value": 8})

@@ -11,6 +11,7 @@ size. Its replies.json has what that build sent for each GET.
 import json
 import os
 import pathlib
+import re
 import subprocess
 import tarfile
 import urllib.request
@@ -72,10 +73,14 @@ def check_test_knit(revision, order):
     call(ann, path, {"revision": revision, "pattern": sizes_reversed(report["pattern"])}, "PUT")
 
 
+def without_stamp(reply):
+    return re.sub(r'"stamp":"\w+",', "", reply, count=1)
+
+
 def check_replies():
     tokens = {name: log_in(name) for name in ["ann", "bo"]}
     for name, path, reply in json.loads(pathlib.Path("old_replies/replies.json").read_text()):
-        assert send(tokens[name], path) == reply, path
+        assert without_stamp(send(tokens[name], path)) == reply, path
 
 
 def run(folder, checks):
