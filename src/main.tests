@@ -1217,6 +1217,53 @@ test "a stamp has to be the master's, and stands in for neither the revision nor
   })
 }
 
+test "typing the old number back is a decision, but only with a stamp" with scenarios {
+  with_server(() => {
+    TestKnit { ann, bo, path, .. } = test_knit()
+    _ = bo.post("{path}/sizes/M/corrections", change("body-start", "stitches", 102))
+    read = ann.get(path)
+    draft = edited(read.json_at("pattern"), "[90,102,106]", "[90,98,106]")
+    is_stamped = each(true, false)
+    expect revise(ann, path, 1, draft, if is_stamped { stamp_in(read) } else { none }).status()
+      == 200
+
+    master = ann.get(path)
+    if is_stamped {
+      expect in_body(master, "0.stitches") == "[90,98,106]"
+      expect verdicts(master) == ["sound", "disputed", "sound"]
+      expect master.int_at("competing.0.decision") == 98
+      expect master.json_at("competing.0.corrections") == read.json_at("folded_in.0.corrections")
+    } else {
+      expect in_body(master, "0.stitches") == "[90,102,106]"
+      expect verdicts(master) == ["sound", "sound", "sound"]
+    }
+  })
+}
+
+test "typing the old number back replaces a decision, and leaves a dispute elsewhere undecided"
+    with scenarios {
+  with_server(() => {
+    draft = edited(pullover_json(), `end.", "rows": [14, 14, 14]`, `end.", "rows": 14`)
+    TestKnit { ann, bo, cy, path } = test_knit(draft)
+    _ = ann.post("{path}/sizes/M/decisions", change("hem", "rows", 16))
+    for (knitter, rows) in [(bo, 86), (cy, 88)] {
+      _ = knitter.post("{path}/sizes/M/corrections", change("side", "rows", rows))
+    }
+
+    read = ann.get(path)
+    typed = edited(read.json_at("pattern"), "[14,16,14]", "14")
+    expect revise(ann, path, 1, typed, stamp_in(read)).status() == 200
+
+    master = ann.get(path)
+    expect in_body(master, "1.rows") == "14" and in_body(master, "2.rows") == "[84,84,90]"
+    expect discussed(master, "folded_in") == [line("M", "rows", 14, 14, 14, [])]
+    expect master.json_at("competing") == read.json_at("competing")
+    expect not master.json_at("competing").contains(`"decision"`)
+    expect [0, 1].map(i => master.int_at("competing.0.corrections.{i}.value")) == [86, 88]
+    expect verdicts(master) == ["sound", "disputed", "sound"]
+  })
+}
+
 test "an old session needs the password to delete the account" with scenarios {
   with_server(() => {
     ann = sign_up("ann")
