@@ -5,7 +5,7 @@ import server/access_test { Customer }
 import server/request_search
 import server/scenarios { Reply, TestClient, anonymous, as_user, day, kill, start, wait }
 import server/two_worlds
-import ./pattern { Field }
+import ./pattern { Field, Pattern }
 import ./samples {
   edited, pullover_json, resized, set_in_json, shaped_json, short_pullover_json, side_json,
   swatch_json, waisted_json, with_side,
@@ -1264,6 +1264,37 @@ test "typing the old number back replaces a decision, and leaves a dispute elsew
   })
 }
 
+// `bo` and `cy` are their corrections to the 2 stitches that Ann printed for M.
+fn expect_stamped_number_kept(knit: TestKnit, bo: Int?, cy: Int?, decided: Int?, sent: Int) {
+  path = publish(knit.ann, band(2))
+  for (name, client, value) in [("bo", knit.bo, bo), ("cy", knit.cy, cy)] {
+    _ = assign(knit.ann, path, name, "M")
+    _ = client.post("{path}/sizes/M/corrections", change("S", "stitches", value else continue))
+  }
+
+  if decided is some(value) {
+    _ = knit.ann.post("{path}/sizes/M/decisions", change("S", "stitches", value))
+  }
+
+  draft = resized(band(sent), [("M", 1), ("S", 0)])
+  expect revise(knit.ann, path, 1, draft, stamp_in(knit.ann.get(path))).status() == 200
+  expect in_body(knit.ann.get(path), "0.stitches") == "[{sent},1]"
+}
+
+test "whatever was said about a number, a revision with a stamp gets the value that it sends"
+    with scenarios {
+  set_time_limit(120s)
+  with_server(() => {
+    knit = test_knit()
+    (said, sent): (List<Int?>, Int) = ([none, 2, 3, 4], each(2..=5))
+    for bo in said {
+      for cy in said {
+        for decided in said { expect_stamped_number_kept(knit, bo, cy, decided, sent) }
+      }
+    }
+  })
+}
+
 test "an old session needs the password to delete the account" with scenarios {
   with_server(() => {
     ann = sign_up("ann")
@@ -1469,9 +1500,14 @@ fn act(clients: [TestClient], path: Str, edit model: Model, action: Action) {
       stamped = age.map(steps => copy model.readings.last_items(steps + 1)[0])
       reply = revise(clients[0], path, model.revision, draft, stamped?.stamp)
       expect reply.status() == if model.revise(next, stamped) { 200 } else { 409 }
+      after = clients[0].get(path)
       if revision is :send_back {
-        after = clients[0].get(path)
         for same in ["pattern", "sizes"] { expect after.json_at(same) == before.json_at(same) }
+      }
+
+      // With a stamp, the master is just what was sent, whatever the model makes of the rules.
+      if stamped is not none and reply.status() == 200 {
+        expect json.decode<Pattern>(after.json_at("pattern")) == json.decode<Pattern>(draft)
       }
     }
     :crash => {

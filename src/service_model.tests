@@ -129,17 +129,20 @@ pub fn Model.revise(edit self, next: Cuff, stamped: Reading?) -> Bool {
   if Fit.all.any(size => @is_in_use(size) and not next.sizes.has(size)) { return false }
   @revision += 1
   for size in Fit.all {
-    for spot in Spot.all { @reprint(size, spot, next.printed(size, spot)) }
+    for spot in Spot.all {
+      @reprint(size, spot, next.printed(size, spot), stamped is not none)
+    }
   }
 
   @cuff = next
   true
 }
 
-fn Model.reprint(edit self, size: Fit, spot: Spot, value: Int?) {
+fn Model.reprint(edit self, size: Fit, spot: Spot, value: Int?, is_stamped: Bool) {
   printed = @cuff.printed(size, spot) else return
   if value is some(other) {
-    if other != printed and not @values(size, spot).is_empty() { @decided[(size, spot)] = other }
+    is_edited = other != printed or (is_stamped and other != @number(size, spot))
+    if is_edited and not @values(size, spot).is_empty() { @decided[(size, spot)] = other }
     return
   }
 
