@@ -19,6 +19,7 @@ None.
 13. Sending back the master's own `pattern` changes none of its numbers, and no verdict.
 14. Writing a number once, in place of a list that repeats it, changes no stitch count and no verdict.
 15. The patterns that are already stored give the same replies as before, but for `stamp`.
+16. After a revision with a current `stamp`, the master has exactly the numbers that I sent.
 
 ## Other rules
 - Pieces are checked in order, and then seams. A failure inside a repeat's group names the row's instruction. Later pieces are still counted after one fails.
@@ -38,7 +39,7 @@ None.
 - A revision's `pattern` has the same 1 MiB as a new one. The master's `pattern` spells out defaults such as `"text": ""`, and numbers that were written once and now differ by size, so one that's very near the limit may get 413 when it's sent back.
 - Sizes are known by name, so renaming one leaves it out. One that has a knitter, a correction or a decision can't be left out, and the 409 names one such size in `field`. A deleted account isn't a knitter.
 - An instruction is known by its id and its `do`, wherever it moves. A row in a group counts as `work`.
-- A revision's number is compared with the one last printed for that size, in either form, and not with the master's. If they differ, it's the designer's decision, but only where the number has a correction or a decision. A withdrawn correction isn't one.
+- A revision's number is compared with the one last printed for that size, in either form, and with the master's too if the revision has a `stamp`. If it differs from either, it's the designer's decision, but only where the number has a correction or a decision. A withdrawn correction isn't one.
 - What's set aside stays aside, and counts toward no number and no verdict. Only its author's withdrawal changes it. One revision's entries are in the order that `competing` had, where a repeat's group comes before its `times` or `until`.
 - A `text` is shown to every size as it's written, so "Cast on 90 (98, 106)" shows each knitter all three.
 - A correction is folded in at once, unless it disagrees with another correction to the same number, or with the designer's decision about it. Then they compete, and the number is the designer's own. There's no majority vote.

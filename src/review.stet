@@ -210,12 +210,26 @@ pub fn Review.decide(edit self, place: Place, value: Number, settles: [Text]) {
 }
 
 // Carries this review over to a new revision. `was` has the numbers that the last one printed, in
-// its order, and `now` has the new values of those that are still there.
-pub fn Review.revise(edit self, revision: Int, was: Map<Place, Number>, now: Map<Place, Number>) {
+// its order, and `now` has the new values of those that are still there. If it `is_stamped`,
+// the designer edited the master that this review gives.
+pub fn Review.revise(
+  edit self,
+  revision: Int,
+  was: Map<Place, Number>,
+  now: Map<Place, Number>,
+  is_stamped: Bool,
+) {
   require @set_aside.all((dropped, _) => dropped.revision < revision)
 
   claim every place: Place {
-    is_revised(old self, self, Dropped { revision, place }, was.get(place), now.get(place))
+    is_revised(
+      old self,
+      self,
+      Dropped { revision, place },
+      was.get(place),
+      now.get(place),
+      is_stamped,
+    )
   }
 
   // What was set aside before stays as it is.
@@ -235,7 +249,14 @@ pub fn Review.revise(edit self, revision: Int, was: Map<Place, Number>, now: Map
   for place, printed in was {
     invariant every other: Place {
       done = if _rest.has(other) { none } else { was.get(other) }
-      is_revised(old self, self, Dropped { revision, place: other }, done, now.get(other))
+      is_revised(
+        old self,
+        self,
+        Dropped { revision, place: other },
+        done,
+        now.get(other),
+        is_stamped,
+      )
     }
 
     invariant every dropped: Dropped {
@@ -245,7 +266,9 @@ pub fn Review.revise(edit self, revision: Int, was: Map<Place, Number>, now: Map
     edit opinions = @opinions.get(place) else continue
     if opinions.is_empty() { continue }
     match now.get(place) {
-      some(value) => if value != printed { opinions.decision = value }
+      some(value) => if value != printed or (is_stamped and value != opinions.merged(printed)) {
+        opinions.decision = value
+      }
       none => {
         entry = SetAside { printed, opinions: replace(edit opinions, Opinions {}) }
         @set_aside[Dropped { revision, place }] = entry
@@ -264,11 +287,14 @@ pub spec fn is_revised(
   dropped: Dropped,
   printed: Number?,
   value: Number?,
+  is_stamped: Bool,
 ) -> Bool {
   (earlier, later) = (before.about(dropped.place), after.about(dropped.place))
   entry = after.set_aside.get(dropped)
   is_discussed = earlier.decision is not none or earlier.corrections.size > 0
-  if printed is none or not is_discussed or value == printed {
+  is_edited =
+    printed is some(last) and (value != last or (is_stamped and value != earlier.merged(last)))
+  if not (is_discussed and is_edited) {
     later == earlier and entry is none
   } else if value is not none {
     later.decision == value and later.corrections == earlier.corrections and entry is none

@@ -59,7 +59,7 @@ test "a decision stands when a knitter corrects its number, or withdraws" {
 fn Review.reprint(edit self, revision: Int, rows: Number?) {
   var now = Map<Place, Number>()
   if rows is some(value) { now[hem] = value }
-  @revise(revision, Map.of_pairs([(hem, Number(14))]), now)
+  @revise(revision, Map.of_pairs([(hem, Number(14))]), now, is_stamped: false)
 }
 
 test "printing the same value leaves all as it was" {

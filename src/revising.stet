@@ -48,13 +48,13 @@ fn revise(
     }
 
     now = was.next(new.pattern)
-    save(edit state, tx, id, was, now)
+    save(edit state, tx, id, was, now, is_stamped: new.stamp is not none)
     http.json_of(200, Revised { id, revision: now.revision })
   })
 }
 
 // Stores `now` in place of `was`. The claims are what `State.rules` needs to know about that.
-fn save(edit state: State, tx: Tx, id: Str, was: Edition, now: Edition) {
+fn save(edit state: State, tx: Tx, id: Str, was: Edition, now: Edition, is_stamped: Bool) {
   proved require access.is_stored_pattern(state, id, was) and now.revision == was.revision + 1
   proved require every key in was.size_keys {
     now.size_keys.has(key) == (now.size_name(key) == was.size_name(key))
@@ -90,7 +90,7 @@ fn save(edit state: State, tx: Tx, id: Str, was: Edition, now: Edition) {
   reviews = access.reviews(state, access.writer_for(tx), id)
   spec before = state
   keep_knitters(edit state, tx, id, was, now)
-  keep_reviews(edit state, tx, id, was, now, reviews)
+  keep_reviews(edit state, tx, id, was, now, reviews, is_stamped)
   prove every size, key in was.size_keys {
     identical(review_in(before.reviews.row((id, key))), reviews[size])
   }
@@ -141,7 +141,15 @@ fn keep_knitters(edit state: State, tx: Tx, id: Str, was: Edition, now: Edition)
 
 // Fails with 409 if the revision leaves out a size about which anything has been said. `reviews`
 // are in the order of the old sizes.
-fn keep_reviews(edit state: State, tx: Tx, id: Str, was: Edition, now: Edition, reviews: [Review]) {
+fn keep_reviews(
+  edit state: State,
+  tx: Tx,
+  id: Str,
+  was: Edition,
+  now: Edition,
+  reviews: [Review],
+  is_stamped: Bool,
+) {
   proved require reviews.size == was.size_keys.size
 
   claim every other: (Text, Int) {
@@ -159,6 +167,7 @@ fn keep_reviews(edit state: State, tx: Tx, id: Str, was: Edition, now: Edition, 
         now,
         size,
         reviews[size],
+        is_stamped,
       )
     }
   }
@@ -179,6 +188,7 @@ fn keep_reviews(edit state: State, tx: Tx, id: Str, was: Edition, now: Edition, 
         now,
         done,
         reviews[done],
+        is_stamped,
       )
     }
 
@@ -189,7 +199,7 @@ fn keep_reviews(edit state: State, tx: Tx, id: Str, was: Edition, now: Edition, 
       continue
     }
 
-    later = carried_over(earlier, was, size, now, new_size)
+    later = carried_over(earlier, was, size, now, new_size, is_stamped)
     if later != earlier { state.reviews.put((id, key), Private(tx.user_id, later)) }
   }
 }
@@ -204,18 +214,26 @@ spec fn is_kept(
   now: Edition,
   size: Size,
   earlier: Review,
+  is_stamped: Bool,
 ) -> Bool {
   if size >= was.size_keys.size { return false }
   new_size =
     now.size_keys.find(was.size_keys[size]) else return earlier.is_empty() and after is none
-  carried_over(earlier, was, size, now, new_size) returns _ and {
-    later = carried_over(earlier, was, size, now, new_size)
+  carried_over(earlier, was, size, now, new_size, is_stamped) returns _ and {
+    later = carried_over(earlier, was, size, now, new_size, is_stamped)
     identical(after, if later == earlier { before } else { some(Private(designer, later)) })
   }
 }
 
 // The review of a size that was at one position, and is now at another.
-fn carried_over(earlier: Review, was: Edition, size: Size, now: Edition, new_size: Size) -> Review {
+fn carried_over(
+  earlier: Review,
+  was: Edition,
+  size: Size,
+  now: Edition,
+  new_size: Size,
+  is_stamped: Bool,
+) -> Review {
   claim rights.loses_nothing(earlier, result, now.revision)
   claim every place: Place {
     review.is_revised(
@@ -224,12 +242,23 @@ fn carried_over(earlier: Review, was: Edition, size: Size, now: Edition, new_siz
       Dropped { revision: now.revision, place },
       was.pattern.numbers_in(size).get(place),
       now.pattern.numbers_kept_from(was.pattern, new_size).get(place),
+      is_stamped,
     )
+  }
+
+  // With a stamp, the master then has each number that was sent. Only a printed number can be
+  // corrected or decided, so the `if` leaves none out.
+  claim if is_stamped {
+    every place, sent in now.pattern.numbers_in(new_size) {
+      if was.pattern.numbers_in(size).has(place) or earlier.about(place).is_empty() {
+        result.number(place, sent) == sent
+      }
+    }
   }
 
   var later = copy earlier
   kept = now.pattern.numbers_kept_from(was.pattern, new_size)
-  later.revise(now.revision, was.pattern.numbers_in(size), kept)
+  later.revise(now.revision, was.pattern.numbers_in(size), kept, is_stamped)
   later
 }
 

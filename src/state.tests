@@ -86,7 +86,12 @@ fn discussed() -> Review {
 
 // The same review, once that revision has dropped all of its numbers.
 fn set_aside(take review: Review, revision: Int = 1, printed: Number = 1) -> Review {
-  review.revise(revision, Map.of(review.opinions.keys(), place => (place, printed)), Map())
+  review.revise(
+    revision,
+    Map.of(review.opinions.keys(), place => (place, printed)),
+    Map(),
+    is_stamped: false,
+  )
   review
 }
 
