@@ -1295,6 +1295,56 @@ test "whatever was said about a number, a revision with a stamp gets the value t
   })
 }
 
+// The pullover, binding off 90 stitches at `shoulders`, and then with these instructions.
+fn short_shoulders(rest: Str) -> Text {
+  edited(pullover_json(), `"id": "shoulders"}`, `"id": "shoulders", "stitches": 90}` + rest)
+}
+
+fn left_at_shoulders(stitches: Int) -> Text {
+  json.object()
+    .put("instruction", "shoulders")
+    .put("problem", "stitches_left")
+    .put("message", "The last bind-off leaves {stitches} stitches on the needle.")
+    .finish()
+}
+
+test "a bind-off is last in a size that knits no row after it" with scenarios {
+  with_server(() => {
+    tab = `, {"do": "work", "id": "tab", "rows": [0, 0, 4]}`
+    TestKnit { ann, bo, path, .. } = test_knit(short_shoulders(tab))
+    master = ann.get(path)
+    expect verdicts(master) == ["sound", "failing", "sound"]
+    expect master.json_at("sizes.1.first_failure") == left_at_shoulders(8)
+    expect master.json_at("stitch_counts.4") == `{"instruction":"shoulders","leaves":[0,null,16]}`
+    without_tab = ann.get("{publish(ann, short_shoulders(""))}/sizes/M")
+    for same in ["first_failure", "edges", "stitch_counts", "rows"] {
+      expect bo.get("{path}/sizes/M").json_at(same) == without_tab.json_at(same)
+    }
+
+    id = bo.post("{path}/sizes/M/corrections", change("tab", "rows", 2)).text_at("id")
+    expect verdicts(ann.get(path)) == ["sound", "sound", "sound"]
+    _ = bo.delete("{path}/sizes/M/corrections/{id}")
+    expect ann.get(path).body == master.body
+
+    _ = ann.post("{path}/sizes/L/decisions", change("tab", "rows", 0))
+    expect ann.get(path).json_at("sizes.2.first_failure") == left_at_shoulders(16)
+  })
+}
+
+test "a repeat with no passes and a cast-on of no stitches don't hide a short bind-off"
+    with scenarios {
+  with_server(() => {
+    rest = `, {"do": "repeat", "id": "never", "times": 0, "group": [{"id": "a", "rows": 1}]}`
+      + `, {"do": "cast_on", "id": "nothing", "stitches": 0}`
+      + `, {"do": "repeat", "id": "there", "until": [0, 8, 16], "group": [{"id": "b", "rows": 1}]}`
+    ann = sign_up("ann")
+    master = ann.get(publish(ann, short_shoulders(rest)))
+    expect verdicts(master) == ["sound", "failing", "failing"]
+    expect master.json_at("sizes.1.first_failure") == left_at_shoulders(8)
+    expect master.json_at("sizes.2.first_failure") == left_at_shoulders(16)
+  })
+}
+
 test "an old session needs the password to delete the account" with scenarios {
   with_server(() => {
     ann = sign_up("ann")
