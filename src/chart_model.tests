@@ -45,12 +45,23 @@ fn Needle.work(edit self, rows: Rows) {
   }
 }
 
-fn Needle.follow(edit self, step: Step, is_last: Bool) {
+// Tries those steps on that many stitches, to see whether they all fit and knit nothing.
+fn passes_over(steps: [Step], stitches: Int) -> Bool {
+  var needle = Needle { stitches }
+  for step in steps {
+    if step is :cast_on(0) { continue }
+    needle.follow(step, rest: []) catch _ { return false }
+  }
+
+  needle.left.is_empty()
+}
+
+fn Needle.follow(edit self, step: Step, rest: [Step]) {
   match step {
     :cast_on(stitches) => @finish_row(@stitches + stitches)
     :bind_off(stitches) => {
       left = @stitches - (stitches else @stitches)
-      if left < 0 or (is_last and left > 0) { fail Stuck {} }
+      if left < 0 or (left > 0 and passes_over(rest, left)) { fail Stuck {} }
       @finish_row(left)
     }
     :work(rows) => @work(rows)
@@ -103,7 +114,7 @@ fn expect_agreement(steps: [Step]) {
   var needle = Needle {}
   for at, step in steps {
     rows_before = needle.left.size
-    needle.follow(step, at == steps.size - 1) catch _ {
+    needle.follow(step, rest: steps[at + 1..]) catch _ {
       expect knitted.failure is not none and knitted.counts.size == at
       expect rows[..rows_before] == needle.left[..rows_before]
       return
@@ -126,6 +137,27 @@ test "every small repeat-until agrees with the model" {
   for start in 0..=12 {
     for target in 0..=12 {
       expect_agreement([:cast_on(start), :until(target, shaping, narrowing)])
+    }
+  }
+}
+
+test "every short ending after a bind-off agrees with the model" {
+  plain = Rows { count: 1, increase: 0, decrease: 0, across: none }
+  var endings: List<Step> = [:bind_off(none)]
+  for count in 0..=1 {
+    rows = Rows { ..plain, count }
+    endings.append([:cast_on(count), :bind_off(count), :work(rows)])
+    for first in [Rows { ..plain, count: 0 }, Rows { ..plain, increase: 1 }] {
+      for end in 0..=2 {
+        endings.append([:times(end, first, rows), :until(end, first, rows)])
+      }
+    }
+  }
+
+  start = each(2..=4)
+  for first in endings {
+    for second in endings {
+      expect_agreement([:cast_on(start), :bind_off(2), first, second])
     }
   }
 }

@@ -69,11 +69,22 @@ pub spec fn fits_so_far(piece: Piece<Number>, counts: [Count]) -> Bool {
   }
 }
 
-// A piece that ends by binding off also has to leave no stitches.
+// A size passes over an instruction that works no row and casts on no stitch.
+pub spec fn knits_nothing(instruction: Instruction<Number>, count: Count) -> Bool {
+  instruction is not :bind_off(_) and count.rows == 0 and count.leaves == count.starts
+}
+
+// A bind-off after which nothing is knitted also has to leave no stitches.
 pub spec fn all_fits(piece: Piece<Number>, counts: [Count]) -> Bool {
   counts.size == piece.instructions.size
     and fits_so_far(piece, counts)
-    and (piece.instructions.last() is not some(:bind_off(_)) or counts.last()?.leaves == 0)
+    and every at, instruction in piece.instructions {
+      is_last = every later in at + 1..counts.size {
+        knits_nothing(piece.instructions[later], counts[later])
+      }
+
+      if instruction is :bind_off(_) and is_last { counts[at].leaves == 0 }
+    }
 }
 
 spec fn named_by(entry: Entry) -> Name {
