@@ -18,14 +18,15 @@ None.
 12. Only I revise my pattern, and no revision gives a knitter another size, or shows them one.
 13. Sending back the master's own `pattern` changes none of its numbers, and no verdict.
 14. Writing a number once, in place of a list that repeats it, changes no stitch count and no verdict.
-15. The patterns that are already stored give the same replies as before, but for `stamp`.
+15. The patterns that are already stored give the same replies as before, but for `stamp` and the sizes that fail by rule 17.
 16. After a revision with a current `stamp`, the master has exactly the numbers that I sent.
+17. A size is sound only if each piece that it ends with a bind-off has no stitches left.
 
 ## Other rules
 - Pieces are checked in order, and then seams. A failure inside a repeat's group names the row's instruction. Later pieces are still counted after one fails.
 - Both kinds of repeat have to fit: a stitch repeat across a row ("a multiple of 4 plus 2"), and a group of rows that's repeated until a stitch count is reached.
 - A row needs at least one stitch, and at least one whole stitch repeat. A size skips an instruction whose `rows` or `times` is 0.
-- A piece whose last instruction is a bind-off must leave no stitches. Any other piece may end with live stitches.
+- The end of a piece is judged by what each size knits, after corrections and decisions, passing over any `work` or `repeat` that fits and gives it no rows, and any `cast_on` of 0 stitches. If a bind-off is then last, even one of 0 stitches, it must leave none, and is the instruction that fails. Any other piece may end with live stitches.
 - Casting on and binding off are listed among a size's `rows`, but add no height.
 - A shaped part is the straight line from where its instruction starts to where it ends, in that size's numbers after corrections and decisions. It names a `work` or a `repeat`. One that a size skips adds nothing.
 - In a seam with any shaped part, even one that the size skips, each edge is added up and then rounded to the nearest 0.1 mm, and those two lengths are shown and compared. Within 0.001 mm of a tie, either rounding will do.

@@ -5,6 +5,7 @@ import ./fit
 import ./misfit
 import ./monotony
 import ./pattern { Instruction, Name, Number, Piece, Repeat, Work, max_number }
+import ./skipping
 
 const max_rows = 5_000
 
@@ -39,14 +40,22 @@ pub fn knit(piece: Piece<Number>) -> Knitted {
   for at, instruction in piece.instructions {
     invariant chart.stitches() == if at == 0 { 0 } else { counts[at - 1].leaves }
     invariant chart.rows.size == misfit.rows_used(piece.instructions[..at], counts)
+    invariant every done, count in counts {
+      if piece.instructions[done] is :bind_off(_) and count.leaves > 0 {
+        any later in done + 1..piece.instructions.size {
+          not fit.is_skipped(piece.instructions[later], count.leaves)
+        }
+      }
+    }
 
-    count = chart.follow(instruction, is_last: at == piece.instructions.size - 1) catch failure {
+    count = chart.follow(instruction, rest: piece.instructions[at + 1..]) catch failure {
       return Knitted { chart, counts, failure }
     }
 
     counts.push(count)
   }
 
+  proof skipping.last_bind_off_is_found(piece, counts)
   Knitted { chart, counts, failure: none }
 }
 
@@ -65,7 +74,8 @@ fn Chart.add_row(edit self, instruction: Name, leaves: Int) {
   @rows.push(Row { instruction, starts: @stitches(), leaves })
 }
 
-fn Chart.follow(edit self, instruction: Instruction<Number>, is_last: Bool) -> Count {
+// `rest` has the instructions that come after this one in its piece.
+fn Chart.follow(edit self, instruction: Instruction<Number>, rest: [Instruction<Number>]) -> Count {
   claim if succeeds {
     result.starts == (old self).stitches()
       and result.leaves == @stitches()
@@ -77,15 +87,18 @@ fn Chart.follow(edit self, instruction: Instruction<Number>, is_last: Bool) -> C
           + if instruction is :cast_on(_) | :bind_off(_) { 1 } else { 0 }
   }
 
-  claim if succeeds and is_last and instruction is :bind_off(_) { result.leaves == 0 }
+  claim if succeeds and instruction is :bind_off(_) and result.leaves > 0 {
+    any later in rest { not fit.is_skipped(later, result.leaves) }
+  }
+
   claim if fails Failure { instruction: id, .. } {
-    misfit.instruction_fails(instruction, (old self).stitches(), (old @rows).size, id, is_last)
+    misfit.instruction_fails(instruction, (old self).stitches(), (old @rows).size, id, rest)
   }
 
   (id, starts, first_row) = (instruction.id(), @stitches(), @rows.size)
   match instruction {
     :cast_on(cast_on) => @add_row(id, starts + cast_on.stitches)
-    :bind_off(bind_off) => @bind_off(id, bind_off.stitches else starts, is_last)
+    :bind_off(bind_off) => @bind_off(id, bind_off.stitches else starts, rest)
     :work(work) => @work(work)
     :repeat(repeat) => @repeat(repeat)
   }
@@ -94,17 +107,39 @@ fn Chart.follow(edit self, instruction: Instruction<Number>, is_last: Bool) -> C
   Count { instruction: id, starts, leaves: @stitches(), rows }
 }
 
-fn Chart.bind_off(edit self, instruction: Name, stitches: Number, is_last: Bool) {
+fn Chart.bind_off(edit self, instruction: Name, stitches: Number, rest: [Instruction<Number>]) {
   has = @stitches()
   if stitches > has {
     fail Failure { instruction, problem: :too_few_stitches(has, stitches) }
   }
 
-  if is_last and stitches < has {
-    fail Failure { instruction, problem: :stitches_left(has - stitches) }
+  left = has - stitches
+  if left > 0 and rest.all(later => is_skipped(later, left)) {
+    fail Failure { instruction, problem: :stitches_left(left) }
   }
 
-  @add_row(instruction, has - stitches)
+  @add_row(instruction, left)
+}
+
+fn is_skipped(instruction: Instruction<Number>, has: Number) -> Bool {
+  claim result == fit.is_skipped(instruction, has)
+
+  match instruction {
+    :cast_on(cast_on) => cast_on.stitches == 0
+    :bind_off(_) => false
+    :work(work) => work.rows == 0
+    :repeat(repeat) => match repeat.times {
+      some(times) => {
+        is_empty = repeat.group.all(work => work.rows == 0)
+        if is_empty {
+          proof skipping.empty_passes_keep_count(repeat.group, has, times)
+        }
+
+        times == 0 or is_empty
+      }
+      none => repeat.until == has
+    }
+  }
 }
 
 fn Chart.work(edit self, work: Work<Number>) {

@@ -74,6 +74,12 @@ pub spec fn knits_nothing(instruction: Instruction<Number>, count: Count) -> Boo
   instruction is not :bind_off(_) and count.rows == 0 and count.leaves == count.starts
 }
 
+// With that many stitches on the needle, the instruction fits and knits nothing.
+pub spec fn is_skipped(instruction: Instruction<Number>, has: Number) -> Bool {
+  count = Count { instruction: instruction.id(), starts: has, leaves: has, rows: 0 }
+  fits(instruction, count) and knits_nothing(instruction, count)
+}
+
 // A bind-off after which nothing is knitted also has to leave no stitches.
 pub spec fn all_fits(piece: Piece<Number>, counts: [Count]) -> Bool {
   counts.size == piece.instructions.size

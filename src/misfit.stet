@@ -51,13 +51,16 @@ pub spec fn instruction_fails(
   has: Int,
   used: Int,
   id: Name,
-  is_last: Bool,
+  rest: [Instruction<Number>],
 ) -> Bool {
   match instruction {
     :cast_on(cast_on) => id == cast_on.id and is_too_large(has + cast_on.stitches, used)
     :bind_off(bind_off) => {
       leaves = has - (bind_off.stitches else has)
-      id == bind_off.id and (leaves < 0 or (is_last and leaves > 0) or is_too_large(leaves, used))
+      id == bind_off.id
+        and (leaves < 0
+          or is_too_large(leaves, used)
+          or (leaves > 0 and every later in rest { fit.is_skipped(later, leaves) }))
     }
     :work(work) => rows_fail(work, has, used, id)
     :repeat(repeat) => match repeat.times {
@@ -84,7 +87,7 @@ pub spec fn stops_at(piece: Piece<Number>, counts: [Count], id: Name) -> Bool {
       if at == 0 { 0 } else { counts[at - 1].leaves },
       rows_used(piece.instructions[..at], counts),
       id,
-      is_last: at == piece.instructions.size - 1,
+      rest: piece.instructions[at + 1..],
     )
 }
 
