@@ -40,13 +40,7 @@ pub fn knit(piece: Piece<Number>) -> Knitted {
   for at, instruction in piece.instructions {
     invariant chart.stitches() == if at == 0 { 0 } else { counts[at - 1].leaves }
     invariant chart.rows.size == misfit.rows_used(piece.instructions[..at], counts)
-    invariant every done, count in counts {
-      if piece.instructions[done] is :bind_off(_) and count.leaves > 0 {
-        any later in done + 1..piece.instructions.size {
-          not fit.is_skipped(piece.instructions[later], count.leaves)
-        }
-      }
-    }
+    invariant skipping.goes_on(piece, counts)
 
     count = chart.follow(instruction, rest: piece.instructions[at + 1..]) catch failure {
       return Knitted { chart, counts, failure }
@@ -55,7 +49,7 @@ pub fn knit(piece: Piece<Number>) -> Knitted {
     counts.push(count)
   }
 
-  proof skipping.last_bind_off_is_found(piece, counts)
+  proof skipping.last_bind_off_leaves_nothing(piece, counts)
   Knitted { chart, counts, failure: none }
 }
 

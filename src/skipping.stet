@@ -19,28 +19,20 @@ pub proof fn empty_passes_keep_count(group: [Work<Number>], has: Int, passes: In
   if passes > 0 { empty_passes_keep_count(group, has, passes - 1) }
 }
 
-// If nothing is knitted after the instruction at `at`, each later one is skipped with what it left.
-pub proof fn rest_is_skipped(piece: Piece<Number>, counts: [Count], at: Int, later: Int) {
-  require fit.fits_so_far(piece, counts), 0 <= at < later < counts.size
-  require every next in at + 1..counts.size {
-    fit.knits_nothing(piece.instructions[next], counts[next])
-  }
-
-  claim counts[later].leaves == counts[at].leaves
-  claim fit.is_skipped(piece.instructions[later], counts[at].leaves)
-
-  if later > at + 1 { rest_is_skipped(piece, counts, at, later - 1) }
-}
-
-pub proof fn last_bind_off_is_found(piece: Piece<Number>, counts: [Count]) {
-  require fit.fits_so_far(piece, counts), counts.size == piece.instructions.size
-  require every at, count in counts {
+// Each bind-off so far that left stitches has a later instruction that isn't skipped with those.
+pub spec fn goes_on(piece: Piece<Number>, counts: [Count]) -> Bool {
+  counts.size <= piece.instructions.size and every at, count in counts {
     if piece.instructions[at] is :bind_off(_) and count.leaves > 0 {
-      any later in at + 1..counts.size {
+      any later in at + 1..piece.instructions.size {
         not fit.is_skipped(piece.instructions[later], count.leaves)
       }
     }
   }
+}
+
+pub proof fn last_bind_off_leaves_nothing(piece: Piece<Number>, counts: [Count]) {
+  require fit.fits_so_far(piece, counts), counts.size == piece.instructions.size
+  require goes_on(piece, counts)
 
   claim fit.all_fits(piece, counts)
 
@@ -52,7 +44,5 @@ pub proof fn last_bind_off_is_found(piece: Piece<Number>, counts: [Count]) {
         fit.is_skipped(piece.instructions[later], counts[at].leaves)
       }
     }
-  } by {
-    rest_is_skipped(piece, counts, at, later)
   }
 }
