@@ -1345,6 +1345,36 @@ test "a repeat with no passes and a cast-on of no stitches don't hide a short bi
   })
 }
 
+fn login_json(name: Str) -> Text {
+  json.object().put("name", name).put("password", "a long password").finish()
+}
+
+test "a name that's like an email address is refused, and makes no account" with scenarios {
+  with_server(() => {
+    name = each("bo@example.com", "knit@night", "Bo @ Purl")
+    form = "name={name.percent_encode()}&password=a+long+password"
+    for refused in [
+      anonymous().post("/join", login_json(name)),
+      anonymous().post("/join", form, :form),
+    ] {
+      expect refused.status() == 400 and refused.text_at("field") == "name"
+      expect refused.text_at("message") == "name: choose one that isn't like an email address"
+    }
+
+    expect anonymous().post("/login", login_json(name)).status() == 401
+  })
+}
+
+test "a member whose name begins with an @ can be given a size" with scenarios {
+  with_server(() => {
+    (ann, name) = (sign_up("ann"), each("@purl", "@bo@example.com"))
+    path = publish(ann)
+    joined = anonymous().post("/join", login_json(name))
+    expect joined.status() == 200 and assign(ann, path, name, "M").status() == 200
+    expect as_user("bo").with_login(joined).get("{path}/sizes/M").status() == 200
+  })
+}
+
 test "an old session needs the password to delete the account" with scenarios {
   with_server(() => {
     ann = sign_up("ann")
