@@ -1375,6 +1375,33 @@ test "a member whose name begins with an @ can be given a size" with scenarios {
   })
 }
 
+// Returns false if the name is refused. Otherwise its member can be given a size and open it, and
+// then leaves, so that the name is free.
+fn joins_and_knits(designer: TestClient, path: Str, name: Str) -> Bool {
+  joined = anonymous().post("/join", login_json(name))
+  if joined.status() == 400 { return false }
+  knitter = as_user("knitter").with_login(joined)
+  expect assign(designer, path, name, "M").status() == 200
+  expect knitter.get("{path}/sizes/M").status() == 200
+  expect knitter.delete("/me").status() == 204
+  true
+}
+
+test "anyone who joins can be given a size, and can open it" with scenarios {
+  set_time_limit(120s)
+  with_server(() => {
+    ann = sign_up("ann")
+    path = publish(ann, band(1))
+    (before, after) = (each("", "b", "@"), each("", "o", "o.example"))
+    var accepted = 0
+    for char in " !\"#$%&'()*+,-./:;<=>?@[\\]^_`\{|}~0Éßİ\u{301}\u{a0}\u{200b}\u{ff20}\u{fffd}🧶".chars {
+      if joins_and_knits(ann, path, "{before}{char}{after}") { accepted += 1 }
+    }
+
+    expect accepted > 30
+  })
+}
+
 test "an old session needs the password to delete the account" with scenarios {
   with_server(() => {
     ann = sign_up("ann")
