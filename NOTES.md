@@ -21,6 +21,7 @@ None.
 15. The patterns that are already stored give the same replies as before, but for `stamp` and the sizes that fail by rule 17.
 16. After a revision with a current `stamp`, the master has exactly the numbers that I sent.
 17. A size is sound only if each piece that it ends with a bind-off has no stitches left.
+18. Anyone who joins can be given any size that I store, and can open it.
 
 ## Other rules
 - Pieces are checked in order, and then seams. A failure inside a repeat's group names the row's instruction. Later pieces are still counted after one fails.
@@ -49,7 +50,7 @@ None.
 - A decision stands until the designer makes another, or a revision sets it aside. A later correction that differs competes with it. An id in `settles` that's no longer there is ignored.
 - The knitters of a size see each other's corrections to it, with their names.
 - Anyone may join, and nothing limits how often a member calls. One account can store some 400 MB, a correction rewrites up to 800 KB, a revision up to 17 MB, and a pattern of a few KB can have a reply of 28 MB.
-- A designer may give any member a size, themselves included. The member doesn't have to agree, and can be given it again after they leave. A member has one size in a pattern.
+- A designer may give any member a size, themselves included, except an old account whose name is like an email address. The member doesn't have to agree, and can be given it again after they leave. A member has one size in a pattern.
 - Corrections and their notes stay when their knitter leaves, changes size or deletes their account, so the master doesn't change. A deleted account's name is no longer shown, and its patterns are deleted within a few seconds.
 - A knitter who has left or changed size can no longer withdraw a correction, and it still counts. The designer can only close it by a decision on that number.
 - A pattern has at most 1 MiB, 20 sizes, 20 pieces, 500 instructions, 50 in a group, 50 seams and 50 entries in an edge, shaped or not. Numbers are 0 to 10,000, and a gauge's 1 to 1,000. A name or an id has at most 40 bytes and no slash, a title 200, a text 1,000 and a note 500.

@@ -107,6 +107,8 @@ Sizes are known by name. You may add or reorder them, but can't leave out one th
 
 A correction or a decision may also carry the `revision` that it's about, and gets 409 if that isn't current.
 
+**A member's name can't be like an email address,** since the service can't tell whose address it is. Joining gets 400 if the name has an `@` and doesn't begin with one. An account that already has such a name still logs in and keeps its patterns, but can't be given a size.
+
 ## What's proved
 The proofs trust the library's sign-in and store, and say nothing of a request that panics. Three gaps are shared by several of the rules below, and are only tested:
 - **The routes.** Except under "Every write", the proofs are about the functions that do the work. That each route gives them the real caller and the right data, and sends their answer, isn't proved.

@@ -1,4 +1,5 @@
 // Signing up, logging in and leaving.
+import error
 import server/account
 import server/http { Anyone, NoLimit, Request, Response, SignedIn }
 import server/members
@@ -23,6 +24,14 @@ pub fn add_routes(edit router: http.Router<Text>) {
 
 // server/members limits these two itself.
 fn join(_: Anyone<NoLimit>, request: Request) -> Response {
+  // The library takes such a name for an address, and won't look it up until that's confirmed. We
+  // send no mail, so its member could never be given a size.
+  name = account.text_in(request, "name")
+  if name.contains("@") and not name.starts_with("@") {
+    reason = error.bad_request("choose one that isn't like an email address", code: "bad_name")
+    fail error.with_field(reason, "name")
+  }
+
   members.sign_up_by_name(request, database)
 }
 

@@ -1,12 +1,14 @@
 #!/usr/bin/env python3
-"""Opens data that was stored before a seam could have shaped parts, before revisions, and before a
-number could be written once.
+"""Opens data that was stored before a seam could have shaped parts, before revisions, before a
+number could be written once, and before some names were refused.
 
 old_data.tar.gz is the data folder that commit 34e3b31 left after Ann stored the set-in sleeve.
 old_test_knit.tar.gz is the one that commit 5c2afda left during a test knit of example.json: Bo had
 corrected M, Cy had corrected L, and Ann had decided a number of S.
 old_replies.tar.gz is the one that commit a074624 left with a revised test knit and a pattern of one
 size. Its replies.json has what that build sent for each GET.
+old_names.tar.gz is the one that commit a602489 left after bo@example.com stored example.json, and
+Ann stored it with M named U+FFFD and gave Bo that size.
 """
 import json
 import os
@@ -14,6 +16,7 @@ import pathlib
 import re
 import subprocess
 import tarfile
+import urllib.error
 import urllib.request
 
 
@@ -27,6 +30,13 @@ def send(token, path, body=None, method=None):
 
 def call(token, path, body=None, method=None):
     return json.loads(send(token, path, body, method))
+
+
+def refusal(token, path, body=None, method=None):
+    try:
+        send(token, path, body, method)
+    except urllib.error.HTTPError as error:
+        return error.code, json.load(error).get("field")
 
 
 def log_in(name):
@@ -83,6 +93,16 @@ def check_replies():
         assert without_stamp(send(tokens[name], path)) == reply, path
 
 
+def check_address_as_name():
+    name = "bo@example.com"
+    bo = log_in(name)
+    [listed] = call(bo, "/patterns")["patterns"]
+    path = f"/patterns/{listed['id']}"
+    assert call(bo, path)["pattern"]["title"] == "Harbour Pullover"
+    assert refusal(bo, f"{path}/knitters", {"name": name, "size": "M"}) == (400, "name")
+    assert refusal(None, "/join", {"name": name, "password": "a long password"}) == (400, "name")
+
+
 def run(folder, checks):
     """Unpacks that data folder, and starts the server on it for each check."""
     with tarfile.open(pathlib.Path(__file__).with_name(f"{folder}.tar.gz")) as archive:
@@ -102,3 +122,4 @@ def run(folder, checks):
 run("old_data", [check_set_in, check_set_in])
 run("old_test_knit", [lambda: check_test_knit(1, order=1), lambda: check_test_knit(2, order=-1)])
 run("old_replies", [check_replies, check_replies])
+run("old_names", [check_address_as_name])
