@@ -1402,6 +1402,28 @@ test "anyone who joins can be given a size, and can open it" with scenarios {
   })
 }
 
+fn with_medium_named(name: Str) -> Text { edited(pullover_json(), `"M"`, json.quote(name)) }
+
+test "a size named just U+FFFD is refused, in a new pattern or a revision" with scenarios {
+  with_server(() => {
+    (ann, draft) = (sign_up("ann"), with_medium_named("\u{fffd}"))
+    for refused in [ann.post("/patterns", draft), revise(ann, publish(ann), 1, draft)] {
+      expect refused.status() == 400 and refused.text_at("field") == "sizes"
+    }
+  })
+}
+
+test "a size with U+FFFD in a longer name can be opened and corrected" with scenarios {
+  with_server(() => {
+    (ann, bo, name) = (sign_up("ann"), sign_up("bo"), each("3\u{fffd}", "\u{fffd}\u{fffd}", "½"))
+    path = publish(ann, with_medium_named(name))
+    expect assign(ann, path, "bo", name).status() == 200
+    size = "{path}/sizes/{name.percent_encode()}"
+    expect bo.get(size).text_at("size") == name
+    expect bo.post("{size}/corrections", change("side", "rows", 80)).status() == 201
+  })
+}
+
 test "an old session needs the password to delete the account" with scenarios {
   with_server(() => {
     ann = sign_up("ann")
