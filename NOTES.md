@@ -54,6 +54,6 @@ None.
 - Corrections and their notes stay when their knitter leaves, changes size or deletes their account, so the master doesn't change. A deleted account's name is no longer shown, and its patterns are deleted within a few seconds.
 - A knitter who has left or changed size can no longer withdraw a correction, and it still counts. The designer can only close it by a decision on that number.
 - A pattern has at most 1 MiB, 20 sizes, 20 pieces, 500 instructions, 50 in a group, 50 seams and 50 entries in an edge, shaped or not. Numbers are 0 to 10,000, and a gauge's 1 to 1,000. A name or an id has at most 40 bytes and no slash, a title 200, a text 1,000 and a note 500.
-- A size's name goes in a URL, so it has no control character and no slash: "S/M" has to be "S-M". Nor can it be "." or "..", or have one of those as a part between backslashes or semicolons.
+- A size's name goes in a URL, so it has no control character and no slash: "S/M" has to be "S-M". Nor can it be "." or "..", or have one of those as a part between backslashes or semicolons, or be just U+FFFD. A size that was stored with that name can't be opened, and every revision of its pattern gets 400 unless it renames that size or leaves it out.
 - A size fails if a piece has over 10,000 stitches on the needle, or over 5,000 rows.
 - A designer has at most 100 patterns, a pattern 200 knitters, a size 1,000 corrections, and a knitter 250 of those, counting any that are set aside. A size has at most 1,000 decisions set aside. More gets 409.

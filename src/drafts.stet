@@ -18,6 +18,14 @@ pub fn check_shape(draft: Pattern) {
     "sizes",
     "can't have a control character, or just one or two dots beside a backslash or a semicolon",
   )
+
+  // The server gives 404 for a part of a path that's just this character.
+  demand(
+    not draft.sizes.has("\u{fffd}"),
+    "sizes",
+    "can't have a name that's just U+FFFD, so check your file's encoding",
+  )
+
   check_unique(draft.sizes, "is the name of two sizes")
   check_unique(draft.pieces.map(piece => piece.name), "is the name of two pieces")
 

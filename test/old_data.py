@@ -103,6 +103,23 @@ def check_address_as_name():
     assert refusal(None, "/join", {"name": name, "password": "a long password"}) == (400, "name")
 
 
+def check_unreachable_size():
+    ann = log_in("ann")
+    [listed] = call(ann, "/patterns")["patterns"]
+    path = f"/patterns/{listed['id']}"
+    report = call(ann, path)
+    assert [(size["size"], size["verdict"]) for size in report["sizes"]] == [(name, "sound") for name in "S\ufffdL"]
+    unchanged = {field: report[field] for field in ["revision", "stamp", "pattern"]}
+    assert refusal(ann, path, unchanged, "PUT") == (400, "sizes")
+
+    renamed = {**unchanged, "pattern": {**report["pattern"], "sizes": ["S", "M", "L"]}}
+    assert refusal(ann, path, renamed, "PUT") == (409, "\ufffd")
+    [bo] = call(ann, f"{path}/knitters")["knitters"]
+    send(ann, f"{path}/knitters/{bo['member']}", method="DELETE")
+    assert call(ann, path, renamed, "PUT")["revision"] == 2
+    assert call(ann, f"{path}/sizes/M")["verdict"] == "sound"
+
+
 def run(folder, checks):
     """Unpacks that data folder, and starts the server on it for each check."""
     with tarfile.open(pathlib.Path(__file__).with_name(f"{folder}.tar.gz")) as archive:
@@ -122,4 +139,4 @@ def run(folder, checks):
 run("old_data", [check_set_in, check_set_in])
 run("old_test_knit", [lambda: check_test_knit(1, order=1), lambda: check_test_knit(2, order=-1)])
 run("old_replies", [check_replies, check_replies])
-run("old_names", [check_address_as_name])
+run("old_names", [check_address_as_name, check_unreachable_size])
