@@ -35,8 +35,9 @@ def decide(size, numbers):
 
 
 def revise(revision, draft, status=200):
+    stamp = call(ann, "GET", path)["stamp"]
     began = time.monotonic()
-    call(ann, "PUT", path, {"revision": revision, "pattern": draft}, status)
+    call(ann, "PUT", path, {"revision": revision, "stamp": stamp, "pattern": draft}, status)
     print(f"revising {revision}: {status} in {time.monotonic() - began:.2f} s")
 
 

@@ -99,11 +99,24 @@ def verdicts(report):
     return [size["verdict"] for size in report["sizes"]]
 
 
+def check_longest_ending(designer):
+    """Each size but the last skips the 498 instructions that follow a short bind-off."""
+    skipped = [{"do": "work", "id": name(0, at), "rows": 0} for at in range(497)]
+    skipped.append({"do": "work", "id": "tab", "rows": [0] * 19 + [1]})
+    first = [{"do": "cast_on", "id": "on", "stitches": 10_000}, {"do": "bind_off", "id": "off", "stitches": 1}]
+    draft = {**largest(1, 1), "pieces": [{"name": "piece", "instructions": first + skipped}], "seams": []}
+    path = "/patterns/" + call(designer, "POST", "/patterns", draft, 201)["id"]
+    assert verdicts(call(designer, "GET", path)) == ["failing"] * 19 + ["sound"]
+    call(designer, "DELETE", path, status=204)
+
+
 def check_revisions(designer, path, draft):
     """Reverses the sizes, and then sets aside all that was said about the first."""
-    call(designer, "PUT", path, {"revision": 1, "pattern": {**draft, "sizes": SIZES[::-1]}})
+    stamp = call(designer, "GET", path)["stamp"]
+    call(designer, "PUT", path, {"revision": 1, "stamp": stamp, "pattern": {**draft, "sizes": SIZES[::-1]}})
     assert verdicts(call(designer, "GET", path)) == ["sound"] * 19 + ["disputed"]
     renamed = json.loads(json.dumps(draft).replace("xxx", "yyy"))
+    call(designer, "PUT", path, {"revision": 2, "stamp": stamp, "pattern": renamed}, 409)
     call(designer, "PUT", path, {"revision": 2, "pattern": renamed})
     report = call(designer, "GET", path)
     assert verdicts(report) == ["sound"] * 20
@@ -153,12 +166,13 @@ def of_length(length):
 
 
 def check_length_limit(designer):
-    """A revision may be exactly as long as a new pattern."""
+    """A revision may be exactly as long as a new pattern, with or without a stamp."""
     longest, too_long = of_length(1 << 20), of_length((1 << 20) + 1)
     call(designer, "POST", "/patterns", too_long, 413)
     path = "/patterns/" + call(designer, "POST", "/patterns", longest, 201)["id"]
     call(designer, "PUT", path, {"revision": 1, "pattern": too_long}, 413)
     call(designer, "PUT", path, {"revision": 1, "pattern": longest})
+    call(designer, "PUT", path, {"revision": 2, "stamp": call(designer, "GET", path)["stamp"], "pattern": longest})
     call(designer, "DELETE", path, status=204)
 
 
@@ -188,6 +202,7 @@ def main():
     try:
         ann = join("ann")
         check_steepest(ann)
+        check_longest_ending(ann)
         check_written_once(ann)
         check_length_limit(ann)
         for first_rows, times in [(0, 10_000), (1, 4_998)]:
