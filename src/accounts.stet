@@ -26,7 +26,7 @@ pub fn add_routes(edit router: http.Router<Text>) {
 fn join(_: Anyone<NoLimit>, request: Request) -> Response {
   // The library takes such a name for an address, and won't look it up until that's confirmed. We
   // send no mail, so its member could never be given a size.
-  name = account.text_in(request, "name")
+  name = members.login_in(request, "name").name
   if name.contains("@") and not name.starts_with("@") {
     reason = error.bad_request("choose one that isn't like an email address", code: "bad_name")
     fail error.with_field(reason, "name")

@@ -1365,6 +1365,13 @@ test "a name that's like an email address is refused, and makes no account" with
   })
 }
 
+test "joining with no name that can be read is refused as a bad name" with scenarios {
+  with_server(() => {
+    refused = anonymous().post("/join", each("[", `{}`, `{"name":5}`, `{"name":"a","name":"b@c"}`))
+    expect refused.status() == 400 and refused.text_at("error") == "bad_name"
+  })
+}
+
 test "a member whose name begins with an @ can be given a size" with scenarios {
   with_server(() => {
     (ann, name) = (sign_up("ann"), each("@purl", "@bo@example.com"))
