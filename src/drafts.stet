@@ -21,7 +21,7 @@ pub fn check_shape(draft: Pattern) {
 
   // The server gives 404 for a part of a path that's just this character.
   demand(
-    not draft.sizes.has("\u{fffd}"),
+    draft.sizes.all(name => name != "\u{fffd}"),
     "sizes",
     "can't have a name that's just U+FFFD, so check your file's encoding",
   )
