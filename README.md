@@ -35,6 +35,8 @@ A pattern has a `title`, `sizes`, a `gauge` (`stitches` and `rows` over `mm`, wh
 | `work` | `rows`, and optionally `increase`, `decrease` and `across: {multiple, plus}` | Works rows. With `across`, each row is a whole number of stitch repeats `plus` some edge stitches, and the increase or decrease is made in each repeat. Without it, they're made once a row |
 | `repeat` | `times` or `until` | Works its `group`, a list of `work` instructions written without `do`, that many times or until that many stitches are on the needle |
 
+If the last thing that a size knits in a piece is a bind-off, it must leave no stitches. That passes over a `work` or a `repeat` that fits and gives the size no rows, and a `cast_on` of 0 stitches.
+
 A seam has an `id`, and sews `edge` to `to`, which are lists of instruction ids and shaped parts. A cast-on or a bind-off adds its stitches to an edge, and any other id adds its rows. The two lengths may differ by `ease_mm`, which is 0 unless given.
 
 ### Writing a number once
@@ -83,19 +85,37 @@ Sizes are known by name. You may add or reorder them, but can't leave out one th
 
 | If you print | Then |
 |-|-|
-| The same value as in the last revision | All stays as it was |
+| The same value as in the last revision | All stays as it was, unless you send a `stamp` and the master shows another value. Then yours is your decision |
 | Another value | That's your decision. Corrections that differ compete with it |
 | No such number, or the id has another `do` | Its corrections and its decision are set aside for good. They count toward no number and no verdict |
 
 **Give an instruction a new id when its meaning changes.** The service doesn't read your `text`, so if `side` becomes a collar and keeps its id, the corrections to the side's rows apply to the collar.
+
+### Editing the master
+When you edit the master's `pattern`, send its `stamp` too. Here Ann rejects Bo's 100 stitches by typing 98 back:
+
+    curl -s $api/patterns/$id --oauth2-bearer $ann > master.json
+    python3 - > revision.json <<'END'
+    import json
+    master = json.load(open("master.json"))
+    master["pattern"]["pieces"][0]["instructions"][0]["stitches"] = [90, 98, 106]
+    print(json.dumps({field: master[field] for field in ["revision", "stamp", "pattern"]}))
+    END
+    curl -s -X PUT $api/patterns/$id --oauth2-bearer $ann --json @revision.json
+
+The master now has exactly the numbers that she sent. 98 is her decision, and M is `disputed`, since Bo's 100 competes with it.
+
+A `stamp` is current while the master's `pattern` is the one that came with it, across restarts too. If a correction, a withdrawal or a decision has changed that pattern, you get 409 and nothing changes, so read the master again.
+
+Leave `stamp` out to send your own file again. **Without one, an edit can still be lost in two ways:** an old copy of the master can undo a decision that you made after reading it, and typing the last printed number back does nothing.
 
 ## Routes
 | Route | Who | What |
 |-|-|-|
 | `POST /join`, `POST /login` | anyone | Takes `{name, password}`, and gives a bearer `token`. `POST /logout` and `DELETE /me` undo them |
 | `POST /patterns`, `GET /patterns` | any member | Stores a pattern, or lists your own |
-| `GET /patterns/:id` | designer | The `revision`, the combined `pattern`, its `stitch_counts`, the corrections that are `competing`, `folded_in` or `set_aside`, and under `sizes` each one's `verdict` (`sound`, `disputed` or `failing`), `first_failure` and `edges` |
-| `PUT /patterns/:id` | designer | Takes `{revision, pattern}`, and gives `id` and the next `revision`. It's 409 if `revision` isn't current |
+| `GET /patterns/:id` | designer | The `revision`, the combined `pattern`, its `stamp` and `stitch_counts`, the corrections that are `competing`, `folded_in` or `set_aside`, and under `sizes` each one's `verdict` (`sound`, `disputed` or `failing`), `first_failure` and `edges` |
+| `PUT /patterns/:id` | designer | Takes `{revision, pattern}` and optionally `stamp`, and gives `id` and the next `revision`. It's 409 if `revision` or `stamp` isn't current |
 | `DELETE /patterns/:id` | designer | Deletes it, with its corrections |
 | `POST /patterns/:id/knitters`, `GET` the same | designer | Gives a member a size, with `{name, size}`, or lists them |
 | `DELETE /patterns/:id/knitters/:member` | designer, or that knitter | Ends that |
@@ -125,15 +145,17 @@ The proofs trust the library's sign-in and store, and say nothing of a request t
 **Verdicts** (chart.stet, seams.stet, sheet.stet)
 - Within a piece, each row starts with exactly the stitches that the previous row left. A size's `rows` are its pieces' rows in order, each piece starting from 0. That no row is missing from a piece, and what the rows inside an instruction leave, is only tested, against a stitch-by-stitch model.
 - The `stitch_counts` in a size's view are the ones that its verdict came from. Setting them side by side in the master is only tested.
-- A size is sound only if every instruction fits the stitches that reach it, no repeat leaves a remainder, a final bind-off leaves nothing, every seam's edges match within its ease, and no corrections compete. Edges are measured as "Shaped edges" says, so a slope counts only where you've marked it.
-- A size is failing only if the instruction that it names doesn't fit, or takes its piece past the limit on rows or stitches, or is a seam whose edges differ. Every instruction and seam before that one fits. A repeat with `until` is itself blamed only if no number of passes lands on its target. The failure's `problem` and `message` are only tested.
+- A size is sound only if every instruction fits the stitches that reach it, no repeat leaves a remainder, a bind-off after which it knits nothing leaves no stitches, every seam's edges match within its ease, and no corrections compete. Edges are measured as "Shaped edges" says, so a slope counts only where you've marked it.
+- A size is failing only if the instruction that it names doesn't fit, or is a bind-off that leaves stitches when the size skips all that follows, or takes its piece past the limit on rows or stitches, or is a seam whose edges differ. Every instruction and seam before that one fits. A repeat with `until` is itself blamed only if no number of passes lands on its target. The failure's `problem` and `message` are only tested.
 - A seam matches just when its two lengths differ by no more than its ease. With no shaped part, the verdict is that of the exact lengths, and the rounded ones are within 0.1 mm of them. With one, the lengths are rounded to the nearest 0.1 mm, either way within 0.001 mm of a tie. Copying the lengths into `edges` and the `message` is only tested.
 - No change to the seams, such as marking a part as shaped, changes a size's numbers, rows or stitch counts. An edge's `stitches` and `rows` leave out its slopes.
 - With the same corrections and decisions, a number that's written once gives the same numbers, rows, stitch counts and verdict as a list that repeats it. That a revision takes the two as the same value is only tested.
 
-**Revisions** (edition.stet, review.stet, revising.stet)
+**Revisions** (edition.stet, review.stet, revising.stet, stamps.stet)
 - A size that's still there by name keeps its knitters and what was said about it. A size is left out only if it has no correction, no decision, and no knitter who still has an account.
-- A number that's still printed keeps its corrections. If you print another value for it, that becomes your decision just when the number had a correction or a decision.
+- A number that's still printed keeps its corrections. If you print another value for it, or with a `stamp` another than the master shows, that becomes your decision just when the number had a correction or a decision.
+- After a revision with a `stamp`, each number of a size that's kept merges to the value that you sent. That assumes that all that had been said was about printed numbers, which is only tested, as is that the master's whole `pattern` is then the one that you sent.
+- The master's `stamp` is worked out from its `pattern` alone, and the check passes just that stamp. That another pattern has another stamp rests on SHA-256, and is only tested.
 - When a number is no longer printed, its corrections and its decision are set aside, with the value last printed. Telling which numbers are still printed, with the same `do`, is only tested.
 - Printing the value that the master shows changes neither that number nor whether its corrections compete. That sending back the whole `pattern` does so for every number, and so keeps every verdict, is only tested.
 
@@ -155,7 +177,7 @@ A decision closes just the corrections that it names, and withdrawing drops only
 
 ## What's only tested or checked
 - Checked on every write, and not proved: the limits of 100 patterns and 200 knitters, of 1,000 decisions set aside in a size, and of 1,000 assignments removed at once.
-- Tested against a plain model: that the routes accept what they should, save what was sent, and reply with the right values.
+- Tested against a plain model: that the routes accept what they should, save what was sent, and reply with the right values, and that a `stamp` is current just while its pattern is.
 - Tested by comparing two worlds: that a knitter can't tell what's printed for another size or what a revision does to it, that a stranger can't tell that a pattern exists, and that the two lists and the writes give nothing away.
-- Tested by example: that a malformed pattern or shaped part is refused, that a seam's entries are shown as they were sent, that data from before shaped parts opens with the same verdicts, that a test knit from before revisions opens and can be revised, that patterns from before numbers could be written once give the same replies byte for byte, that a stale revision is refused, that a stored size's name works in a URL, the limits on corrections, the largest pattern, and that deleting the largest account holds nobody up. slow/largest_revision.py revises the fullest test knit, and is run by hand.
-- Tested by simulation: that acknowledged changes survive races, crashes and a full disk, that a revision is saved whole or not at all, and that a deleted account's patterns all go.
+- Tested by example: that a malformed pattern or shaped part is refused, that a seam's entries are shown as they were sent, that data from before shaped parts opens with the same verdicts, that a test knit from before revisions opens and can be revised, that patterns from before numbers could be written once give the same replies byte for byte but for `stamp`, that a stale revision is refused, that anyone who joins can be given a size, that a stored size's name works in a URL (unless it's an old one that's just U+FFFD, which a revision has to rename), the limits on corrections, the largest pattern, and that deleting the largest account holds nobody up. slow/largest_revision.py revises the fullest test knit, and is run by hand.
+- Tested by simulation: that acknowledged changes survive races, crashes and a full disk, that a revision is saved whole or not at all, that one with a `stamp` doesn't undo a decision that races with it, and that a deleted account's patterns all go.
