@@ -1115,7 +1115,7 @@ test "a revision prints the same value whether it's written once or repeated in 
   })
 }
 
-fn stamp_in(master: Reply) -> Text? { json.parse(master.body).at("stamp").opt_text() }
+fn stamp_in(master: Reply) -> Text { master.text_at("stamp") }
 
 // Sends a master's `pattern` with its `revision` and `stamp`.
 fn send_back(designer: TestClient, path: Str, master: Reply) -> Reply {

@@ -67,7 +67,7 @@ pub data Gone { revision: Int, size: Fit, spot: Spot, printed: Int, decision: In
 
 // A master that Ann has read: the stamp that the server sent, and the cuff that it should have
 // shown.
-pub data Reading { stamp: Text?, shown: Text }
+pub data Reading { stamp: Text, shown: Text }
 
 pub data Model {
   revision: Int = 1,
