@@ -1446,7 +1446,9 @@ fn set_up_customer(name: Str) -> Customer {
   path = publish(designer, swatch_json(name).replace("[1,1]", "1"))  // It has both forms of number.
 
   // The test repeats any request that has the customer's name in it, which a revision won't allow.
-  expect revise(designer, publish(designer, swatch_json(name)), 1, swatch_json("Swatch")).status()
+  other = publish(designer, swatch_json(name))
+  expect revise(designer, other, 1, swatch_json("Swatch")).status() == 200
+  expect revise(designer, other, 2, swatch_json("Swatch"), stamp_in(designer.get(other))).status()
     == 200
   expect assign(designer, path, "{name}-m", "M").status() == 200
   expect assign(designer, path, name, "S").status() == 200
