@@ -40,6 +40,8 @@ pub fn knit(piece: Piece<Number>) -> Knitted {
   for at, instruction in piece.instructions {
     invariant chart.stitches() == if at == 0 { 0 } else { counts[at - 1].leaves }
     invariant chart.rows.size == misfit.rows_used(piece.instructions[..at], counts)
+
+    // Each bind-off only looked ahead, and the lemma below ties that to what was then knitted.
     invariant skipping.goes_on(piece, counts)
 
     count = chart.follow(instruction, rest: piece.instructions[at + 1..]) catch failure {
