@@ -6,44 +6,34 @@ None.
 ## Rules that must always hold
 1. A correction to one size never changes another size's numbers.
 2. Each row starts with exactly the stitches that the previous row left.
-3. A size is marked sound only when its repeats fit its stitch counts without a remainder.
-4. A size is marked sound only when the edges that I sew together match, with every shaped part measured along its slope.
-5. A test knitter sees and corrects only their own size, and a stranger sees nothing of my pattern.
-6. Nobody's correction is lost or silently beaten by another's. If they disagree, the designer sees both.
-7. Nobody alters a correction that isn't theirs, or makes one in another's name. Only I make or change a decision, and nothing removes one.
-8. Deleting an account doesn't hold up other people's writes: no write removes more than one pattern, or more than 1,000 assignments.
-9. If I subtract the two lengths that I'm shown for a seam, I get the same verdict as the service.
-10. Marking a part as shaped changes no stitch count, and no number of the pattern.
-11. A revision loses nothing that a knitter said. Each correction keeps its id, author, value and note, and is either on the same number of the same instruction in the same size, or listed as set aside.
-12. Only I revise my pattern, and no revision gives a knitter another size, or shows them one.
-13. Sending back the master's own `pattern` changes none of its numbers, and no verdict.
-14. Writing a number once, in place of a list that repeats it, changes no stitch count and no verdict.
-15. The patterns that are already stored give the same replies as before, but for `stamp` and the sizes that fail by rule 17.
-16. After a revision with a current `stamp`, the master has exactly the numbers that I sent.
-17. A size is sound only if each piece that it ends with a bind-off has no stitches left.
-18. Anyone who joins can be given any size that I store, and can open it.
+3. A size is sound only if its repeats fit its stitch counts without a remainder, each piece that it ends with a bind-off has no stitches left, and the edges that are sewn together match, with every shaped part measured along its slope.
+4. Someone who subtracts the two lengths that are shown for a seam gets the same verdict as the service.
+5. How a pattern is written changes no stitch count. Marking a part as shaped changes no number of the pattern either, and writing a number once, in place of a list that repeats it, changes no verdict.
+6. A test knitter sees and corrects only their own size, and no revision gives or shows them another. A stranger sees nothing of a pattern.
+7. Nobody's correction is lost or silently beaten by another's. If they disagree, the designer sees both. Through a revision, each keeps its id, author, value and note, and is either on the same number of the same instruction in the same size, or listed as set aside.
+8. Nobody alters a correction that isn't theirs, or makes one in another's name. Only its designer revises a pattern, or makes or changes a decision on it, and nothing removes a decision.
+9. Sending back the master's own `pattern` changes none of its numbers, and no verdict. After any revision with a current `stamp`, the master has exactly the numbers that were sent.
+10. Anyone who joins can be given any size that a designer stores, and can open it.
+11. Deleting an account doesn't hold up other people's writes: no write removes more than one pattern, or more than 1,000 assignments.
 
 ## Other rules
 - Pieces are checked in order, and then seams. A failure inside a repeat's group names the row's instruction. Later pieces are still counted after one fails.
 - Both kinds of repeat have to fit: a stitch repeat across a row ("a multiple of 4 plus 2"), and a group of rows that's repeated until a stitch count is reached.
 - A row needs at least one stitch, and at least one whole stitch repeat. A size skips an instruction whose `rows` or `times` is 0.
-- The end of a piece is judged by what each size knits, after corrections and decisions, passing over any `work` or `repeat` that fits and gives it no rows, and any `cast_on` of 0 stitches. If a bind-off is then last, even one of 0 stitches, it must leave none, and is the instruction that fails. Any other piece may end with live stitches.
+- The end of a piece, and the slope of a shaped part, go by the size's numbers after corrections and decisions.
+- A last bind-off that leaves stitches is the instruction that fails, even if it binds off 0. A piece that doesn't end with a bind-off may end with live stitches.
 - Casting on and binding off are listed among a size's `rows`, but add no height.
-- A shaped part is the straight line from where its instruction starts to where it ends, in that size's numbers after corrections and decisions. It names a `work` or a `repeat`. One that a size skips adds nothing.
-- In a seam with any shaped part, even one that the size skips, each edge is added up and then rounded to the nearest 0.1 mm, and those two lengths are shown and compared. Within 0.001 mm of a tie, either rounding will do.
-- In any other seam, edges are compared exactly, and shown to 0.1 mm. If they don't match, the longer is rounded up and the shorter down.
+- A shaped part that a size skips adds nothing, but its seam's edges are still rounded before they're compared.
+- In a seam with no shaped part, lengths are shown to 0.1 mm. If they don't match, the longer is rounded up and the shorter down.
 - The master and a size's view show each entry of an edge in the form in which it was sent.
 - A seam names whole instructions, and not the rows in a group. Repeats don't nest. The gauge and the ease are the same for all sizes, and can't be corrected.
-- A number that's written once is still corrected and decided one size at a time, by rule 1. The master shows it as a single number while all sizes have the same value, even if that isn't the printed one, and otherwise as a list. Sending that list back prints a list.
-- A revision replaces the whole pattern, and counts as one even if nothing in it changes. Earlier revisions aren't kept.
-- A revision is refused with 404 for anyone but the designer, then as a new pattern would be, and then with 409. A correction or a decision with a `revision` that isn't current gets 409, even if its number is no longer printed.
-- A `stamp` is current while the master's `pattern` is the one that came with it, in every part and in the same form, and again if the pattern changes back. `revision` is checked first, and has to be current too. A `stamp` of null is no stamp, and an empty one gets 409.
+- A revision counts as one even if nothing in it changes. Earlier revisions aren't kept.
+- A revision is refused with 404 for anyone but the designer, then as a new pattern would be, and then with 409, for its `revision` before its `stamp`. A correction or a decision gets the 409 for a stale `revision` even if its number is no longer printed.
+- Any change to the master's `pattern` makes a `stamp` stale, even to the form of a number, and it's current again if the pattern changes back. A `stamp` of null is no stamp, and an empty one gets 409.
 - A revision's `pattern` has the same 1 MiB as a new one. The master's `pattern` spells out defaults such as `"text": ""`, and numbers that were written once and now differ by size, so one that's very near the limit may get 413 when it's sent back.
-- Sizes are known by name, so renaming one leaves it out. One that has a knitter, a correction or a decision can't be left out, and the 409 names one such size in `field`. A deleted account isn't a knitter.
-- An instruction is known by its id and its `do`, wherever it moves. A row in a group counts as `work`.
-- A revision's number is compared with the one last printed for that size, in either form, and with the master's too if the revision has a `stamp`. If it differs from either, it's the designer's decision, but only where the number has a correction or a decision. A withdrawn correction isn't one.
-- What's set aside stays aside, and counts toward no number and no verdict. Only its author's withdrawal changes it. One revision's entries are in the order that `competing` had, where a repeat's group comes before its `times` or `until`.
-- A `text` is shown to every size as it's written, so "Cast on 90 (98, 106)" shows each knitter all three.
+- Renaming a size leaves it out. The 409 for leaving out sizes that are in use names one of them in `field`. A deleted account isn't a knitter.
+- To a revision, a row in a group counts as `work`, and a withdrawn correction doesn't count at all.
+- What one revision sets aside is listed in the order that `competing` had, where a repeat's group comes before its `times` or `until`.
 - A correction is folded in at once, unless it disagrees with another correction to the same number, or with the designer's decision about it. Then they compete, and the number is the designer's own. There's no majority vote.
 - A size whose corrections compete isn't sound. It's "disputed", even if its numbers work.
 - Only a number that the designer printed can be corrected. A correction that equals the printed number is a vote for it.
