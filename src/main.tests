@@ -1,5 +1,5 @@
 // These tests run the real server on a simulated network, disk and clock.
-import json
+import json { Json }
 import tasks
 import server/access_test { Customer }
 import server/request_search
@@ -147,8 +147,25 @@ fn stitches_in(reply: Reply, list: Str) -> List<Text> {
   })
 }
 
-fn change(instruction: Str, number: Str, value: Int) -> Text {
-  json.object().put("instruction", instruction).put("number", number).put("value", value).finish()
+data Change is Json {
+  instruction: Text,
+  number: Text,
+  value: Int,
+  note: Text?,
+  settles: List<Text>?,
+  revision: Int?,
+}
+
+// The body of a correction or a decision. It leaves out the fields that aren't given.
+fn change(
+  instruction: Str,
+  number: Str,
+  value: Int,
+  note: Text? = none,
+  settles: List<Text>? = none,
+  revision: Int? = none,
+) -> Text {
+  json.encode(Change { instruction, number, value, note, settles, revision })
 }
 
 // Ann's pullover is at `path`. Bo and Cy knit size M.
@@ -284,15 +301,6 @@ test "corrections that are sent at once and disagree are both shown to the desig
   })
 }
 
-fn decision(instruction: Str, number: Str, value: Int, settles: List<Text>) -> Text {
-  json.object()
-    .put("instruction", instruction)
-    .put("number", number)
-    .put("value", value)
-    .put("settles", settles)
-    .finish()
-}
-
 test "the designer settles competing corrections" with scenarios {
   with_server(() => {
     TestKnit { ann, bo, cy, path } = test_knit()
@@ -301,9 +309,10 @@ test "the designer settles competing corrections" with scenarios {
       knitter.post(corrections, change("side", "rows", value)).text_at("id")
     })
 
-    expect bo.post(decisions, decision("side", "rows", 80, ids)).status() == 403
-    expect ann.post(decisions, decision("side", "times", 82, ids)).status() == 400
-    expect ann.post(decisions, decision("side", "rows", 82, ids)).json_at("is_competing") == "false"
+    expect bo.post(decisions, change("side", "rows", 80, settles: ids)).status() == 403
+    expect ann.post(decisions, change("side", "times", 82, settles: ids)).status() == 400
+    expect ann.post(decisions, change("side", "rows", 82, settles: ids)).json_at("is_competing")
+      == "false"
     master = ann.get(path)
     expect master.json_at("pattern.pieces.0.instructions.2.rows") == "[84,82,90]"
     expect master.text_at("sizes.1.verdict") == "sound" and master.int_at("competing.size") == 0
@@ -316,7 +325,7 @@ test "a correction that races with a decision isn't lost" with scenarios {
     TestKnit { ann, bo, path, .. } = test_knit()
     seen = bo.post("{path}/sizes/M/corrections", change("side", "rows", 80)).text_at("id")
     _ = simulate(only: [], () => tasks.map_index(2, i => match i {
-      0 => ann.post("{path}/sizes/M/decisions", decision("side", "rows", 82, [seen]))
+      0 => ann.post("{path}/sizes/M/decisions", change("side", "rows", 82, settles: [seen]))
       else => bo.post("{path}/sizes/M/corrections", change("side", "rows", 88))
     }))
 
@@ -544,17 +553,13 @@ test "a size is stored just if its name can go in a path" with scenarios {
   })
 }
 
-fn noted(instruction: Str, number: Str, value: Int, note: Str) -> Text {
-  change(instruction, number, value).replace("}", ",\"note\":{json.quote(note)}}")
-}
-
 // Bo knits M of Ann's pullover, and has cast on 102. Cy knits L, and has worked 96 rows of `side`.
 fn corrected_knit() -> TestKnit {
   knit = test_knit()
   TestKnit { ann, bo, cy, path } = knit
   _ = assign(ann, path, "cy", "L")
   _ = cy.post("{path}/sizes/L/corrections", change("side", "rows", 96))
-  _ = bo.post("{path}/sizes/M/corrections", noted("body-start", "stitches", 102, "Too snug"))
+  _ = bo.post("{path}/sizes/M/corrections", change("body-start", "stitches", 102, note: "Too snug"))
   knit
 }
 
@@ -569,8 +574,6 @@ test "the master lists what's folded in, in the order of the sizes" with scenari
   })
 }
 
-fn at_revision(revision: Int, body: Str) -> Text { "\{\"revision\":{revision},{body[1..]}" }
-
 test "a new pattern is revision 1, and a correction or a decision may say so" with scenarios {
   with_server(() => {
     TestKnit { ann, bo, path, .. } = test_knit()
@@ -580,14 +583,14 @@ test "a new pattern is revision 1, and a correction or a decision may say so" wi
     (sender, route, success) = each((bo, "corrections", 201), (ann, "decisions", 200))
     for other in [-1, 0, 2] {
       for instruction in ["side", "collar"] {
-        body = at_revision(other, change(instruction, "rows", 80))
+        body = change(instruction, "rows", 80, revision: other)
         expect sender.post("{path}/sizes/M/{route}", body).status() == 409
         expect bo.post("{path}/sizes/L/{route}", body).status() == 404
       }
     }
 
     expect ann.get(path).body == master.body
-    body = at_revision(1, change("side", "rows", 80))
+    body = change("side", "rows", 80, revision: 1)
     expect sender.post("{path}/sizes/M/{route}", body).status() == success
   })
 }
@@ -599,8 +602,9 @@ fn revise(
   draft: Str,
   stamp: Text? = none,
 ) -> Reply {
-  stamped = if stamp is some(seen) { "\"stamp\":{json.quote(seen)}," } else { "" }
-  designer.put(path, at_revision(revision, "\{{stamped}\"pattern\":{draft}}"))
+  var body = json.object().put("revision", revision)
+  if stamp is some(seen) { body = body.put("stamp", seen) }
+  designer.put(path, body.raw("pattern", draft).finish())
 }
 
 fn verdicts(master: Reply) -> List<Text> {
@@ -653,11 +657,12 @@ test "a revision that's stale, malformed or someone else's changes nothing" with
       }
     }
 
-    side = change("side", "rows", 80)
-    expect bo.post("{path}/sizes/M/corrections", at_revision(1, side)).status() == 409
-    expect ann.post("{path}/sizes/M/decisions", at_revision(1, side)).status() == 409
+    stale = change("side", "rows", 80, revision: 1)
+    expect bo.post("{path}/sizes/M/corrections", stale).status() == 409
+    expect ann.post("{path}/sizes/M/decisions", stale).status() == 409
     expect ann.get(path).body == master
-    for body in [at_revision(2, side), side] {
+    for revision in [some(2), none] {
+      body = change("side", "rows", 80, revision: revision)
       expect bo.post("{path}/sizes/M/corrections", body).status() == 201
     }
   })
@@ -1128,7 +1133,7 @@ test "an old copy of the master can't undo a decision, and a current one outlast
     TestKnit { ann, bo, path, .. } = test_knit()
     id = bo.post("{path}/sizes/M/corrections", change("side", "rows", 90)).text_at("id")
     stale = ann.get(path)
-    _ = ann.post("{path}/sizes/M/decisions", decision("side", "rows", 86, [id]))
+    _ = ann.post("{path}/sizes/M/decisions", change("side", "rows", 86, settles: [id]))
     current = ann.get(path)
     refused = send_back(ann, path, stale)
     expect refused.status() == 409 and refused.text_at("field") == "stamp"
@@ -1168,7 +1173,7 @@ test "a decision that races with sending the master back isn't undone" with scen
     master = ann.get(path)
     _ = simulate(only: [], () => tasks.map_index(2, i => match i {
       0 => send_back(ann, path, master)
-      else => ann.post("{path}/sizes/M/decisions", decision("side", "rows", 86, [id]))
+      else => ann.post("{path}/sizes/M/decisions", change("side", "rows", 86, settles: [id]))
     }))
 
     expect in_body(ann.get(path), "2.rows") == "[84,86,90]"
@@ -1208,8 +1213,8 @@ test "a stamp has to be the master's, and stands in for neither the revision nor
       expect revise(ann, path, 1, waisted_json(), other).status() == 409
     }
 
-    expect ann.put(path, at_revision(1, "\{\"stamp\":5,\"pattern\":{waisted_json()}}")).status()
-      == 400
+    not_text = json.object().put("revision", 1).put("stamp", 5).raw("pattern", waisted_json())
+    expect ann.put(path, not_text.finish()).status() == 400
     expect revise(ann, path, 1, casting_on("[90, 98]"), "x").status() == 400
     expect revise(ann, path, 2, waisted_json(), stamp_in(master)).status() == 409
     expect send_back(bo, path, master).status() == 404
@@ -1460,12 +1465,13 @@ fn set_up_customer(name: Str) -> Customer {
   for (instruction, number, _) in swatch_numbers {
     expect knitter.post("{path}/sizes/M/corrections", change(instruction, number, 2)).status()
       == 201
-    expect designer.post("{path}/sizes/M/decisions", decision(instruction, number, 4, [])).status()
+    expect designer.post("{path}/sizes/M/decisions", change(instruction, number, 4, settles: []))
+        .status()
       == 200
   }
 
-  note = `{"instruction":"hem","number":"rows","value":16,"note":"NAME"}`.replace("NAME", name)
-  expect knitter.post("{path}/sizes/M/corrections", note).status() == 201
+  noted = change("hem", "rows", 16, note: name)
+  expect knitter.post("{path}/sizes/M/corrections", noted).status() == 201
   second_session = log_in(name)
   Customer {
     people: [designer, knitter],
@@ -1620,7 +1626,7 @@ fn act(clients: [TestClient], path: Str, edit model: Model, action: Action) {
     }
     :decide(size, spot, value, settles) => {
       ids = model.said.first_items(settles else 0).map(said => said.id)
-      body = decision(spot.instruction, spot.name, value, ids)
+      body = change(spot.instruction, spot.name, value, settles: ids)
       reply = clients[0].post("{path}/sizes/{size.name}/decisions", body)
       success = if model.cuff.printed(size, spot) is none { 400 } else { 200 }
       expect reply.status() == if model.cuff.sizes.has(size) { success } else { 404 }
