@@ -80,8 +80,8 @@ test "the designer gives each knitter one size, and either of them can end that"
     expect assign(ann, path, "nobody", "M").text_at("field") == "name"
     expect assign(ann, path, "bo", "S").status() == 200
     member = assign(ann, path, "bo", "M").text_at("member")
-    listed = ann.get("{path}/knitters")
-    expect listed.int_at("knitters.size") == 1 and listed.text_at("knitters.0.size") == "M"
+    knitters = ann.get("{path}/knitters")
+    expect knitters.int_at("knitters.size") == 1 and knitters.text_at("knitters.0.size") == "M"
 
     expect assign(bo, path, "bo", "L").status() == 404 and bo.get("{path}/knitters").status() == 404
     expect assign(ann, path, "cy", "M").status() == 200
@@ -801,17 +801,34 @@ test "whatever fails, a revision is saved whole or not at all, and loses no corr
   })
 }
 
+// An entry of `competing`, `folded_in` or `set_aside`. The first two have `merged`, and the last
+// has `revision`.
+data Listed {
+  size: Text,
+  instruction: Text,
+  number: Text,
+  printed: Int,
+  merged: Int? = none,
+  revision: Int? = none,
+  decision: Int?,
+  corrections: List<Quoted>,
+}
+
+Listed is Json { null_is_none = false }
+
+data Quoted { id: Text, knitter: Text, value: Int }
+
+fn listed(reply: Reply, list: Str) -> List<Listed> {
+  json.decode<List<Listed>>(reply.json_at(list))
+}
+
 // The entries under `set_aside`, each in a line, with the values of its corrections.
 fn set_aside(reply: Reply) -> List<Text> {
-  List.filled_by(reply.int_at("set_aside.size"), i => {
-    at = "set_aside.{i}"
-    place = ["size", "instruction", "number"].map(field => reply.text_at("{at}.{field}")).join(" ")
-    (printed, revision) = (reply.int_at("{at}.printed"), reply.int_at("{at}.revision"))
-    values = List.filled_by(reply.int_at("{at}.corrections.size"), j => {
-      reply.int_at("{at}.corrections.{j}.value")
-    })
-
-    "{place} {printed} in {revision}: {values}"
+  listed(reply, "set_aside").map(entry => {
+    Listed { size, instruction, number, printed, .. } = entry
+    revision = entry.revision else panic("a revision set it aside")
+    values = entry.corrections.map(correction => correction.value)
+    "{size} {instruction} {number} {printed} in {revision}: {values}"
   })
 }
 
@@ -1261,7 +1278,18 @@ test "typing the old number back replaces a decision, and leaves a dispute elsew
 
     master = ann.get(path)
     expect in_body(master, "1.rows") == "14" and in_body(master, "2.rows") == "[84,84,90]"
-    expect discussed(master, "folded_in") == [line("M", "rows", 14, 14, 14, [])]
+    expect listed(master, "folded_in") == [
+      Listed {
+        size: "M",
+        instruction: "hem",
+        number: "rows",
+        printed: 14,
+        merged: 14,
+        decision: 14,
+        corrections: [],
+      },
+    ]
+
     expect master.json_at("competing") == read.json_at("competing")
     expect not master.json_at("competing").contains(`"decision"`)
     expect [0, 1].map(i => master.int_at("competing.0.corrections.{i}.value")) == [86, 88]
@@ -1679,61 +1707,49 @@ fn revised(model: Model, revision: Revision) -> Cuff {
   next
 }
 
-// The numbers that are listed under `list`, each in a line with all that was said about it.
-fn discussed(reply: Reply, list: Str) -> List<Text> {
-  List.filled_by(reply.int_at("{list}.size"), i => {
-    at = "{list}.{i}"
-    said = List.filled_by(reply.int_at("{at}.corrections.size"), j => {
-      one = "{at}.corrections.{j}"
-      (reply.text_at("{one}.id"), reply.text_at("{one}.knitter"), reply.int_at("{one}.value"))
-    })
-
-    (size, number) = (reply.text_at("{at}.size"), reply.text_at("{at}.number"))
-    outcome = reply.int_at(if list == "set_aside" { "{at}.revision" } else { "{at}.merged" })
-    is_decided = reply.json_at(at).contains(`"decision"`)
-    decision = if is_decided { reply.int_at("{at}.decision") } else { none }
-    line(size, number, reply.int_at("{at}.printed"), outcome, decision, said)
-  })
+fn quoted(said: [Said]) -> List<Quoted> {
+  said.map(each => Quoted { id: each.id, knitter: each.by.name, value: each.value })
 }
 
-// `outcome` is the merged number, or else the revision that set it aside.
-fn line(
-  size: Str,
-  number: Str,
-  printed: Int,
-  outcome: Int,
-  decision: Int?,
-  said: [(Text, Text, Int)],
-) -> Text {
-  "{size} {number} {printed} {outcome} {decision.map(value => "{value}") else "undecided"} {said}"
-}
-
-fn expected(model: Model, size: Fit, competing: Bool) -> List<Text> {
+fn expected(model: Model, size: Fit, competing: Bool) -> List<Listed> {
   Spot.all.filter_map(spot => {
-    said = model.about(size, spot).map(each => (each.id, "{each.by.name}", each.value))
-    is_discussed = not said.is_empty() or model.decided.has((size, spot))
+    (said, decision) = (model.about(size, spot), model.decided.get((size, spot)))
+    is_discussed = not said.is_empty() or decision is not none
     if not is_discussed or model.competes(size, spot) != competing { return none }
-    printed = model.cuff.printed(size, spot) else panic("it was discussed, and isn't set aside")
-    decision = model.decided.get((size, spot))
-    line(size.name, spot.name, printed, model.number(size, spot), decision, said)
+    Listed {
+      size: size.name,
+      instruction: spot.instruction,
+      number: spot.name,
+      printed: model.cuff.printed(size, spot) else panic("it was discussed, and isn't set aside"),
+      merged: model.number(size, spot),
+      decision,
+      corrections: quoted(said),
+    }
   })
 }
 
-fn expected_aside(model: Model, size: Fit) -> List<Text> {
+fn expected_aside(model: Model, size: Fit) -> List<Listed> {
   model.gone.filter(gone => gone.size == size).filter_map(gone => {
     said = model.about(size, gone.spot, gone.revision)
-      .map(each => (each.id, "{each.by.name}", each.value))
     if said.is_empty() and gone.decision is none { return none }
-    line(size.name, gone.spot.name, gone.printed, gone.revision, gone.decision, said)
+    Listed {
+      size: size.name,
+      instruction: gone.spot.instruction,
+      number: gone.spot.name,
+      printed: gone.printed,
+      revision: gone.revision,
+      decision: gone.decision,
+      corrections: quoted(said),
+    }
   })
 }
 
 fn expect_agreement(clients: [TestClient], path: Str, model: Model) {
   (master, sizes) = (clients[0].get(path), model.cuff.sizes)
   expect master.int_at("revision") == model.revision
-  expect discussed(master, "competing") == sizes.flat_map(size => expected(model, size, true))
-  expect discussed(master, "folded_in") == sizes.flat_map(size => expected(model, size, false))
-  expect discussed(master, "set_aside") == sizes.flat_map(size => expected_aside(model, size))
+  expect listed(master, "competing") == sizes.flat_map(size => expected(model, size, true))
+  expect listed(master, "folded_in") == sizes.flat_map(size => expected(model, size, false))
+  expect listed(master, "set_aside") == sizes.flat_map(size => expected_aside(model, size))
   expect in_body(master, "0.stitches") == model.combined().number_json(:stitches)
   if model.cuff.has_repeat {
     expect in_body(master, "1.across.multiple") == model.combined().number_json(:multiple)
@@ -1751,9 +1767,9 @@ fn expect_agreement(clients: [TestClient], path: Str, model: Model) {
       if seen.status() != 200 { continue }
       expect seen.text_at("verdict") == model.verdict(size)
       expect seen.int_at("rows.0.leaves") == stitches
-      expect discussed(seen, "competing") == expected(model, size, true)
-      expect discussed(seen, "folded_in") == expected(model, size, false)
-      expect discussed(seen, "set_aside") == expected_aside(model, size)
+      expect listed(seen, "competing") == expected(model, size, true)
+      expect listed(seen, "folded_in") == expected(model, size, false)
+      expect listed(seen, "set_aside") == expected_aside(model, size)
     }
   }
 }
