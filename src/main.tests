@@ -198,48 +198,67 @@ test "a correction is folded into its own size, and followed through it" with sc
   })
 }
 
-// Every number that the swatch prints, by its instruction, its name and its path in the JSON.
-const swatch_numbers: List<(Text, Text, Text)> = [
-  ("on", "stitches", "0.stitches"),
-  ("hem", "rows", "1.rows"),
-  ("hem", "increase", "1.increase"),
-  ("hem", "decrease", "1.decrease"),
-  ("hem", "multiple", "1.across.multiple"),
-  ("hem", "plus", "1.across.plus"),
-  ("once", "times", "2.times"),
-  ("a", "rows", "2.group.0.rows"),
-  ("grow", "until", "3.until"),
-  ("b", "rows", "3.group.0.rows"),
-  ("b", "increase", "3.group.0.increase"),
-  ("off", "stitches", "4.stitches"),
+// Every number that the swatch prints: its instruction, its name, its path in the JSON, and its
+// values in S and M.
+const swatch_numbers: List<(Text, Text, Text, (Int, Int))> = [
+  ("on", "stitches", "0.stitches", (2, 4)),
+  ("hem", "rows", "1.rows", (1, 1)),
+  ("hem", "increase", "1.increase", (1, 1)),
+  ("hem", "decrease", "1.decrease", (1, 1)),
+  ("hem", "multiple", "1.across.multiple", (2, 2)),
+  ("hem", "plus", "1.across.plus", (0, 0)),
+  ("once", "times", "2.times", (1, 1)),
+  ("a", "rows", "2.group.0.rows", (1, 1)),
+  ("grow", "until", "3.until", (3, 5)),
+  ("b", "rows", "3.group.0.rows", (1, 1)),
+  ("b", "increase", "3.group.0.increase", (1, 1)),
+  ("off", "stitches", "4.stitches", (3, 5)),
 ]
 
-test "a correction or a decision reaches the number that it names, and no other" with scenarios {
-  with_server(() => {
-    (ann, bo) = (sign_up("ann"), sign_up("bo"))
-    path = publish(ann, swatch_json("Swatch"))
-    _ = assign(ann, path, "bo", "M")
-    (sender, route) = if each(true, false) { (bo, "corrections") } else { (ann, "decisions") }
-    in_master = "pattern.pieces.0.instructions"
-    printed = ann.get(path)
-
-    for sent, (instruction, number, path_in_json) in swatch_numbers {
-      reply = sender.post("{path}/sizes/M/{route}", change(instruction, number, 100 + sent))
-      expect reply.int_at("merged") == 100 + sent
-      (master, medium) = (ann.get(path), bo.get("{path}/sizes/M"))
-      for i, (_, _, at) in swatch_numbers {
-        expected = if i <= sent { 100 + i } else { printed.int_at("{in_master}.{at}.1") }
-        small = printed.int_at("{in_master}.{at}.0")
-        expect master.json_at("{in_master}.{at}") == "[{small},{expected}]"
-        expect medium.int_at("pieces.0.instructions.{at}") == expected
-      }
-
-      was = printed.int_at("{in_master}.{path_in_json}.1")
-      expect medium.body.contains(
-        "\"instruction\":\"{instruction}\",\"number\":\"{number}\",\"printed\":{was},"
-      )
+// Corrects or decides each of the swatch's numbers in M, one after another, and reads them all back
+// each time. If `is_written_once`, the swatch has a 2 in place of every list.
+fn expect_each_number_reached(is_written_once: Bool) {
+  var draft = swatch_json("Swatch")
+  if is_written_once {
+    for (_, _, _, (small, medium)) in swatch_numbers {
+      draft = draft.replace("[{small},{medium}]", "2")
     }
-  })
+  }
+
+  (ann, bo) = (sign_up("ann"), sign_up("bo"))
+  path = publish(ann, draft)
+  _ = assign(ann, path, "bo", "M")
+  (sender, route) = if each(true, false) { (bo, "corrections") } else { (ann, "decisions") }
+  small_view = ann.get("{path}/sizes/S").body
+
+  for sent, (instruction, number, _, _) in swatch_numbers {
+    reply = sender.post("{path}/sizes/M/{route}", change(instruction, number, 100 + sent))
+    expect reply.int_at("merged") == 100 + sent
+    expect ann.get("{path}/sizes/S").body == small_view
+
+    (master, view) = (ann.get(path), bo.get("{path}/sizes/M"))
+    for i, (_, _, at, values) in swatch_numbers {
+      (small, printed) = if is_written_once { (2, 2) } else { values }
+      merged = if i <= sent { 100 + i } else { printed }
+      is_short = is_written_once and i > sent
+      expect in_body(master, at) == if is_short { "2" } else { "[{small},{merged}]" }
+      expect view.int_at("pieces.0.instructions.{at}") == merged
+      if i == sent {
+        expect listed(view, "folded_in").any(entry => {
+          entry.instruction == instruction and entry.number == number and entry.printed == printed
+        })
+      }
+    }
+  }
+}
+
+test "a correction or a decision reaches the number that it names, and no other" with scenarios {
+  with_server(() => expect_each_number_reached(is_written_once: false))
+}
+
+test "any number may be written once, and is still corrected or decided in one size alone"
+    with scenarios {
+  with_server(() => expect_each_number_reached(is_written_once: true))
 }
 
 test "a number that an instruction doesn't print can't be corrected or decided" with scenarios {
@@ -250,7 +269,7 @@ test "a number that an instruction doesn't print can't be corrected or decided" 
     route = each("corrections", "decisions")
     for instruction in ["on", "hem", "once", "a", "grow", "b", "off", "sew"] {
       for number in Field.all {
-        if swatch_numbers.any(((id, name, _)) => id == instruction and name == number.name) {
+        if swatch_numbers.any(((id, name, _, _)) => id == instruction and name == number.name) {
           continue
         }
 
@@ -1034,30 +1053,6 @@ test "a correction to a list leaves the other numbers short, even when they're s
   })
 }
 
-test "any number may be written once, and is still corrected or decided in one size alone"
-    with scenarios {
-  with_server(() => {
-    (ann, bo) = (sign_up("ann"), sign_up("bo"))
-    var draft = swatch_json("Swatch")
-    for list in ["[2,4]", "[1,1]", "[2,2]", "[0,0]", "[3,5]"] { draft = draft.replace(list, "2") }
-    path = publish(ann, draft)
-    _ = assign(ann, path, "bo", "M")
-    (sender, route) = if each(true, false) { (bo, "corrections") } else { (ann, "decisions") }
-    small = ann.get("{path}/sizes/S").body
-
-    for sent, (instruction, number, _) in swatch_numbers {
-      reply = sender.post("{path}/sizes/M/{route}", change(instruction, number, 100 + sent))
-      expect reply.int_at("merged") == 100 + sent
-      expect ann.get("{path}/sizes/S").body == small
-      (master, medium) = (ann.get(path), bo.get("{path}/sizes/M"))
-      for i, (_, _, at) in swatch_numbers {
-        expect in_body(master, at) == if i <= sent { "[2,{100 + i}]" } else { "2" }
-        expect medium.int_at("pieces.0.instructions.{at}") == if i <= sent { 100 + i } else { 2 }
-      }
-    }
-  })
-}
-
 test "a number that's written once is a list only while its sizes differ" with scenarios {
   with_server(() => {
     TestKnit { ann, bo, cy, path } = test_knit(short_pullover_json())
@@ -1490,7 +1485,7 @@ fn set_up_customer(name: Str) -> Customer {
     expect each_one.get("{path}/sizes/M").status() == 200
   }
 
-  for (instruction, number, _) in swatch_numbers {
+  for (instruction, number, _, _) in swatch_numbers {
     expect knitter.post("{path}/sizes/M/corrections", change(instruction, number, 2)).status()
       == 201
     expect designer.post("{path}/sizes/M/decisions", change(instruction, number, 4, settles: []))
