@@ -1,5 +1,5 @@
 // These tests run the real server on a simulated network, disk and clock.
-import json { Json }
+import json
 import tasks
 import server/access_test { Customer }
 import server/request_search
@@ -7,21 +7,18 @@ import server/scenarios { Reply, TestClient, anonymous, as_user, day, kill, star
 import server/two_worlds
 import ./pattern { Field, Pattern }
 import ./samples {
-  edited, pullover_json, resized, set_in_json, shaped_json, short_pullover_json, side_json,
-  swatch_json, waisted_json, with_side,
+  band, casting_on, edited, pullover_json, resized, set_in_json, shaped_json, short_pullover_json,
+  side_json, swatch_json, swatch_numbers, waisted_json, with_side,
+}
+import ./scenes/replies {
+  Listed, Quoted, in_body, listed, set_aside, sewn, stamp_in, stitches_in, verdicts,
+}
+import ./scenes/requests {
+  TestKnit, assign, change, corrected_knit, log_in, publish, revise, send_back, sign_up, test_knit,
 }
 import ./service_model { Cuff, Fit, Member, Model, Reading, Said, Spot, Value }
 
 fn with_server(scenario: fn()) { scenarios.run(main, scenario) }
-
-fn sign_up(name: Str) -> TestClient {
-  as_user(name).with_login(anonymous().post("/join", "name={name}&password={name}+password", :form))
-}
-
-fn log_in(name: Str) -> TestClient {
-  as_user(name)
-    .with_login(anonymous().post("/login", "name={name}&password={name}+password", :form))
-}
 
 test "a pattern is saved once for each idempotency key, even across a crash" with scenarios {
   with_server(() => {
@@ -33,11 +30,6 @@ test "a pattern is saved once for each idempotency key, even across a crash" wit
     start([])
     expect ann.post("/patterns", pullover_json()).text_at("id") == first.text_at("id")
   })
-}
-
-// Saves the sample pullover, and returns its path.
-fn publish(designer: TestClient, draft: Str = pullover_json()) -> Text {
-  "/patterns/{designer.post("/patterns", draft).text_at("id")}"
 }
 
 test "the designer gets each size's stitch counts and first failing instruction" with scenarios {
@@ -66,10 +58,6 @@ test "only its designer can list, read or delete a pattern" with scenarios {
     expect bo.get(path).status() == 404 and bo.delete(path).status() == 404
     expect ann.delete(path).status() == 204 and ann.get(path).status() == 404
   })
-}
-
-fn assign(designer: TestClient, path: Str, name: Str, size: Str) -> Reply {
-  designer.post("{path}/knitters", json.object().put("name", name).put("size", size).finish())
 }
 
 test "the designer gives each knitter one size, and either of them can end that" with scenarios {
@@ -139,45 +127,6 @@ test "the rows and counts that are sent follow on, from an empty needle in each 
   })
 }
 
-fn stitches_in(reply: Reply, list: Str) -> List<Text> {
-  List.filled_by(reply.int_at("{list}.size"), i => {
-    at = "{list}.{i}"
-    (starts, leaves) = (reply.int_at("{at}.starts"), reply.int_at("{at}.leaves"))
-    "{reply.text_at("{at}.instruction")} {starts}-{leaves}"
-  })
-}
-
-data Change is Json {
-  instruction: Text,
-  number: Text,
-  value: Int,
-  note: Text?,
-  settles: List<Text>?,
-  revision: Int?,
-}
-
-// The body of a correction or a decision. It leaves out the fields that aren't given.
-fn change(
-  instruction: Str,
-  number: Str,
-  value: Int,
-  note: Text? = none,
-  settles: List<Text>? = none,
-  revision: Int? = none,
-) -> Text {
-  json.encode(Change { instruction, number, value, note, settles, revision })
-}
-
-// Ann's pullover is at `path`. Bo and Cy knit size M.
-data TestKnit { ann: TestClient, bo: TestClient, cy: TestClient, path: Text }
-
-fn test_knit(draft: Str = pullover_json()) -> TestKnit {
-  (ann, bo, cy) = (sign_up("ann"), sign_up("bo"), sign_up("cy"))
-  path = publish(ann, draft)
-  for name in ["bo", "cy"] { _ = assign(ann, path, name, "M") }
-  TestKnit { ann, bo, cy, path }
-}
-
 test "a correction is folded into its own size, and followed through it" with scenarios {
   with_server(() => {
     TestKnit { ann, bo, cy, path } = test_knit()
@@ -197,23 +146,6 @@ test "a correction is folded into its own size, and followed through it" with sc
     expect ann.get(path).json_at("stitch_counts.3.leaves") == "[90,98,106]"
   })
 }
-
-// Every number that the swatch prints: its instruction, its name, its path in the JSON, and its
-// values in S and M.
-const swatch_numbers: List<(Text, Text, Text, (Int, Int))> = [
-  ("on", "stitches", "0.stitches", (2, 4)),
-  ("hem", "rows", "1.rows", (1, 1)),
-  ("hem", "increase", "1.increase", (1, 1)),
-  ("hem", "decrease", "1.decrease", (1, 1)),
-  ("hem", "multiple", "1.across.multiple", (2, 2)),
-  ("hem", "plus", "1.across.plus", (0, 0)),
-  ("once", "times", "2.times", (1, 1)),
-  ("a", "rows", "2.group.0.rows", (1, 1)),
-  ("grow", "until", "3.until", (3, 5)),
-  ("b", "rows", "3.group.0.rows", (1, 1)),
-  ("b", "increase", "3.group.0.increase", (1, 1)),
-  ("off", "stitches", "4.stitches", (3, 5)),
-]
 
 // Corrects or decides each of the swatch's numbers in M, one after another, and reads them all back
 // each time. If `is_written_once`, the swatch has a 2 in place of every list.
@@ -425,16 +357,6 @@ fn shaped_set_in() -> Text {
   set_in_json(shaped_json("cap", "both_ends"), shaped_json("scoop", "both_ends"))
 }
 
-// A size's verdict, and the stitches, rows and length of both edges of its first seam. `at` leads
-// to that size in the reply.
-fn sewn(reply: Reply, at: Str) -> Text {
-  [edge, to] = ["edge", "to"].map(side => {
-    ["stitches", "rows", "mm"].map(field => reply.json_at("{at}edges.0.{side}.{field}")).join(" ")
-  }) else panic("a seam has two edges")
-
-  "{reply.text_at("{at}verdict")}: {edge} to {to}"
-}
-
 test "a sleeve cap is measured by its rows, or along its slope if it's marked as shaped"
     with scenarios {
   with_server(() => {
@@ -572,16 +494,6 @@ test "a size is stored just if its name can go in a path" with scenarios {
   })
 }
 
-// Bo knits M of Ann's pullover, and has cast on 102. Cy knits L, and has worked 96 rows of `side`.
-fn corrected_knit() -> TestKnit {
-  knit = test_knit()
-  TestKnit { ann, bo, cy, path } = knit
-  _ = assign(ann, path, "cy", "L")
-  _ = cy.post("{path}/sizes/L/corrections", change("side", "rows", 96))
-  _ = bo.post("{path}/sizes/M/corrections", change("body-start", "stitches", 102, note: "Too snug"))
-  knit
-}
-
 test "the master lists what's folded in, in the order of the sizes" with scenarios {
   with_server(() => {
     TestKnit { ann, bo, cy, path } = corrected_knit()
@@ -613,25 +525,6 @@ test "a new pattern is revision 1, and a correction or a decision may say so" wi
     expect sender.post("{path}/sizes/M/{route}", body).status() == success
   })
 }
-
-fn revise(
-  designer: TestClient,
-  path: Str,
-  revision: Int,
-  draft: Str,
-  stamp: Text? = none,
-) -> Reply {
-  var body = json.object().put("revision", revision)
-  if stamp is some(seen) { body = body.put("stamp", seen) }
-  designer.put(path, body.raw("pattern", draft).finish())
-}
-
-fn verdicts(master: Reply) -> List<Text> {
-  List.filled_by(master.int_at("sizes.size"), i => master.text_at("sizes.{i}.verdict"))
-}
-
-// A number of one of the body's instructions in every size, such as "0.stitches".
-fn in_body(master: Reply, at: Str) -> Text { master.json_at("pattern.pieces.0.instructions.{at}") }
 
 test "a revision keeps the knitters and what's folded in, even across a restart" with scenarios {
   with_server(() => {
@@ -686,8 +579,6 @@ test "a revision that's stale, malformed or someone else's changes nothing" with
     }
   })
 }
-
-fn casting_on(stitches: Str) -> Text { edited(pullover_json(), "[90, 98, 106]", stitches) }
 
 test "printing another value is a decision, but only where something was said" with scenarios {
   with_server(() => {
@@ -817,37 +708,6 @@ test "whatever fails, a revision is saved whole or not at all, and loses no corr
       expect master.json_at(if is_revised { "set_aside" } else { "folded_in" })
         .contains(corrected.text_at("id"))
     }
-  })
-}
-
-// An entry of `competing`, `folded_in` or `set_aside`. The first two have `merged`, and the last
-// has `revision`.
-data Listed {
-  size: Text,
-  instruction: Text,
-  number: Text,
-  printed: Int,
-  merged: Int? = none,
-  revision: Int? = none,
-  decision: Int?,
-  corrections: List<Quoted>,
-}
-
-Listed is Json { null_is_none = false }
-
-data Quoted { id: Text, knitter: Text, value: Int }
-
-fn listed(reply: Reply, list: Str) -> List<Listed> {
-  json.decode<List<Listed>>(reply.json_at(list))
-}
-
-// The entries under `set_aside`, each in a line, with the values of its corrections.
-fn set_aside(reply: Reply) -> List<Text> {
-  listed(reply, "set_aside").map(entry => {
-    Listed { size, instruction, number, printed, .. } = entry
-    revision = entry.revision else panic("a revision set it aside")
-    values = entry.corrections.map(correction => correction.value)
-    "{size} {instruction} {number} {printed} in {revision}: {values}"
   })
 }
 
@@ -1130,13 +990,6 @@ test "a revision prints the same value whether it's written once or repeated in 
     expect master.int_at("competing.0.decision") == 16
     expect master.int_at("competing.0.corrections.0.value") == 14
   })
-}
-
-fn stamp_in(master: Reply) -> Text { master.text_at("stamp") }
-
-// Sends a master's `pattern` with its `revision` and `stamp`.
-fn send_back(designer: TestClient, path: Str, master: Reply) -> Reply {
-  revise(designer, path, master.int_at("revision"), master.json_at("pattern"), stamp_in(master))
 }
 
 test "an old copy of the master can't undo a decision, and a current one outlasts a restart"
@@ -1523,13 +1376,6 @@ test "each route keeps customers apart" with scenarios {
 test "no sequence of requests breaks a rule" (seed: request_search.Seed) with scenarios {
   set_time_limit(5m)
   request_search.run(with_server, seed, set_up_customer)
-}
-
-// The smallest pattern with two sizes. Size M casts on that many stitches.
-fn band(medium: Int) -> Text {
-  draft = `{"title":"S","sizes":["S","M"],"gauge":{"stitches":1,"rows":1},"pieces":[`
-    + `{"name":"S","instructions":[{"do":"cast_on","id":"S","stitches":[1,MEDIUM]}]}]}`
-  draft.replace("MEDIUM", "{medium}")
 }
 
 // In only one of two worlds, Ann corrects size M and saves another pattern. Then Bo, who knits

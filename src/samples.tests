@@ -34,6 +34,23 @@ pub fn swatch_json(title: Str) -> Text {
   swatch.replace("TITLE", title)
 }
 
+// Every number that the swatch prints: its instruction, its name, its path in the JSON, and its
+// values in S and M.
+pub const swatch_numbers: List<(Text, Text, Text, (Int, Int))> = [
+  ("on", "stitches", "0.stitches", (2, 4)),
+  ("hem", "rows", "1.rows", (1, 1)),
+  ("hem", "increase", "1.increase", (1, 1)),
+  ("hem", "decrease", "1.decrease", (1, 1)),
+  ("hem", "multiple", "1.across.multiple", (2, 2)),
+  ("hem", "plus", "1.across.plus", (0, 0)),
+  ("once", "times", "2.times", (1, 1)),
+  ("a", "rows", "2.group.0.rows", (1, 1)),
+  ("grow", "until", "3.until", (3, 5)),
+  ("b", "rows", "3.group.0.rows", (1, 1)),
+  ("b", "increase", "3.group.0.increase", (1, 1)),
+  ("off", "stitches", "4.stitches", (3, 5)),
+]
+
 pub fn plain_seam(id: Name, edge: [Name], to: [Name], ease_mm: Number = 0) -> Seam {
   Seam {
     id,
@@ -92,4 +109,14 @@ pub fn resized(draft: Str, sizes: [(Name, Int)]) -> Text {
   }))
 
   json.encode(Pattern { ..was, sizes: sizes.map(size => size.0), pieces })
+}
+
+// The pullover with this JSON for the stitches that its body casts on.
+pub fn casting_on(stitches: Str) -> Text { edited(pullover_json(), "[90, 98, 106]", stitches) }
+
+// The smallest pattern with two sizes. Size M casts on that many stitches.
+pub fn band(medium: Int) -> Text {
+  draft = `{"title":"S","sizes":["S","M"],"gauge":{"stitches":1,"rows":1},"pieces":[`
+    + `{"name":"S","instructions":[{"do":"cast_on","id":"S","stitches":[1,MEDIUM]}]}]}`
+  draft.replace("MEDIUM", "{medium}")
 }
