@@ -1,4 +1,5 @@
-// A plain model of one test knit, written from NOTES.md. main.tests compares the server with it.
+// A plain model of one test knit, written from the rules in README.md and NOTES.md. It shares no
+// code with the server, which agreement.tests compares with it.
 import json
 
 // Ann is the designer, and may knit too.
