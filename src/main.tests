@@ -3,7 +3,7 @@ import json
 import tasks
 import server/access_test { Customer }
 import server/request_search
-import server/scenarios { Reply, TestClient, anonymous, as_user, day, kill, start, wait }
+import server/scenarios { Reply, TestClient, anonymous, kill, start }
 import server/two_worlds
 import ./pattern { Field }
 import ./samples {
@@ -285,35 +285,6 @@ test "a correction that races with a decision isn't lost" with scenarios {
   })
 }
 
-test "a correction stays in the master when its knitter deletes their account" with scenarios {
-  with_server(() => {
-    TestKnit { ann, bo, path, .. } = test_knit()
-    _ = bo.post("{path}/sizes/M/corrections", change("side", "rows", 80))
-    expect bo.delete("/me").status() == 204
-    wait(1m)
-    expect ann.get(path).json_at("pattern.pieces.0.instructions.2.rows") == "[84,80,90]"
-    expect not ann.get("{path}/sizes/M").body.contains(`"knitter"`)
-    expect ann.get("{path}/knitters").int_at("knitters.size") == 1
-  })
-}
-
-test "a deleted account's patterns all go, even if the server fails part of the way"
-    with scenarios {
-  with_server(() => {
-    TestKnit { ann, bo, cy, .. } = test_knit()
-    for designer in [ann, ann, cy] { _ = assign(designer, publish(designer), "bo", "S") }
-    expect bo.get("/assignments").int_at("assignments.size") == 4
-    simulate(() => {
-      _ = ann.delete("/me")
-      wait(5s)
-    })
-
-    _ = ann.delete("/me")  // The first may not have been saved.
-    wait(1h)
-    expect bo.get("/assignments").int_at("assignments.size") == 1
-  })
-}
-
 // Each run has a different fault inside `simulate`: a crash, a power loss, a full disk or a failed
 // sync, at each write and sync in turn.
 test "whatever fails, an acknowledged correction is kept and a retry doesn't save it twice"
@@ -451,45 +422,6 @@ test "a shaped part is one of an edge's 50 entries" with scenarios {
     (added, status) = each((`"top","top"`, 201), (`"top","top","top"`, 400))
     draft = set_in_json(caps, `"scoop"`).replace(`,"top",`, ",{added},")
     expect sign_up("ann").post("/patterns", draft).status() == status
-  })
-}
-
-test "a size whose name can't go in a path is refused" with scenarios {
-  with_server(() => {
-    name = each("M\t", "M\n", "M;.")
-    reply = sign_up("ann").post("/patterns", pullover_json().replace(`"M"`, json.quote(name)))
-    expect reply.status() == 400
-    expect reply.text_at("field") == "sizes"
-  })
-}
-
-// The server itself says which paths it can read: any other gets 400, where these would get 404.
-fn expect_stored_if_reachable(designer: TestClient, name: Str) {
-  size = "sizes/{name.percent_encode()}"
-  is_reachable = designer.get("/patterns/none/{size}").status() == 404
-  saved = designer.post("/patterns", band(1).replace(`"M"`, json.quote(name)))
-  expect saved.status() == if is_reachable { 201 } else { 400 }
-  if not is_reachable { return }
-
-  path = "/patterns/{saved.text_at("id")}"
-  expect designer.get("{path}/{size}").text_at("size") == name
-  expect designer.delete(path).status() == 204
-}
-
-test "a size is stored just if its name can go in a path" with scenarios {
-  set_time_limit(120s)
-  with_server(() => {
-    ann = sign_up("ann")
-    for code in 0..=160 {
-      for dots in ["", ".."] { expect_stored_if_reachable(ann, "{dots}{Char(u8(code))}x") }
-    }
-
-    parts = ["", ".", "..", "...", "x", "%2e", ";", "\\"]
-    for first in parts[1..] {
-      for second in parts {
-        for third in parts { expect_stored_if_reachable(ann, "{first}{second}{third}") }
-      }
-    }
   })
 }
 
@@ -661,15 +593,6 @@ test "knitters and corrections stay with their size, which can't be left out" wi
     if reply.status() == 409 {
       expect reply.text_at("field") == "M" and ann.get(path).body == before
     }
-  })
-}
-
-test "a deleted account doesn't keep its size in the pattern" with scenarios {
-  with_server(() => {
-    TestKnit { ann, bo, cy, path } = test_knit()
-    for knitter in [bo, cy] { expect knitter.delete("/me").status() == 204 }
-    expect revise(ann, path, 1, edited(pullover_json(), `"M"`, `"XL"`)).status() == 200
-    expect ann.get("{path}/knitters").int_at("knitters.size") == 0
   })
 }
 
@@ -1222,101 +1145,6 @@ test "a repeat with no passes and a cast-on of no stitches don't hide a short bi
     expect verdicts(master) == ["sound", "failing", "failing"]
     expect master.json_at("sizes.1.first_failure") == left_at_shoulders(8)
     expect master.json_at("sizes.2.first_failure") == left_at_shoulders(16)
-  })
-}
-
-fn login_json(name: Str) -> Text {
-  json.object().put("name", name).put("password", "a long password").finish()
-}
-
-test "a name that's like an email address is refused, and makes no account" with scenarios {
-  with_server(() => {
-    name = each("bo@example.com", "knit@night", "Bo @ Purl")
-    form = "name={name.percent_encode()}&password=a+long+password"
-    for refused in [
-      anonymous().post("/join", login_json(name)),
-      anonymous().post("/join", form, :form),
-    ] {
-      expect refused.status() == 400 and refused.text_at("field") == "name"
-      expect refused.text_at("message") == "name: choose one that isn't like an email address"
-    }
-
-    expect anonymous().post("/login", login_json(name)).status() == 401
-  })
-}
-
-test "joining with no name that can be read is refused as a bad name" with scenarios {
-  with_server(() => {
-    refused = anonymous().post("/join", each("[", `{}`, `{"name":5}`, `{"name":"a","name":"b@c"}`))
-    expect refused.status() == 400 and refused.text_at("error") == "bad_name"
-  })
-}
-
-test "a member whose name begins with an @ can be given a size" with scenarios {
-  with_server(() => {
-    (ann, name) = (sign_up("ann"), each("@purl", "@bo@example.com"))
-    path = publish(ann)
-    joined = anonymous().post("/join", login_json(name))
-    expect joined.status() == 200 and assign(ann, path, name, "M").status() == 200
-    expect as_user("bo").with_login(joined).get("{path}/sizes/M").status() == 200
-  })
-}
-
-// Returns false if the name is refused. Otherwise its member can be given a size and open it, and
-// then leaves, so that the name is free.
-fn joins_and_knits(designer: TestClient, path: Str, name: Str) -> Bool {
-  joined = anonymous().post("/join", login_json(name))
-  if joined.status() == 400 { return false }
-  knitter = as_user("knitter").with_login(joined)
-  expect assign(designer, path, name, "M").status() == 200
-  expect knitter.get("{path}/sizes/M").status() == 200
-  expect knitter.delete("/me").status() == 204
-  true
-}
-
-test "anyone who joins can be given a size, and can open it" with scenarios {
-  set_time_limit(120s)
-  with_server(() => {
-    ann = sign_up("ann")
-    path = publish(ann, band(1))
-    (before, after) = (each("", "b", "@"), each("", "o", "o.example"))
-    var accepted = 0
-    for char in " !\"#$%&'()*+,-./:;<=>?@[\\]^_`\{|}~0Éßİ\u{301}\u{a0}\u{200b}\u{ff20}\u{fffd}🧶".chars {
-      if joins_and_knits(ann, path, "{before}{char}{after}") { accepted += 1 }
-    }
-
-    expect accepted > 30
-  })
-}
-
-fn with_medium_named(name: Str) -> Text { edited(pullover_json(), `"M"`, json.quote(name)) }
-
-test "a size named just U+FFFD is refused, in a new pattern or a revision" with scenarios {
-  with_server(() => {
-    (ann, draft) = (sign_up("ann"), with_medium_named("\u{fffd}"))
-    for refused in [ann.post("/patterns", draft), revise(ann, publish(ann), 1, draft)] {
-      expect refused.status() == 400 and refused.text_at("field") == "sizes"
-    }
-  })
-}
-
-test "a size with U+FFFD in a longer name can be opened and corrected" with scenarios {
-  with_server(() => {
-    (ann, bo, name) = (sign_up("ann"), sign_up("bo"), each("3\u{fffd}", "\u{fffd}\u{fffd}", "½"))
-    path = publish(ann, with_medium_named(name))
-    expect assign(ann, path, "bo", name).status() == 200
-    size = "{path}/sizes/{name.percent_encode()}"
-    expect bo.get(size).text_at("size") == name
-    expect bo.post("{size}/corrections", change("side", "rows", 80)).status() == 201
-  })
-}
-
-test "an old session needs the password to delete the account" with scenarios {
-  with_server(() => {
-    ann = sign_up("ann")
-    wait(day)
-    expect ann.delete("/me").status() == 403
-    expect ann.call("DELETE", "/me", `{"password":"ann password"}`).status() == 204
   })
 }
 

@@ -4,9 +4,9 @@ import json
 import server/scenarios { TestClient, kill, start }
 import ../main { with_server }
 import ../pattern { Pattern }
+import ./model { Cuff, Fit, Member, Model, Reading, Said, Spot, Value }
 import ./replies { Listed, Quoted, in_body, listed, stamp_in }
 import ./requests { assign, change, publish, revise, sign_up }
-import ./model { Cuff, Fit, Member, Model, Reading, Said, Spot, Value }
 
 // `correct` is for the member's own size if they have one, and `settles` counts the oldest
 // corrections of any number, so that it also names some that the decision isn't about. A revision
