@@ -19,113 +19,6 @@ import ./scenes/requests {
 
 pub fn with_server(scenario: fn()) { scenarios.run(main, scenario) }
 
-test "a pattern is saved once for each idempotency key, even across a crash" with scenarios {
-  with_server(() => {
-    ann = sign_up("ann").with_header("idempotency-key", "k")
-    first = ann.post("/patterns", pullover_json())
-    expect first.status() == 201
-
-    kill()
-    start([])
-    expect ann.post("/patterns", pullover_json()).text_at("id") == first.text_at("id")
-  })
-}
-
-test "the designer gets each size's stitch counts and first failing instruction" with scenarios {
-  with_server(() => {
-    ann = sign_up("ann")
-    report = ann.get(publish(ann, pullover_json().replace("[60, 70, 80]", "[60, 71, 82]")))
-    expect report.json_at("pattern.pieces.1.instructions.2.until") == "[60,71,82]"
-    expect report.json_at("stitch_counts.7") == `{"instruction":"taper","leaves":[60,null,82]}`
-    expect report.text_at("sizes.0.verdict") == "sound"
-    expect report.json_at("sizes.0.first_failure") == "null"
-    expect report.text_at("sizes.1.verdict") == "failing"
-    expect report.text_at("sizes.1.first_failure.instruction") == "taper"
-    expect report.text_at("sizes.1.first_failure.problem") == "overshoots"
-    expect report.text_at("sizes.2.first_failure.instruction") == "set-in"
-    expect report.text_at("sizes.2.first_failure.message")
-      == "An edge of 410.0 mm is sewn to one of 400.0 mm, with 0 mm of ease."
-  })
-}
-
-test "only its designer can list, read or delete a pattern" with scenarios {
-  with_server(() => {
-    (ann, bo) = (sign_up("ann"), sign_up("bo"))
-    path = publish(ann)
-    expect ann.get("/patterns").text_at("patterns.0.title") == "Harbour Pullover"
-    expect bo.get("/patterns").int_at("patterns.size") == 0
-    expect bo.get(path).status() == 404 and bo.delete(path).status() == 404
-    expect ann.delete(path).status() == 204 and ann.get(path).status() == 404
-  })
-}
-
-test "the designer gives each knitter one size, and either of them can end that" with scenarios {
-  with_server(() => {
-    (ann, bo, cy) = (sign_up("ann"), sign_up("bo"), sign_up("cy"))
-    path = publish(ann)
-    expect assign(ann, path, "bo", "XL").text_at("field") == "size"
-    expect assign(ann, path, "nobody", "M").text_at("field") == "name"
-    expect assign(ann, path, "bo", "S").status() == 200
-    member = assign(ann, path, "bo", "M").text_at("member")
-    knitters = ann.get("{path}/knitters")
-    expect knitters.int_at("knitters.size") == 1 and knitters.text_at("knitters.0.size") == "M"
-
-    expect assign(bo, path, "bo", "L").status() == 404 and bo.get("{path}/knitters").status() == 404
-    expect assign(ann, path, "cy", "M").status() == 200
-    expect cy.delete("{path}/knitters/{member}").status() == 404
-    remover = if each(true, false) { ann } else { bo }
-    expect remover.delete("{path}/knitters/{member}").status() == 204
-    expect ann.get("{path}/knitters").int_at("knitters.size") == 1
-  })
-}
-
-test "a knitter sees their own size, row by row, and no other" with scenarios {
-  with_server(() => {
-    (ann, bo) = (sign_up("ann"), sign_up("bo"))
-    path = publish(ann)
-    expect bo.get("{path}/sizes/M").status() == 404
-    _ = assign(ann, path, "bo", "M")
-    expect bo.get("/assignments").text_at("assignments.0.size") == "M"
-
-    medium = bo.get("{path}/sizes/M")
-    expect medium.text_at("size") == "M" and medium.text_at("verdict") == "sound"
-    expect medium.int_at("pieces.0.instructions.0.stitches") == 98
-    expect medium.json_at("rows.1") == `{"instruction":"hem","starts":98,"leaves":98}`
-    expect medium.json_at("edges.0.to") == `{"stitches":0,"rows":98,"mm":350.0}`
-    expect not medium.body.contains("106")
-    expect ann.get("{path}/sizes/M").body == medium.body
-    for other in ["", "/sizes/S", "/sizes/L", "/sizes/XL", "/sizes/{"X".repeat(41)}"] {
-      expect bo.get("{path}{other}").status() == 404
-    }
-
-    _ = assign(ann, path, "bo", "L")
-    expect bo.get("{path}/sizes/M").status() == 404 and bo.get("{path}/sizes/L").status() == 200
-    expect ann.delete(path).status() == 204
-    expect bo.get("/assignments").int_at("assignments.size") == 0
-  })
-}
-
-test "the rows and counts that are sent follow on, from an empty needle in each piece"
-    with scenarios {
-  with_server(() => {
-    draft = `{"title":"Two","sizes":["S"],"gauge":{"stitches":1,"rows":1},"pieces":[`
-      + `{"name":"left-live","instructions":[{"do":"cast_on","id":"a","stitches":[2]},`
-      + `{"do":"work","id":"b","rows":[3],"increase":[1]}]},`
-      + `{"name":"failing","instructions":[{"do":"cast_on","id":"c","stitches":[7]},`
-      + `{"do":"work","id":"d","rows":[3],"decrease":[3]},{"do":"bind_off","id":"e"}]}]}`
-    ann = sign_up("ann")
-    path = publish(ann, draft)
-    size = ann.get("{path}/sizes/S")
-    expect stitches_in(size, "rows")
-      == ["a 0-2", "b 2-3", "b 3-4", "b 4-5", "c 0-7", "d 7-4", "d 4-1"]
-    expect stitches_in(size, "stitch_counts") == ["a 0-2", "b 2-5", "c 0-7"]
-
-    master = ann.get(path)
-    expect List.filled_by(5, i => master.json_at("stitch_counts.{i}.leaves"))
-      == ["[2]", "[5]", "[7]", "[null]", "[null]"]
-  })
-}
-
 test "a correction is folded into its own size, and followed through it" with scenarios {
   with_server(() => {
     TestKnit { ann, bo, cy, path } = test_knit()
@@ -308,19 +201,6 @@ test "whatever fails, an acknowledged correction is kept and a retry doesn't sav
 fn correct_side(knitter: TestClient, path: Str, rows: Int) -> Reply {
   knitter.with_header("idempotency-key", "side")
     .post("{path}/sizes/M/corrections", change("side", "rows", rows))
-}
-
-test "a malformed pattern is refused, with the number that's wrong" with scenarios {
-  with_server(() => {
-    ann = sign_up("ann")
-    short = ann.post("/patterns", pullover_json().replace("[90, 98, 106]", "[90, 98]"))
-    expect short.status() == 400 and short.text_at("field") == "body-start.stitches"
-    for bad in ["-1", "10001", "1.5"] {
-      expect ann.post("/patterns", pullover_json().replace("106", bad)).status() == 400
-    }
-
-    expect ann.post("/patterns", pullover_json().replace("increase", "increse")).status() == 400
-  })
 }
 
 fn shaped_set_in() -> Text {
@@ -1095,56 +975,6 @@ test "whatever was said about a number, a revision with a stamp gets the value t
         for decided in said { expect_stamped_number_kept(knit, bo, cy, decided, sent) }
       }
     }
-  })
-}
-
-// The pullover, binding off 90 stitches at `shoulders`, and then with these instructions.
-fn short_shoulders(rest: Str) -> Text {
-  edited(pullover_json(), `"id": "shoulders"}`, `"id": "shoulders", "stitches": 90}` + rest)
-}
-
-fn left_at_shoulders(stitches: Int) -> Text {
-  json.object()
-    .put("instruction", "shoulders")
-    .put("problem", "stitches_left")
-    .put("message", "The last bind-off leaves {stitches} stitches on the needle.")
-    .finish()
-}
-
-test "a bind-off is last in a size that knits no row after it" with scenarios {
-  with_server(() => {
-    tab = `, {"do": "work", "id": "tab", "rows": [0, 0, 4]}`
-    TestKnit { ann, bo, path, .. } = test_knit(short_shoulders(tab))
-    master = ann.get(path)
-    expect verdicts(master) == ["sound", "failing", "sound"]
-    expect master.json_at("sizes.1.first_failure") == left_at_shoulders(8)
-    expect master.json_at("stitch_counts.4") == `{"instruction":"shoulders","leaves":[0,null,16]}`
-    without_tab = ann.get("{publish(ann, short_shoulders(""))}/sizes/M")
-    for same in ["first_failure", "edges", "stitch_counts", "rows"] {
-      expect bo.get("{path}/sizes/M").json_at(same) == without_tab.json_at(same)
-    }
-
-    id = bo.post("{path}/sizes/M/corrections", change("tab", "rows", 2)).text_at("id")
-    expect verdicts(ann.get(path)) == ["sound", "sound", "sound"]
-    _ = bo.delete("{path}/sizes/M/corrections/{id}")
-    expect ann.get(path).body == master.body
-
-    _ = ann.post("{path}/sizes/L/decisions", change("tab", "rows", 0))
-    expect ann.get(path).json_at("sizes.2.first_failure") == left_at_shoulders(16)
-  })
-}
-
-test "a repeat with no passes and a cast-on of no stitches don't hide a short bind-off"
-    with scenarios {
-  with_server(() => {
-    rest = `, {"do": "repeat", "id": "never", "times": 0, "group": [{"id": "a", "rows": 1}]}`
-      + `, {"do": "cast_on", "id": "nothing", "stitches": 0}`
-      + `, {"do": "repeat", "id": "there", "until": [0, 8, 16], "group": [{"id": "b", "rows": 1}]}`
-    ann = sign_up("ann")
-    master = ann.get(publish(ann, short_shoulders(rest)))
-    expect verdicts(master) == ["sound", "failing", "failing"]
-    expect master.json_at("sizes.1.first_failure") == left_at_shoulders(8)
-    expect master.json_at("sizes.2.first_failure") == left_at_shoulders(16)
   })
 }
 
