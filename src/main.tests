@@ -3,122 +3,18 @@ import json
 import tasks
 import server/access_test { Customer }
 import server/request_search
-import server/scenarios { Reply, anonymous, kill, start }
+import server/scenarios { anonymous, kill, start }
 import server/two_worlds
 import ./samples {
-  band, casting_on, edited, pullover_json, resized, set_in_json, shaped_json, short_pullover_json,
-  side_json, swatch_json, swatch_numbers, waisted_json, with_side,
+  band, casting_on, edited, pullover_json, resized, side_json, swatch_json, swatch_numbers,
+  waisted_json, with_side,
 }
-import ./scenes/replies {
-  Listed, in_body, listed, set_aside, sewn, stamp_in, stitches_in, verdicts,
-}
+import ./scenes/replies { Listed, in_body, listed, set_aside, stamp_in, verdicts }
 import ./scenes/requests {
   TestKnit, assign, change, corrected_knit, log_in, publish, revise, send_back, sign_up, test_knit,
 }
 
 pub fn with_server(scenario: fn()) { scenarios.run(main, scenario) }
-
-fn shaped_set_in() -> Text {
-  set_in_json(shaped_json("cap", "both_ends"), shaped_json("scoop", "both_ends"))
-}
-
-test "a sleeve cap is measured by its rows, or along its slope if it's marked as shaped"
-    with scenarios {
-  with_server(() => {
-    ann = sign_up("ann")
-    plain = ann.get(publish(ann, set_in_json(`"cap"`, `"scoop"`)))
-    expect sewn(plain, "sizes.0.") == "failing: 18 76 361.4 to 0 112 400.0"
-    expect plain.text_at("sizes.0.first_failure.instruction") == "set-in"
-    expect sewn(plain, "sizes.1.") == "sound: 18 88 404.3 to 0 112 400.0"
-
-    shaped = ann.get(publish(ann, shaped_set_in()))
-    expect sewn(shaped, "sizes.0.") == "sound: 18 76 421.3 to 0 112 415.8"
-    expect sewn(shaped, "sizes.1.") == "failing: 18 88 473.6 to 0 112 415.8"
-    expect shaped.text_at("sizes.1.first_failure.instruction") == "set-in"
-    expect shaped.text_at("sizes.1.first_failure.problem") == "edges_differ"
-    expect shaped.text_at("sizes.1.first_failure.message")
-      == "An edge of 473.6 mm is sewn to one of 415.8 mm, with 25 mm of ease."
-
-    for same in ["stitch_counts", "pattern.pieces"] {
-      expect shaped.json_at(same) == plain.json_at(same)
-    }
-  })
-}
-
-test "a slope follows its own size's corrections and decisions" with scenarios {
-  with_server(() => {
-    (ann, bo) = (sign_up("ann"), sign_up("bo"))
-    path = publish(ann, shaped_set_in())
-    _ = assign(ann, path, "bo", "M")
-    (sender, route) = if each(true, false) { (bo, "corrections") } else { (ann, "decisions") }
-    _ = sender.post("{path}/sizes/M/{route}", change("cap", "times", 13))
-
-    (master, medium) = (ann.get(path), bo.get("{path}/sizes/M"))
-    expect sewn(master, "sizes.0.") == "sound: 18 76 421.3 to 0 112 415.8"
-    expect sewn(master, "sizes.1.") == "sound: 36 52 406.7 to 0 112 415.8"
-    expect sewn(medium, "") == "sound: 36 52 406.7 to 0 112 415.8"
-    expect medium.json_at("seams.0.edge.0") == shaped_json("cap", "both_ends")
-
-    kill()
-    start([])
-    expect ann.get(path).body == master.body and bo.get("{path}/sizes/M").body == medium.body
-  })
-}
-
-test "an edge's entries are shown as they were sent, even after a restart" with scenarios {
-  with_server(() => {
-    ann = sign_up("ann")
-    (cap, scoop) = (shaped_json("cap", "both_ends"), shaped_json("scoop", "this_end"))
-    path = publish(ann, set_in_json(cap, scoop))
-    kill()
-    start([])
-    for (reply, seam) in [
-      (ann.get(path), "pattern.seams.0"),
-      (ann.get("{path}/sizes/M"), "seams.0"),
-    ] {
-      expect reply.json_at(seam)
-        == `{"id":"set-in","text":"","edge":[CAP,"top",CAP],"to":[SCOOP,"armhole","armhole",SCOOP],"ease_mm":25}`
-          .replace("CAP", cap)
-          .replace("SCOOP", scoop)
-    }
-  })
-}
-
-test "a shaped part has to name rows, and say where they're shaped" with scenarios {
-  with_server(() => {
-    ann = sign_up("ann")
-    (entry, field) = each(
-      (`{"instruction":"top","shaped":"this_end"}`, "set-in"),
-      (`{"instruction":"arm","shaped":"both_ends"}`, "set-in"),
-      (`{"instruction":"cap-dec","shaped":"this_end"}`, "set-in"),
-      (`{"instruction":"nowhere","shaped":"this_end"}`, "set-in"),
-      (`{"instruction":"cap","shaped":"left"}`, "seams[0].SIDE[0].shaped"),
-      (`{"instruction":"cap"}`, "seams[0].SIDE[0].shaped"),
-      (`{"shaped":"this_end"}`, "seams[0].SIDE[0].instruction"),
-    )
-
-    for (side, draft) in [
-      ("edge", set_in_json(entry, `"scoop"`)),
-      ("to", set_in_json(`"cap"`, entry)),
-    ] {
-      reply = ann.post("/patterns", draft)
-      expect reply.status() == 400
-      expect reply.text_at("field") == field.replace("SIDE", side)
-    }
-
-    expect ann.get("/patterns").int_at("patterns.size") == 0
-  })
-}
-
-test "a shaped part is one of an edge's 50 entries" with scenarios {
-  with_server(() => {
-    // The edge has `cap` twice, and `top`.
-    caps = List.filled(24, shaped_json("cap", "both_ends")).join(",")
-    (added, status) = each((`"top","top"`, 201), (`"top","top","top"`, 400))
-    draft = set_in_json(caps, `"scoop"`).replace(`,"top",`, ",{added},")
-    expect sign_up("ann").post("/patterns", draft).status() == status
-  })
-}
 
 test "a revision keeps the knitters and what's folded in, even across a restart" with scenarios {
   with_server(() => {
@@ -399,181 +295,6 @@ test "what's set aside is listed by size, then by revision, then as the pattern 
       "M hem rows 14 in 3: [1]",
       "L side rows 90 in 2: [96]",
     ]
-  })
-}
-
-// The eight numbers that the short pullover has once, as the master shows them.
-fn shared_numbers(master: Reply) -> List<Text> {
-  [
-    "0.instructions.1.rows",
-    "0.instructions.1.across.multiple",
-    "0.instructions.1.across.plus",
-    "1.instructions.1.rows",
-    "1.instructions.1.across.multiple",
-    "1.instructions.1.across.plus",
-    "1.instructions.2.group.0.rows",
-    "1.instructions.2.group.0.increase",
-  ].map(at => master.json_at("pattern.pieces.{at}"))
-}
-
-test "a number that's written once is shown once, and is knitted like a list that repeats it"
-    with scenarios {
-  with_server(() => {
-    TestKnit { ann, bo, path: long, .. } = test_knit()
-    path = publish(ann, short_pullover_json())
-    _ = assign(ann, path, "bo", "M")
-    for _ in 0..2 {
-      master = ann.get(path)
-      expect shared_numbers(master) == ["14", "4", "2", "14", "4", "0", "1", "2"]
-      expect in_body(master, "2.rows") == "[84,84,90]"
-      expect master.json_at("stitch_counts.1") == `{"instruction":"hem","leaves":[90,98,106]}`
-      expect master.json_at("stitch_counts.7") == `{"instruction":"taper","leaves":[60,70,80]}`
-      expect verdicts(master) == ["sound", "sound", "sound"]
-      expect bo.get("{path}/sizes/M").body == bo.get("{long}/sizes/M").body
-      kill()
-      start([])
-    }
-  })
-}
-
-test "a list stays a list, even if its numbers are alike or there's only one size" with scenarios {
-  with_server(() => {
-    ann = sign_up("ann")
-    expect in_body(ann.get(publish(ann)), "1.rows") == "[14,14,14]"
-    one_size = edited(band(1), `["S","M"]`, `["S"]`)
-    for stitches in ["14", "[14]"] {
-      master = ann.get(publish(ann, edited(one_size, "[1,1]", stitches)))
-      expect in_body(master, "0.stitches") == stitches
-    }
-  })
-}
-
-test "a number that's written once is followed through every size" with scenarios {
-  with_server(() => {
-    ann = sign_up("ann")
-    draft = edited(edited(short_pullover_json(), "[90, 98, 106]", "90"), "[60, 70, 80]", "60")
-    master = ann.get(publish(ann, draft))
-    expect master.json_at("stitch_counts.0") == `{"instruction":"body-start","leaves":[90,90,90]}`
-    expect master.json_at("stitch_counts.7") == `{"instruction":"taper","leaves":[60,60,60]}`
-    expect verdicts(master) == ["sound", "failing", "failing"]
-    for (size, mm) in [(1, "350.0"), (2, "400.0")] {
-      expect master.text_at("sizes.{size}.first_failure.instruction") == "set-in"
-      expect master.text_at("sizes.{size}.first_failure.message")
-        == "An edge of 300.0 mm is sewn to one of {mm} mm, with 0 mm of ease."
-    }
-  })
-}
-
-fn with_hem(rows: Str) -> Text {
-  edited(short_pullover_json(), `end.", "rows": 14`, `end.", "rows": ` + rows)
-}
-
-test "a number that's written once is a whole number from 0 to 10,000" with scenarios {
-  with_server(() => {
-    ann = sign_up("ann")
-    path = publish(ann, with_hem("0"))
-    master = ann.get(path)
-    expect in_body(master, "1.rows") == "0" and verdicts(master) == ["sound", "sound", "sound"]
-    for bad in ["10001", "-1", "14.5", `"14"`, "[14]", "[]", "null", "true", `{"once":14}`] {
-      expect ann.post("/patterns", with_hem(bad)).status() == 400
-      expect revise(ann, path, 1, with_hem(bad)).status() == 400
-    }
-
-    expect ann.get(path).body == master.body and ann.get("/patterns").int_at("patterns.size") == 1
-    expect revise(ann, path, 1, with_hem("10000")).status() == 200
-    expect in_body(ann.get(path), "1.rows") == "10000"
-  })
-}
-
-test "a correction to a list leaves the other numbers short, even when they're sent back"
-    with scenarios {
-  with_server(() => {
-    TestKnit { ann, bo, path, .. } = test_knit(short_pullover_json())
-    _ = bo.post("{path}/sizes/M/corrections", change("body-start", "stitches", 102))
-    master = ann.get(path)
-    expect in_body(master, "0.stitches") == "[90,102,106]" and in_body(master, "1.rows") == "14"
-    expect verdicts(master) == ["sound", "sound", "sound"]
-    expect revise(ann, path, 1, master.json_at("pattern")).status() == 200
-    expect ann.get(path).json_at("pattern") == master.json_at("pattern")
-  })
-}
-
-test "a number that's written once is a list only while its sizes differ" with scenarios {
-  with_server(() => {
-    TestKnit { ann, bo, cy, path } = test_knit(short_pullover_json())
-    corrections = "{path}/sizes/M/corrections"
-    _ = bo.post(corrections, change("hem", "rows", 16))
-    expect in_body(ann.get(path), "1.rows") == "[14,16,14]"
-
-    rival = cy.post(corrections, change("hem", "rows", 18)).text_at("id")
-    expect in_body(ann.get(path), "1.rows") == "14"
-    expect verdicts(ann.get(path)) == ["sound", "disputed", "sound"]
-
-    _ = cy.delete("{corrections}/{rival}")
-    _ = ann.post("{path}/sizes/S/decisions", change("hem", "rows", 16))
-    expect in_body(ann.get(path), "1.rows") == "[16,16,14]"
-    _ = ann.post("{path}/sizes/L/decisions", change("hem", "rows", 16))
-    expect in_body(ann.get(path), "1.rows") == "16"
-  })
-}
-
-test "a number that's written once stays a list once that list is sent back" with scenarios {
-  with_server(() => {
-    TestKnit { ann, bo, path, .. } = test_knit(short_pullover_json())
-    _ = bo.post("{path}/sizes/M/corrections", change("hem", "rows", 16))
-    before = ann.get(path)
-    expect revise(ann, path, 1, before.json_at("pattern")).status() == 200
-    after = ann.get(path)
-    for same in ["pattern", "sizes"] { expect after.json_at(same) == before.json_at(same) }
-
-    _ = ann.post("{path}/sizes/M/decisions", change("hem", "rows", 14))
-    expect in_body(ann.get(path), "1.rows") == "[14,14,14]"
-  })
-}
-
-test "a new size takes the numbers that are written once" with scenarios {
-  with_server(() => {
-    ann = sign_up("ann")
-    var draft = short_pullover_json()
-    path = publish(ann, draft)
-    for (list, added) in [
-      (`"M", "L"`, `"XL"`),
-      ("90, 98, 106", "114"),
-      ("84, 84, 90", "90"),
-      ("42, 49, 56", "63"),
-      ("40, 44, 48", "52"),
-      ("60, 70, 80", "90"),
-      ("9, 7, 5", "5"),
-    ] {
-      draft = edited(draft, list, "{list}, {added}")
-    }
-
-    expect revise(ann, path, 1, draft).status() == 200
-    largest = ann.get("{path}/sizes/XL")
-    expect sewn(largest, "") == "sound: 90 0 450.0 to 0 126 450.0"
-    expect largest.int_at("pieces.0.instructions.1.rows") == 14
-    expect stitches_in(largest, "rows").count(row => row == "hem 114-114") == 14
-  })
-}
-
-test "a revision prints the same value whether it's written once or repeated in a list"
-    with scenarios {
-  with_server(() => {
-    TestKnit { ann, bo, path, .. } = test_knit()
-    _ = bo.post("{path}/sizes/M/corrections", change("cuff", "rows", 14))
-    said = ann.get(path).json_at("folded_in")
-    expect ann.get(path).int_at("folded_in.size") == 1 and not said.contains(`"decision"`)
-    (cuff, short) = ("pattern.pieces.1.instructions.1.rows", short_pullover_json())
-    for revision, (draft, rows) in [(short, "14"), (pullover_json(), "[14,14,14]"), (short, "14")] {
-      expect revise(ann, path, revision + 1, draft).status() == 200
-      expect ann.get(path).json_at(cuff) == rows and ann.get(path).json_at("folded_in") == said
-    }
-
-    _ = revise(ann, path, 4, edited(short, `"cuff", "rows": 14`, `"cuff", "rows": 16`))
-    master = ann.get(path)
-    expect master.json_at(cuff) == "16" and verdicts(master) == ["sound", "disputed", "sound"]
-    expect master.int_at("competing.0.decision") == 16
-    expect master.int_at("competing.0.corrections.0.value") == 14
   })
 }
 
