@@ -1,9 +1,10 @@
 // What becomes of the corrections and decisions on a number that a revision moves or drops.
+import json
 import server/scenarios { kill, start }
 import ../main { with_server }
-import ../samples { edited, pullover_json, side_json, with_side }
-import ./replies { in_body, set_aside, verdicts }
-import ./requests { TestKnit, change, corrected_knit, revise }
+import ../samples { edited, pullover, pullover_json, side_json, with_side }
+import ./replies { in_body, listed, set_aside, verdicts }
+import ./requests { TestKnit, change, corrected_knit, revise, test_knit }
 
 test "a correction to a number that's gone is set aside, until its author withdraws it"
     with scenarios {
@@ -108,5 +109,27 @@ test "what's set aside is listed by size, then by revision, then as the pattern 
       "M hem rows 14 in 3: [1]",
       "L side rows 90 in 2: [96]",
     ]
+  })
+}
+
+test "a repeat's group is listed before its own number, whether folded in or set aside"
+    with scenarios {
+  with_server(() => {
+    TestKnit { ann, bo, path, .. } = test_knit()
+    for (instruction, number, value) in [
+      ("taper", "until", 70),
+      ("even", "rows", 7),
+      ("widen", "increase", 2),
+    ] {
+      _ = bo.post("{path}/sizes/M/corrections", change(instruction, number, value))
+    }
+
+    order: List<Text> = ["widen", "even", "taper"]
+    expect listed(ann.get(path), "folded_in").map(entry => entry.instruction) == order
+
+    var draft = pullover()
+    draft.pieces[1].instructions.retain(instruction => instruction.id() != "taper")
+    expect revise(ann, path, 1, json.encode(draft)).status() == 200
+    expect listed(ann.get(path), "set_aside").map(entry => entry.instruction) == order
   })
 }

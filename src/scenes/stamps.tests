@@ -7,6 +7,16 @@ import ../samples { band, casting_on, edited, pullover_json, resized, waisted_js
 import ./replies { Listed, in_body, listed, stamp_in, verdicts }
 import ./requests { TestKnit, assign, change, publish, revise, send_back, sign_up, test_knit }
 
+// Designers hold stamps that earlier builds sent, so the way that they're worked out can't change.
+test "a master has the stamp that earlier builds gave it" with scenarios {
+  with_server(() => {
+    TestKnit { ann, bo, path, .. } = test_knit()
+    expect stamp_in(ann.get(path)) == "41180c4cb20b703b446d32695c28375a"
+    _ = bo.post("{path}/sizes/M/corrections", change("body-start", "stitches", 102))
+    expect stamp_in(ann.get(path)) == "2a22403ecd55e8c5c1c1760aebb5848a"
+  })
+}
+
 test "an old copy of the master can't undo a decision, and a current one outlasts a restart"
     with scenarios {
   with_server(() => {
@@ -43,6 +53,23 @@ test "an old copy of the master can't bring back a withdrawn correction, but a v
     expect in_body(current, "2.rows") == "[84,84,90]"
     _ = bo.post(corrections, change("cuff", "rows", 14))
     expect send_back(ann, path, current).status() == 200
+  })
+}
+
+test "sending the master back makes a correction a decision, which outlasts its withdrawal"
+    with scenarios {
+  with_server(() => {
+    TestKnit { ann, bo, path, .. } = test_knit()
+    corrections = "{path}/sizes/M/corrections"
+    typo = bo.post(corrections, change("side", "rows", 840)).text_at("id")
+    expect send_back(ann, path, ann.get(path)).status() == 200
+    expect bo.delete("{corrections}/{typo}").status() == 204
+
+    master = ann.get(path)
+    expect in_body(master, "2.rows") == "[84,840,90]"
+    expect verdicts(master) == ["sound", "sound", "sound"]
+    [entry] = listed(master, "folded_in") else panic("one number is folded in")
+    expect entry.decision == 840 and entry.corrections.is_empty()
   })
 }
 
@@ -122,6 +149,20 @@ test "typing the old number back is a decision, but only with a stamp" with scen
       expect in_body(master, "0.stitches") == "[90,102,106]"
       expect verdicts(master) == ["sound", "sound", "sound"]
     }
+  })
+}
+
+test "a stamp of null is no stamp" with scenarios {
+  with_server(() => {
+    TestKnit { ann, bo, path, .. } = test_knit()
+    _ = bo.post("{path}/sizes/M/corrections", change("body-start", "stitches", 102))
+    draft = edited(ann.get(path).json_at("pattern"), "[90,102,106]", "[90,98,106]")
+    body = json.object().put("revision", 1).raw("stamp", "null").raw("pattern", draft)
+    expect ann.put(path, body.finish()).status() == 200
+
+    master = ann.get(path)
+    expect in_body(master, "0.stitches") == "[90,102,106]"
+    expect verdicts(master) == ["sound", "sound", "sound"]
   })
 }
 
