@@ -1,5 +1,5 @@
-// The tests that try every route, including one that's added later. The scenes about each subject
-// are in scenes/.
+// Tests of the server as a whole. Most try every route, including one that's added later. The
+// scenes about each subject are in scenes/.
 import server/access_test { Customer }
 import server/request_search
 import server/scenarios { anonymous }
@@ -120,5 +120,12 @@ test "a knitter can't tell what a revision does to another size" with scenarios 
 
     expect revise(bo, path, 2, band(1)).status() == 404
     expect bo.post("{path}/sizes/S/corrections", change("S", "stitches", 1)).status() == 201
+  })
+}
+
+test "anyone may ask whether the server is up" with scenarios {
+  with_server(() => {
+    reply = anonymous().get("/healthz")
+    expect reply.status() == 200 and reply.body == "ok"
   })
 }

@@ -1,6 +1,6 @@
 // Joining, the names that a member may have, and deleting an account.
 import json
-import server/scenarios { TestClient, anonymous, as_user, day, wait }
+import server/scenarios { TestClient, anonymous, as_user, day, move_clock, wait }
 import ../main { with_server }
 import ../samples { band, edited, pullover_json }
 import ./requests { TestKnit, assign, change, publish, revise, sign_up, test_knit }
@@ -75,6 +75,15 @@ test "an old session needs the password to delete the account" with scenarios {
     wait(day)
     expect ann.delete("/me").status() == 403
     expect ann.call("DELETE", "/me", `{"password":"ann password"}`).status() == 204
+  })
+}
+
+test "a session is old ten minutes after logging in" with scenarios {
+  with_server(() => {
+    ann = sign_up("ann")
+    (age, status) = each((590s, 204), (610s, 403))
+    move_clock(age)
+    expect ann.delete("/me").status() == status
   })
 }
 

@@ -117,6 +117,16 @@ test "a knitter corrects only the printed numbers of their own size" with scenar
   })
 }
 
+test "a note has at most 500 bytes" with scenarios {
+  with_server(() => {
+    TestKnit { bo, path, .. } = test_knit()
+    for (bytes, status) in [(500, 201), (501, 400)] {
+      body = change("side", "rows", 80, note: "n".repeat(bytes))
+      expect bo.post("{path}/sizes/M/corrections", body).status() == status
+    }
+  })
+}
+
 test "a new pattern is revision 1, and a correction or a decision may say so" with scenarios {
   with_server(() => {
     TestKnit { ann, bo, path, .. } = test_knit()

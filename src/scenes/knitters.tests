@@ -48,3 +48,24 @@ test "a knitter sees their own size, row by row, and no other" with scenarios {
     expect bo.get("/assignments").int_at("assignments.size") == 0
   })
 }
+
+test "a knitter's assignments come in pages of 1 to 200" with scenarios {
+  with_server(() => {
+    (ann, di) = (sign_up("ann"), sign_up("di"))
+    paths = List.filled_by(3, _ => publish(ann))
+    for path in paths { _ = assign(ann, path, "di", "L") }
+
+    first = di.get("/assignments?limit=2")
+    second = di.get("/assignments?limit=2&from={first.text_at("next").percent_encode()}")
+    expect first.int_at("assignments.size") == 2 and second.int_at("assignments.size") == 1
+    expect second.json_at("next") == "null"
+    shown = [(first, 0), (first, 1), (second, 0)].map(((page, i)) => {
+      "/patterns/{page.text_at("assignments.{i}.pattern")}"
+    })
+
+    expect shown.sorted() == paths.sorted()
+    for (limit, status) in [(0, 400), (1, 200), (200, 200), (201, 400)] {
+      expect di.get("/assignments?limit={limit}").status() == status
+    }
+  })
+}

@@ -1,7 +1,7 @@
 // Storing, listing and deleting a pattern.
 import server/scenarios { kill, start }
 import ../main { with_server }
-import ../samples { pullover_json }
+import ../samples { edited, pullover_json }
 import ./requests { publish, sign_up }
 
 test "a pattern is saved once for each idempotency key, even across a crash" with scenarios {
@@ -37,5 +37,48 @@ test "a malformed pattern is refused, with the number that's wrong" with scenari
     }
 
     expect ann.post("/patterns", pullover_json().replace("increase", "increse")).status() == 400
+  })
+}
+
+table Limit | most: Int {
+  sizes     | 20
+  pieces    | 20
+  group     | 50
+  seams     | 50
+  title     | 200
+  text      | 1_000
+}
+
+// That many copies of the JSON, with commas between them. Each has its own number in place of N.
+fn numbered(count: Int, item: Str) -> Text {
+  List.filled_by(count, i => item.replace("N", "{i}")).join(",")
+}
+
+// A pattern that has `count` of what this limit is on, and one of everything else.
+fn Limit.pattern_with(self, count: Int) -> Text {
+  var counts = Map.of(Limit.all, limit => (limit, 1))
+  counts[self] = count
+  piece = `{"name":"N","instructions":[{"do":"cast_on","id":"on-N","stitches":1}]}`
+  draft = `{"title":"TITLE","sizes":[SIZES],"gauge":{"stitches":1,"rows":1},"pieces":[PIECES],`
+    + `"seams":[SEAMS]}`
+  repeat = `"id":"on-0","stitches":1},`
+    + `{"do":"repeat","id":"again","text":"TEXT","times":1,"group":[GROUP]}`
+  draft
+    .replace(
+      "PIECES",
+      edited(numbered(counts[:pieces], piece), `"id":"on-0","stitches":1}`, repeat),
+    )
+    .replace("SIZES", numbered(counts[:sizes], `"N"`))
+    .replace("GROUP", numbered(counts[:group], `{"id":"row-N","rows":1}`))
+    .replace("SEAMS", numbered(counts[:seams], `{"id":"seam-N","edge":["on-0"],"to":["on-0"]}`))
+    .replace("TITLE", "t".repeat(counts[:title]))
+    .replace("TEXT", "t".repeat(counts[:text]))
+}
+
+test "a pattern may reach each limit, but not pass it" with scenarios {
+  with_server(() => {
+    (ann, limit) = (sign_up("ann"), each(Limit.all))
+    expect ann.post("/patterns", limit.pattern_with(limit.most)).status() == 201
+    expect ann.post("/patterns", limit.pattern_with(limit.most + 1)).status() == 400
   })
 }

@@ -1,6 +1,6 @@
 // Each size's rows, stitch counts and first failing instruction.
 import json
-import server/scenarios
+import server/scenarios { TestClient }
 import ../main { with_server }
 import ../samples { edited, pullover_json }
 import ./replies { stitches_in, verdicts }
@@ -20,6 +20,35 @@ test "the designer gets each size's stitch counts and first failing instruction"
     expect report.text_at("sizes.2.first_failure.instruction") == "set-in"
     expect report.text_at("sizes.2.first_failure.message")
       == "An edge of 410.0 mm is sewn to one of 400.0 mm, with 0 mm of ease."
+  })
+}
+
+// Makes one change to the pullover, and says where and why S then fails.
+fn small_failure(designer: TestClient, from: Str, to: Str) -> Text {
+  master = designer.get(publish(designer, edited(pullover_json(), from, to)))
+  expect master.text_at("sizes.0.verdict") == "failing"
+  ["instruction", "problem", "message"]
+    .map(field => master.text_at("sizes.0.first_failure.{field}"))
+    .join(": ")
+}
+
+test "each problem has its own code and message" with scenarios {
+  with_server(() => {
+    ann = sign_up("ann")
+    expect small_failure(ann, `"shoulders"`, `"shoulders", "stitches": 91`)
+      == "shoulders: too_few_stitches: The needle has 90 stitches, and this needs at least 91."
+    expect small_failure(ann, `"hem"`, `"hem", "decrease": 5`)
+      == "hem: too_many_decreases: This takes 5 stitches out of only 4."
+    expect small_failure(ann, `[4, 4, 4], "plus": [2, 2, 2]`, `0, "plus": [2, 2, 2]`)
+      == "hem: empty_repeat: A stitch repeat can't be 0 stitches wide."
+    expect small_failure(ann, "[60, 70, 80]", "61")
+      == "taper: overshoots: The group goes from 60 stitches to 62, which skips 61."
+    expect small_failure(ann, "[60, 70, 80]", "38")
+      == "taper: never_reaches: The group goes from 40 stitches to 42, so it never gets to 38."
+    expect small_failure(ann, `"side"`, `"side", "increase": 10000`)
+      == "side: too_many_stitches: This puts more than 10,000 stitches on the needle."
+    expect small_failure(ann, "[84, 84, 90]", "5000")
+      == "side: too_many_rows: This takes the piece past 5000 rows."
   })
 }
 
