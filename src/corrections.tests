@@ -1,3 +1,5 @@
+import ./review { Reprint }
+
 // Returns a review in which each of these knitters has made that many corrections.
 fn review_by(counts: [(Text, Int)]) -> Review {
   var review = Review()
@@ -20,12 +22,8 @@ test "a knitter has at most 250 corrections to a size, and a size has at most 1,
 
 test "corrections that are set aside count toward both limits" {
   var review = review_by([("bo", 250), ("cy", 250), ("di", 250), ("ed", 249)])
-  review.revise(
-    2,
-    Map.of(review.opinions.keys(), place => (place, Number(1))),
-    Map(),
-    is_stamped: false,
-  )
+  last_printed = Map.of(review.opinions.keys(), place => (place, Number(1)))
+  review.revise(Reprint { revision: 2, last_printed, still_printed: Map(), is_stamped: false })
   expect review.opinions.is_empty()
 
   (knitter, room) = each(("bo", 0), ("flo", 1))

@@ -209,54 +209,48 @@ pub fn Review.decide(edit self, place: Place, value: Number, settles: [Text]) {
   opinions.corrections.retain(earlier => not settles.has(earlier.id))
 }
 
-// Carries this review over to a new revision. `was` has the numbers that the last one printed, in
-// its order, and `now` has the new values of those that are still there. If it `is_stamped`,
-// the designer edited the master that this review gives.
-pub fn Review.revise(
-  edit self,
+// What a revision does to the numbers of one size.
+pub data Reprint {
   revision: Int,
-  was: Map<Place, Number>,
-  now: Map<Place, Number>,
-  is_stamped: Bool,
-) {
-  require @set_aside.all((dropped, _) => dropped.revision < revision)
 
-  claim every place: Place {
-    is_revised(
-      old self,
-      self,
-      Dropped { revision, place },
-      was.get(place),
-      now.get(place),
-      is_stamped,
-    )
-  }
+  // The numbers that the last revision printed, in its order.
+  last_printed: Map<Place, Number>,
+
+  // The new values of those that are still there. The others are dropped.
+  still_printed: Map<Place, Number>,
+
+  // With a stamp, the designer edited the master, and so saw the merged numbers.
+  is_stamped: Bool,
+}
+
+// Carries this review over to a new revision.
+pub fn Review.revise(edit self, reprint: Reprint) {
+  require @set_aside.all((dropped, _) => dropped.revision < reprint.revision)
+
+  claim every place: Place { is_revised(old self, self, reprint, place) }
 
   // What was set aside before stays as it is.
   claim every dropped: Dropped {
-    dropped.revision == revision or @set_aside.get(dropped) == (old @set_aside).get(dropped)
+    dropped.revision == reprint.revision or @set_aside.get(dropped) == (old @set_aside).get(dropped)
   }
 
   // Printing the number that the master shows doesn't change it, or start or end a dispute.
-  claim every place, printed in was {
+  claim every place, printed in reprint.last_printed {
     shown = (old self).number(place, printed)
-    if now.get(place) == shown {
+    if reprint.still_printed.get(place) == shown {
       @number(place, shown) == shown
         and @about(place).compete() == (old self).about(place).compete()
     }
   }
 
-  for place, printed in was {
+  Reprint { revision, last_printed, still_printed, is_stamped } = reprint
+  for place, printed in last_printed {
     invariant every other: Place {
-      done = if _rest.has(other) { none } else { was.get(other) }
-      is_revised(
-        old self,
-        self,
-        Dropped { revision, place: other },
-        done,
-        now.get(other),
-        is_stamped,
-      )
+      if _rest.has(other) {
+        is_untouched(old self, self, revision, other)
+      } else {
+        is_revised(old self, self, reprint, other)
+      }
     }
 
     invariant every dropped: Dropped {
@@ -265,7 +259,7 @@ pub fn Review.revise(
 
     edit opinions = @opinions.get(place) else continue
     if opinions.is_empty() { continue }
-    match now.get(place) {
+    match still_printed.get(place) {
       some(value) => if value != printed or (is_stamped and value != opinions.merged(printed)) {
         opinions.decision = value
       }
@@ -280,28 +274,29 @@ pub fn Review.revise(
   @opinions.retain((_, opinions) => not opinions.is_empty())
 }
 
-// What a revision does to one number, whose value was `printed` and is now `value`.
-pub spec fn is_revised(
-  before: Review,
-  after: Review,
-  dropped: Dropped,
-  printed: Number?,
-  value: Number?,
-  is_stamped: Bool,
-) -> Bool {
-  (earlier, later) = (before.about(dropped.place), after.about(dropped.place))
-  entry = after.set_aside.get(dropped)
+// What a revision does to all that was said about the number at that place.
+pub spec fn is_revised(before: Review, after: Review, reprint: Reprint, place: Place) -> Bool {
+  (earlier, later) = (before.about(place), after.about(place))
+  entry = after.set_aside.get(Dropped { revision: reprint.revision, place })
   is_discussed = earlier.decision is not none or earlier.corrections.size > 0
-  is_edited =
-    printed is some(last) and (value != last or (is_stamped and value != earlier.merged(last)))
-  if not (is_discussed and is_edited) {
-    later == earlier and entry is none
-  } else if value is not none {
-    later.decision == value and later.corrections == earlier.corrections and entry is none
-  } else {
-    later.decision is none
+  match (reprint.last_printed.get(place), reprint.still_printed.get(place)) {
+    // The number is dropped, so it's all set aside.
+    (some(printed), none) if is_discussed => later.decision is none
       and later.corrections.is_empty()
       and entry?.opinions == earlier
       and entry?.printed == printed
+
+    // The number is edited, so its new value is the decision.
+    (some(printed), some(value))
+      if is_discussed
+        and (value != printed or (reprint.is_stamped and value != earlier.merged(printed))) =>
+          later.decision == value and later.corrections == earlier.corrections and entry is none
+
+    else => is_untouched(before, after, reprint.revision, place)
   }
+}
+
+spec fn is_untouched(before: Review, after: Review, revision: Int, place: Place) -> Bool {
+  after.about(place) == before.about(place)
+    and after.set_aside.get(Dropped { revision, place }) is none
 }

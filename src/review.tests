@@ -57,9 +57,10 @@ test "a decision stands when a knitter corrects its number, or withdraws" {
 
 // Revises a pattern whose only number is the hem's 14 rows.
 fn Review.reprint(edit self, revision: Int, rows: Number?) {
-  var now = Map<Place, Number>()
-  if rows is some(value) { now[hem] = value }
-  @revise(revision, Map.of_pairs([(hem, Number(14))]), now, is_stamped: false)
+  last_printed = Map.of_pairs([(hem, Number(14))])
+  var still_printed = Map<Place, Number>()
+  if rows is some(value) { still_printed[hem] = value }
+  @revise(Reprint { revision, last_printed, still_printed, is_stamped: false })
 }
 
 test "printing the same value leaves all as it was" {

@@ -9,7 +9,7 @@ import ./access
 import ./drafts
 import ./edition { Edition }
 import ./pattern { Pattern, Place }
-import ./review { Dropped, Review }
+import ./review { Reprint, Review }
 import ./rights
 import ./stamps
 import ./state { State, database, keeps_sizes, new_revision, review_in }
@@ -236,14 +236,14 @@ fn carried_over(
 ) -> Review {
   claim rights.loses_nothing(earlier, result, now.revision)
   claim every place: Place {
-    review.is_revised(
-      earlier,
-      result,
-      Dropped { revision: now.revision, place },
-      was.pattern.numbers_in(size).get(place),
-      now.pattern.numbers_kept_from(was.pattern, new_size).get(place),
+    asked = Reprint {
+      revision: now.revision,
+      last_printed: was.pattern.numbers_in(size),
+      still_printed: now.pattern.numbers_kept_from(was.pattern, new_size),
       is_stamped,
-    )
+    }
+
+    review.is_revised(earlier, result, asked, place)
   }
 
   // With a stamp, the master then has each number that was sent. Only a printed number can be
@@ -257,8 +257,13 @@ fn carried_over(
   }
 
   var later = copy earlier
-  kept = now.pattern.numbers_kept_from(was.pattern, new_size)
-  later.revise(now.revision, was.pattern.numbers_in(size), kept, is_stamped)
+  later.revise(Reprint {
+    revision: now.revision,
+    last_printed: was.pattern.numbers_in(size),
+    still_printed: now.pattern.numbers_kept_from(was.pattern, new_size),
+    is_stamped,
+  })
+
   later
 }
 

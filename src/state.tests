@@ -1,7 +1,7 @@
 // These tests break each rule in `State.rules` on purpose. The routes never do, so nothing else
 // would notice if a rule were weakened or removed.
 import ./pattern { Number, Pattern, Place }
-import ./review { Correction, Note }
+import ./review { Correction, Note, Reprint }
 import ./samples { pullover }
 
 // Returns whether the rules let `user_id` make this edit to the State from `anns_pattern`.
@@ -86,12 +86,8 @@ fn discussed() -> Review {
 
 // The same review, once that revision has dropped all of its numbers.
 fn set_aside(take review: Review, revision: Int = 1, printed: Number = 1) -> Review {
-  review.revise(
-    revision,
-    Map.of(review.opinions.keys(), place => (place, printed)),
-    Map(),
-    is_stamped: false,
-  )
+  last_printed = Map.of(review.opinions.keys(), place => (place, printed))
+  review.revise(Reprint { revision, last_printed, still_printed: Map(), is_stamped: false })
   review
 }
 
