@@ -48,26 +48,36 @@ fn revise(
     }
 
     now = was.next(new.pattern)
-    save(edit state, tx, id, was, now, is_stamped: new.stamp is not none)
-    http.json_of(200, Revised { id, revision: now.revision })
+    revision = Revision { was, now, is_stamped: new.stamp is not none }
+    save(edit state, tx, id, revision)
+    http.json_of(200, Revised { id, revision: revision.now.revision })
   })
 }
 
-// Stores `now` in place of `was`. The claims are what `State.rules` needs to know about that.
-fn save(edit state: State, tx: Tx, id: Str, was: Edition, now: Edition, is_stamped: Bool) {
-  proved require access.is_stored_pattern(state, id, was) and now.revision == was.revision + 1
-  proved require every key in was.size_keys {
+// The edition that's stored, and the one that takes its place. If it `is_stamped`, the designer
+// edited the current master.
+data Revision { was: Edition, now: Edition, is_stamped: Bool }
+
+// The claims are what `State.rules` needs to know about saving a revision.
+fn save(edit state: State, tx: Tx, id: Str, revision: Revision) {
+  proved require access.is_stored_pattern(state, id, revision.was)
+  proved require revision.now.revision == revision.was.revision + 1
+  proved require every key in revision.was.size_keys {
+    Revision { was, now, .. } = revision
     now.size_keys.has(key) == (now.size_name(key) == was.size_name(key))
   }
 
   claim state.patterns.differs_only_at((old state).patterns, id)
-  claim if succeeds { state.patterns.row(id) == Private(tx.user_id, now) }
+  claim if succeeds { state.patterns.row(id) == Private(tx.user_id, revision.now) }
   claim every key: (Text, Text) {
     state.knitters.row(key) == (old state).knitters.row(key)
       or (state.knitters.row(key) is none and key.0 == id)
   }
 
-  claim if succeeds { keeps_sizes(old state, state, id, was, now) }
+  claim if succeeds {
+    keeps_sizes(old state, state, id, revision.was, revision.now)
+  }
+
   claim if succeeds {
     every key: (Text, Int) {
       (earlier, later) = ((old state).reviews.row(key), state.reviews.row(key))
@@ -82,15 +92,16 @@ fn save(edit state: State, tx: Tx, id: Str, was: Edition, now: Edition, is_stamp
     every key: (Text, Int) {
       (earlier, later) = ((old state).reviews.row(key), state.reviews.row(key))
       identical(earlier, later)
-        or (new_revision(old state, state, key.0) is some(revision)
-          and rights.loses_nothing(review_in(earlier), review_in(later), revision))
+        or (new_revision(old state, state, key.0) is some(number)
+          and rights.loses_nothing(review_in(earlier), review_in(later), number))
     }
   }
 
+  Revision { was, now, .. } = revision
   reviews = access.reviews(state, access.writer_for(tx), id)
   spec before = state
-  keep_knitters(edit state, tx, id, was, now)
-  keep_reviews(edit state, tx, id, was, now, reviews, is_stamped)
+  keep_knitters(edit state, tx, id, revision)
+  keep_reviews(edit state, tx, id, revision, reviews)
   prove every size, key in was.size_keys {
     identical(review_in(before.reviews.row((id, key))), reviews[size])
   }
@@ -104,7 +115,7 @@ fn save(edit state: State, tx: Tx, id: Str, was: Edition, now: Edition, is_stamp
 }
 
 // Fails with 409 if the revision leaves out a size that has a knitter.
-fn keep_knitters(edit state: State, tx: Tx, id: Str, was: Edition, now: Edition) {
+fn keep_knitters(edit state: State, tx: Tx, id: Str, revision: Revision) {
   // Nobody is given a size, and only a deleted account loses theirs.
   claim every key: (Text, Text) {
     state.knitters.row(key) == (old state).knitters.row(key)
@@ -114,11 +125,12 @@ fn keep_knitters(edit state: State, tx: Tx, id: Str, was: Edition, now: Edition)
   claim if succeeds {
     every member: Text {
       if state.knitters.row((id, member)) is some(assigned) {
-        now.size_name(assigned.size) == was.size_name(assigned.size)
+        revision.now.size_name(assigned.size) == revision.was.size_name(assigned.size)
       }
     }
   }
 
+  Revision { was, now, .. } = revision
   knitters = state.knitters.all().under(id).to_list()
   for done, ((_, member), assigned) in knitters {
     invariant every key: (Text, Text) {
@@ -141,37 +153,22 @@ fn keep_knitters(edit state: State, tx: Tx, id: Str, was: Edition, now: Edition)
 
 // Fails with 409 if the revision leaves out a size about which anything has been said. `reviews`
 // are in the order of the old sizes.
-fn keep_reviews(
-  edit state: State,
-  tx: Tx,
-  id: Str,
-  was: Edition,
-  now: Edition,
-  reviews: [Review],
-  is_stamped: Bool,
-) {
-  proved require reviews.size == was.size_keys.size
+fn keep_reviews(edit state: State, tx: Tx, id: Str, revision: Revision, reviews: [Review]) {
+  proved require reviews.size == revision.was.size_keys.size
 
   claim every other: (Text, Int) {
-    (other.0 == id and any key in was.size_keys { key == other.1 })
+    (other.0 == id and any key in revision.was.size_keys { key == other.1 })
       or identical(state.reviews.row(other), (old state).reviews.row(other))
   }
 
   claim if succeeds {
-    every size, key in was.size_keys {
-      is_kept(
-        (old state).reviews.row((id, key)),
-        state.reviews.row((id, key)),
-        tx.user_id,
-        was,
-        now,
-        size,
-        reviews[size],
-        is_stamped,
-      )
+    every size, key in revision.was.size_keys {
+      (before, after) = ((old state).reviews.row((id, key)), state.reviews.row((id, key)))
+      revision.is_kept(size, reviews[size], before, after, tx.user_id)
     }
   }
 
+  Revision { was, now, .. } = revision
   for size, key in was.size_keys {
     invariant every other: (Text, Int) {
       (other.0 == id and any done in 0..size { was.size_keys[done] == other.1 })
@@ -180,16 +177,8 @@ fn keep_reviews(
 
     invariant every done in 0..size {
       at = (id, was.size_keys[done])
-      is_kept(
-        (old state).reviews.row(at),
-        state.reviews.row(at),
-        tx.user_id,
-        was,
-        now,
-        done,
-        reviews[done],
-        is_stamped,
-      )
+      (before, after) = ((old state).reviews.row(at), state.reviews.row(at))
+      revision.is_kept(done, reviews[done], before, after, tx.user_id)
     }
 
     earlier = reviews[size]
@@ -199,58 +188,51 @@ fn keep_reviews(
       continue
     }
 
-    later = carried_over(earlier, was, size, now, new_size, is_stamped)
+    later = revision.carried_over(earlier, size, new_size)
     if later != earlier { state.reviews.put((id, key), Private(tx.user_id, later)) }
   }
 }
 
-// The row of the size that was at that position goes only with its size, and only if it was empty.
-// Otherwise it holds the review as `carried_over` leaves it.
-spec fn is_kept(
+// What becomes of the row of the size that was at that position, whose review was `earlier`. It
+// goes only with its size, and only if it was empty. Otherwise it holds the review as
+// `carried_over` leaves it.
+spec fn Revision.is_kept(
+  self,
+  size: Size,
+  earlier: Review,
   before: Private<Review>?,
   after: Private<Review>?,
   designer: Str,
-  was: Edition,
-  now: Edition,
-  size: Size,
-  earlier: Review,
-  is_stamped: Bool,
 ) -> Bool {
-  if size >= was.size_keys.size { return false }
-  new_size =
-    now.size_keys.find(was.size_keys[size]) else return earlier.is_empty() and after is none
-  carried_over(earlier, was, size, now, new_size, is_stamped) returns _ and {
-    later = carried_over(earlier, was, size, now, new_size, is_stamped)
+  key = @was.size_keys.get(size) else return false
+  new_size = @now.size_keys.find(key) else return earlier.is_empty() and after is none
+  @carried_over(earlier, size, new_size) returns _ and {
+    later = @carried_over(earlier, size, new_size)
     identical(after, if later == earlier { before } else { some(Private(designer, later)) })
   }
 }
 
 // The review of a size that was at one position, and is now at another.
-fn carried_over(
-  earlier: Review,
-  was: Edition,
-  size: Size,
-  now: Edition,
-  new_size: Size,
-  is_stamped: Bool,
-) -> Review {
-  claim rights.loses_nothing(earlier, result, now.revision)
+fn Revision.carried_over(self, earlier: Review, size: Size, new_size: Size) -> Review {
+  claim rights.loses_nothing(earlier, result, @now.revision)
+
+  // This says for itself which numbers are compared, so that a slip in the code below would show.
   claim every place: Place {
-    asked = Reprint {
-      revision: now.revision,
-      last_printed: was.pattern.numbers_in(size),
-      still_printed: now.pattern.numbers_kept_from(was.pattern, new_size),
-      is_stamped,
+    compared = Reprint {
+      revision: @now.revision,
+      last_printed: @was.pattern.numbers_in(size),
+      still_printed: @now.pattern.numbers_kept_from(@was.pattern, new_size),
+      is_stamped: @is_stamped,
     }
 
-    review.is_revised(earlier, result, asked, place)
+    review.is_revised(earlier, result, compared, place)
   }
 
   // With a stamp, the master then has each number that was sent. Only a printed number can be
   // corrected or decided, so the `if` leaves none out.
-  claim if is_stamped {
-    every place, sent in now.pattern.numbers_in(new_size) {
-      if was.pattern.numbers_in(size).has(place) or earlier.about(place).is_empty() {
+  claim if @is_stamped {
+    every place, sent in @now.pattern.numbers_in(new_size) {
+      if @was.pattern.numbers_in(size).has(place) or earlier.about(place).is_empty() {
         result.number(place, sent) == sent
       }
     }
@@ -258,10 +240,10 @@ fn carried_over(
 
   var later = copy earlier
   later.revise(Reprint {
-    revision: now.revision,
-    last_printed: was.pattern.numbers_in(size),
-    still_printed: now.pattern.numbers_kept_from(was.pattern, new_size),
-    is_stamped,
+    revision: @now.revision,
+    last_printed: @was.pattern.numbers_in(size),
+    still_printed: @now.pattern.numbers_kept_from(@was.pattern, new_size),
+    is_stamped: @is_stamped,
   })
 
   later
