@@ -57,28 +57,28 @@ fn Writer.may_change_set_aside(self, was: SetAside?, now: SetAside?) -> Bool {
 }
 
 // A revision may decide a number that has been discussed, or set aside all that was said about it.
-// It may do nothing else.
-pub fn loses_nothing(was: Review, now: Review, revision: Int) -> Bool {
+// It may do nothing else. This doesn't say which it does to a number, and `review.is_revised` does.
+pub fn loses_nothing(before: Review, after: Review, revision: Int) -> Bool {
   claim result
-    == ((every place: Place { is_carried_over(was, now, Dropped { revision, place }) })
-      and (every dropped, entry in was.set_aside { now.set_aside.get(dropped) == entry })
-      and every dropped, _ in now.set_aside {
-        was.set_aside.has(dropped) or dropped.revision == revision
+    == ((every place: Place { is_preserved(before, after, Dropped { revision, place }) })
+      and (every dropped, entry in before.set_aside { after.set_aside.get(dropped) == entry })
+      and every dropped, _ in after.set_aside {
+        before.set_aside.has(dropped) or dropped.revision == revision
       })
 
-  was.opinions.all((place, _) => is_carried_over(was, now, Dropped { revision, place }))
-    and now.opinions.all((place, _) => is_carried_over(was, now, Dropped { revision, place }))
-    and was.set_aside.all((dropped, entry) => now.set_aside.get(dropped) == entry)
-    and now.set_aside.all((dropped, _) => {
-      if dropped.revision != revision { return was.set_aside.has(dropped) }
-      is_carried_over(was, now, dropped)
+  before.opinions.all((place, _) => is_preserved(before, after, Dropped { revision, place }))
+    and after.opinions.all((place, _) => is_preserved(before, after, Dropped { revision, place }))
+    and before.set_aside.all((dropped, entry) => after.set_aside.get(dropped) == entry)
+    and after.set_aside.all((dropped, _) => {
+      if dropped.revision != revision { return before.set_aside.has(dropped) }
+      is_preserved(before, after, dropped)
     })
 }
 
 // What was said about the number is either still on it, or set aside whole as `dropped`.
-fn is_carried_over(was: Review, now: Review, dropped: Dropped) -> Bool {
-  (earlier, later) = (was.about(dropped.place), now.about(dropped.place))
-  if now.set_aside.get(dropped) is some(entry) {
+fn is_preserved(before: Review, after: Review, dropped: Dropped) -> Bool {
+  (earlier, later) = (before.about(dropped.place), after.about(dropped.place))
+  if after.set_aside.get(dropped) is some(entry) {
     return entry.opinions == earlier and later.is_empty()
   }
 
