@@ -6,7 +6,7 @@ limits src/main.stet
   may read $BACKUP_SENT
   // `including` lets an operator link a subfolder to another disk, which they name in MORE_DATA.
   may edit ($DATA or data) including $MORE_DATA
-  // A change that skipped its proof would leave the rules in src/state.stet unproved.
+  // A change that skipped its proof would leave the rules in src/state_rules.stet unproved.
   nobody may use saved_state.Tx.skip_proof
   // It gives out an Operator, which could act for any member. Deleting an account's rows needs one.
   only src/accounts may use saved_state.Database.background
