@@ -1,6 +1,6 @@
 import json
 import ./pattern { CastOn, Piece }
-import ./samples { pullover, pullover_json }
+import ./samples { edited, pullover, pullover_json }
 
 // Returns what the designer would be told, or "" if the draft is taken.
 fn refusal(draft: Pattern) -> Text {
@@ -51,4 +51,25 @@ test "a pattern has at most 500 instructions" {
   }
 
   expect refusal(draft).is_empty() == (count == 500)
+}
+
+// Each is an edit to the pullover that spoils it, with the refusal that it gets. They're in the
+// order in which a draft is checked.
+const faults: List<(Text, Text, Text)> = [
+  (`"L"]`, `"L\t"]`, "control character"),
+  (`["S",`, `["\ufffd",`, "U+FFFD"),
+  (`"M",`, `"M", "M",`, "two sizes"),
+  (`"sleeve"`, `"body"`, "two pieces"),
+  (`"cast_on", "id": "sleeve-start"`, `"bind_off", "id": "sleeve-start"`, "begin with cast_on"),
+  (`"until"`, `"times": 1, "until"`, "either times or until"),
+  (`"id": "even"`, `"id": "hem"`, "two instructions"),
+  (`["sleeve-top"]`, `["collar"]`, "must join instructions"),
+  ("[9, 7, 5]", "[9]", "one number for each size"),
+]
+
+test "a draft with several faults is told of the first" {
+  first = each(0..faults.size)
+  var draft = pullover_json()
+  for (from, to, _) in faults[first..] { draft = edited(draft, from, to) }
+  expect refusal(json.decode<Pattern>(draft)).contains(faults[first].2)
 }
