@@ -1,5 +1,5 @@
 import json
-import ./pattern { CastOn, Piece }
+import ./pattern { CastOn }
 import ./samples { edited, pullover, pullover_json }
 
 // Returns what the designer would be told, or "" if the draft is taken.
