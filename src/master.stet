@@ -5,20 +5,20 @@ import ./places
 import ./review { Review }
 
 // The pieces as they're knitted in one size, with its corrections.
-pub fn pieces_in(draft: Pattern, size: Size, review: Review) -> List<Piece<Number>> {
-  claim is_corrected(draft, size, review, result)
+pub fn pieces_in(stored: Pattern, size: Size, review: Review) -> List<Piece<Number>> {
+  claim is_corrected(stored, size, review, result)
 
-  draft.pieces.map(
+  stored.pieces.map(
     piece => piece.map((place, printed) => review.number(place, printed.in_size(size)))
   )
 }
 
 // The whole pattern, with every size's corrections.
-pub fn combine(draft: Pattern, reviews: [Review]) -> Pattern {
-  claim is_combined(draft, reviews, result)
+pub fn combine(stored: Pattern, reviews: [Review]) -> Pattern {
+  claim is_combined(stored, reviews, result)
 
-  pieces = draft.pieces.map(piece => piece.map((place, printed) => merge(place, printed, reviews)))
-  Pattern { ..draft, pieces }
+  pieces = stored.pieces.map(piece => piece.map((place, printed) => merge(place, printed, reviews)))
+  Pattern { ..stored, pieces }
 }
 
 // A number that was written once stays that short, unless the sizes have come to differ.
@@ -37,20 +37,20 @@ fn merge(place: Place, printed: Printed, reviews: [Review]) -> Printed {
 
 // Each number is merged from what was said about its own place, and nothing else changes.
 pub spec fn is_corrected(
-  draft: Pattern,
+  stored: Pattern,
   size: Size,
   review: Review,
   pieces: [Piece<Number>],
 ) -> Bool {
-  places.line_up(draft.pieces, pieces, (place, printed, number) => {
+  places.line_up(stored.pieces, pieces, (place, printed, number) => {
     printed.get(size) is some(own) and number == review.about(place).merged(own)
   })
 }
 
 // The same, for all the sizes at once.
-pub spec fn is_combined(draft: Pattern, reviews: [Review], combined: Pattern) -> Bool {
-  combined == Pattern { ..draft, pieces: combined.pieces }
-    and places.line_up(draft.pieces, combined.pieces, (place, printed, merged) => {
+pub spec fn is_combined(stored: Pattern, reviews: [Review], combined: Pattern) -> Bool {
+  combined == Pattern { ..stored, pieces: combined.pieces }
+    and places.line_up(stored.pieces, combined.pieces, (place, printed, merged) => {
       is_merged(place, printed, reviews, merged)
     })
 }
@@ -76,26 +76,26 @@ pub spec fn has_size(combined: Pattern, size: Int, pieces: [Piece<Number>]) -> B
 
 // The designer and a size's knitters read the same numbers for it.
 pub proof fn combined_has_each_size(
-  draft: Pattern,
+  stored: Pattern,
   reviews: [Review],
   combined: Pattern,
   size: Size,
   pieces: [Piece<Number>],
 ) {
   require size < reviews.size
-  require is_combined(draft, reviews, combined), is_corrected(draft, size, reviews[size], pieces)
+  require is_combined(stored, reviews, combined), is_corrected(stored, size, reviews[size], pieces)
 
   claim has_size(combined, size, pieces)
 }
 
 // A correction to one size never changes another size's numbers: however the other reviews change,
 // a size whose own review is the same keeps every one of its numbers in the combined pattern.
-pub proof fn sizes_are_kept_apart(draft: Pattern, before: [Review], after: [Review], size: Size) {
+pub proof fn sizes_are_kept_apart(stored: Pattern, before: [Review], after: [Review], size: Size) {
   require size < before.size and size < after.size
   require identical(before[size], after[size])
 
-  claim if combine(draft, before) returns was {
-    if combine(draft, after) returns now {
+  claim if combine(stored, before) returns was {
+    if combine(stored, after) returns now {
       places.line_up(was.pieces, now.pieces, (_, earlier, later) => {
         earlier.get(size) == later.get(size)
       })

@@ -58,44 +58,45 @@ pub data Signed { id: Text, knitter: Text?, value: Number, note: Text }
 pub fn master_report(
   id: Str,
   revision: Int,
-  draft: Pattern,
+  stored: Pattern,
   reviews: [Review],
   members: Members,
 ) -> MasterReport {
-  claim master.is_combined(draft, reviews, result.pattern)
+  claim master.is_combined(stored, reviews, result.pattern)
   claim result.stamp == stamps.stamp_of(result.pattern)
 
   // Each size's verdict was worked out from the very numbers that this pattern shows for it.
-  claim result.sizes.size == draft.sizes.size <= reviews.size
+  claim result.sizes.size == stored.sizes.size <= reviews.size
   claim every size, shown in result.sizes {
-    worked = sheet.work_out(draft, size, reviews[size])
-    tells(shown, draft.sizes[size], worked) and master.has_size(result.pattern, size, worked.pieces)
+    worked = sheet.work_out(stored, size, reviews[size])
+    tells(shown, stored.sizes[size], worked)
+      and master.has_size(result.pattern, size, worked.pieces)
   }
 
   // The designer is shown every correction that competes.
-  claim every size, name in draft.sizes {
-    shows_rivals(result.competing, name, draft.numbers_in(size), reviews[size])
+  claim every size, name in stored.sizes {
+    shows_rivals(result.competing, name, stored.numbers_in(size), reviews[size])
   }
 
   // And all that has been set aside.
-  claim every size, name in draft.sizes { shows_set_aside(result.set_aside, name, reviews[size]) }
+  claim every size, name in stored.sizes { shows_set_aside(result.set_aside, name, reviews[size]) }
 
   var sizes = List<Outcome>(), competing = List<Discussion>(), folded_in = List<Discussion>()
   var set_aside = List<PastDiscussion>()
-  var stitch_counts = draft.pieces.flat_map(piece => {
+  var stitch_counts = stored.pieces.flat_map(piece => {
     piece.instructions.map(instruction => GradedCount { instruction: instruction.id(), leaves: [] })
   })
 
-  for size, name in draft.sizes {
+  for size, name in stored.sizes {
     invariant sizes.size == size and size <= reviews.size
     invariant every done, shown in sizes {
-      sheet.work_out(draft, done, reviews[done]) returns _
-        and tells(shown, draft.sizes[done], sheet.work_out(draft, done, reviews[done]))
+      sheet.work_out(stored, done, reviews[done]) returns _
+        and tells(shown, stored.sizes[done], sheet.work_out(stored, done, reviews[done]))
     }
 
-    worked = sheet.work_out(draft, size, reviews[size])
+    worked = sheet.work_out(stored, size, reviews[size])
     sizes.push(outcome(name, worked))
-    printed = draft.numbers_in(size)
+    printed = stored.numbers_in(size)
     competing.append(discussions(name, printed, reviews[size], members, competing: true))
     folded_in.append(discussions(name, printed, reviews[size], members, competing: false))
     set_aside.append(past_discussions(name, reviews[size], members))
@@ -103,16 +104,16 @@ pub fn master_report(
     for edit graded in stitch_counts { graded.leaves.push(leaves.get(graded.instruction)) }
   }
 
-  combined = master.combine(draft, reviews)
+  combined = master.combine(stored, reviews)
   prove every size in 0..sizes.size {
-    master.has_size(combined, size, sheet.work_out(draft, size, reviews[size]).pieces)
+    master.has_size(combined, size, sheet.work_out(stored, size, reviews[size]).pieces)
   } by {
     master.combined_has_each_size(
-      draft,
+      stored,
       reviews,
       combined,
       size,
-      sheet.work_out(draft, size, reviews[size]).pieces,
+      sheet.work_out(stored, size, reviews[size]).pieces,
     )
   }
 

@@ -20,15 +20,17 @@ pub data Sheet {
   verdict: Verdict,
 }
 
-pub fn work_out(draft: Pattern, size: Size, review: Review) -> Sheet {
-  claim master.is_corrected(draft, size, review, result.pieces)
+pub fn work_out(stored: Pattern, size: Size, review: Review) -> Sheet {
+  claim master.is_corrected(stored, size, review, result.pieces)
   claim result.knitted.size == result.pieces.size
   claim every at, piece in result.pieces { result.knitted[at] == chart.knit(piece) }
-  claim result.pieces == master.pieces_in(draft, size, review)
+  claim result.pieces == master.pieces_in(stored, size, review)
   claim (result.verdict is :sound) == (result.first_failure is none and not review.is_disputed())
   claim (result.first_failure is none)
     == ((every at, piece in result.pieces { fit.all_fits(piece, result.knitted[at].counts) })
-      and every seam in draft.seams { fit.is_sewn(seam, draft.gauge, all_counts(result.knitted)) })
+      and every seam in stored.seams {
+        fit.is_sewn(seam, stored.gauge, all_counts(result.knitted))
+      })
 
   claim (result.verdict is :failing) == (result.first_failure is not none)
 
@@ -36,8 +38,8 @@ pub fn work_out(draft: Pattern, size: Size, review: Review) -> Sheet {
   claim if result.first_failure is some(failure) {
     if every at, piece in result.pieces { fit.all_fits(piece, result.knitted[at].counts) } {
       misfit.first_in_seams(
-        draft.seams,
-        draft.gauge,
+        stored.seams,
+        stored.gauge,
         all_counts(result.knitted),
         failure.instruction,
       )
@@ -46,15 +48,15 @@ pub fn work_out(draft: Pattern, size: Size, review: Review) -> Sheet {
     }
   }
 
-  pieces = master.pieces_in(draft, size, review)
+  pieces = master.pieces_in(stored, size, review)
   knitted = pieces.map(piece => chart.knit(piece))
   counts = all_counts(knitted)
 
   // The pieces are knitted in order, and then the seams are sewn in order.
   var first_failure = knitted.first_where(piece => piece.failure is not none)?.failure
   var joins = List<Join>()
-  for seam in draft.seams {
-    joined = seams.join(seam, draft.gauge, counts) else {
+  for seam in stored.seams {
+    joined = seams.join(seam, stored.gauge, counts) else {
       if first_failure is none { panic("drafts.check_shape finds each edge in the pieces") }
       continue
     }
@@ -78,9 +80,14 @@ pub fn work_out(draft: Pattern, size: Size, review: Review) -> Sheet {
 }
 
 // Marking a part as shaped, like any other change to the seams, changes no number and no count.
-pub proof fn seams_change_no_stitch(draft: Pattern, other: List<Seam>, size: Size, review: Review) {
-  claim if work_out(draft, size, review) returns was {
-    if work_out(Pattern { ..draft, seams: other }, size, review) returns now {
+pub proof fn seams_change_no_stitch(
+  stored: Pattern,
+  other: List<Seam>,
+  size: Size,
+  review: Review,
+) {
+  claim if work_out(stored, size, review) returns was {
+    if work_out(Pattern { ..stored, seams: other }, size, review) returns now {
       now.pieces == was.pieces and now.knitted == was.knitted
     }
   }
@@ -88,23 +95,23 @@ pub proof fn seams_change_no_stitch(draft: Pattern, other: List<Seam>, size: Siz
 
 // Writing numbers once, in place of lists that repeat them, changes no count and no verdict.
 pub proof fn writing_once_changes_nothing(
-  draft: Pattern,
+  stored: Pattern,
   shorter: List<Piece<Printed>>,
   size: Size,
   review: Review,
 ) {
-  require master.is_shortened(draft.pieces, shorter)
+  require master.is_shortened(stored.pieces, shorter)
 
-  claim if work_out(draft, size, review) returns was {
-    if work_out(Pattern { ..draft, pieces: shorter }, size, review) returns now {
+  claim if work_out(stored, size, review) returns was {
+    if work_out(Pattern { ..stored, pieces: shorter }, size, review) returns now {
       now.pieces == was.pieces and now.knitted == was.knitted and now.verdict == was.verdict
     }
   }
 
-  short = Pattern { ..draft, pieces: shorter }
-  if work_out(draft, size, review) returns was {
+  short = Pattern { ..stored, pieces: shorter }
+  if work_out(stored, size, review) returns was {
     if work_out(short, size, review) returns now {
-      master.shortening_keeps_pieces(draft, short, size, review, was.pieces, now.pieces)
+      master.shortening_keeps_pieces(stored, short, size, review, was.pieces, now.pieces)
     }
   }
 }

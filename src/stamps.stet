@@ -12,10 +12,10 @@ import ./review { Review }
 pub fn stamp_of(combined: Pattern) -> Text { codec.hex(sha256.sha256(json.encode(combined))[..16]) }
 
 // Fails with 409 unless the stamp that the designer last saw is the one that the master has now.
-pub fn check_current(seen: Str, draft: Pattern, reviews: [Review]) {
-  claim succeeds == (seen == stamp_of(master.combine(draft, reviews)))
+pub fn check_current(seen: Str, stored: Pattern, reviews: [Review]) {
+  claim succeeds == (seen == stamp_of(master.combine(stored, reviews)))
 
-  if seen != stamp_of(master.combine(draft, reviews)) {
+  if seen != stamp_of(master.combine(stored, reviews)) {
     fail error.with_field(
       error.conflict("isn't the current one, so read the master again"),
       "stamp",
