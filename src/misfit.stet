@@ -4,6 +4,7 @@
 import ./chart { Count, Knitted }
 import ./fit
 import ./pattern { Gauge, Instruction, Name, Number, Piece, Seam, Work }
+import ./sewing
 
 pub spec fn is_too_large(leaves: Int, used: Int) -> Bool { leaves > 10_000 or used >= 5_000 }
 
@@ -103,9 +104,9 @@ pub spec fn first_in_pieces(pieces: [Piece<Number>], knitted: [Knitted], id: Nam
 pub spec fn first_in_seams(seams: [Seam], gauge: Gauge, counts: [Count], id: Name) -> Bool {
   any at, seam in seams {
     seam.id == id
-      and fit.is_made(seam.edge, counts)
-      and fit.is_made(seam.to, counts)
-      and not fit.edges_match(seam, gauge, counts)
-      and every earlier in seams[..at] { fit.is_sewn(earlier, gauge, counts) }
+      and sewing.is_made(seam.edge, counts)
+      and sewing.is_made(seam.to, counts)
+      and not sewing.edges_match(seam, gauge, counts)
+      and every earlier in seams[..at] { sewing.is_sewn(earlier, gauge, counts) }
   }
 }

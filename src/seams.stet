@@ -2,8 +2,8 @@
 import json { Json }
 import ./chart { Count }
 import ./failure { Millimetres, Problem }
-import ./fit
 import ./pattern { Edge, Gauge, Name, Seam, ShapedPart }
+import ./sewing
 
 // An edge runs along the stitches that are cast on or bound off, and up the side of other rows.
 // Only `scaled_mm` takes in the slope of a shaped part.
@@ -17,17 +17,18 @@ pub data Join is Json { seam: Name, edge: Length, to: Length, matches: Bool }
 
 // Returns none if the knitting stopped before it made both edges.
 pub fn join(seam: Seam, gauge: Gauge, counts: [Count]) -> Join? {
-  claim if result is some(joined) { joined.matches == fit.edges_match(seam, gauge, counts) }
-  claim (result is not none) == (fit.is_made(seam.edge, counts) and fit.is_made(seam.to, counts))
+  claim if result is some(joined) { joined.matches == sewing.edges_match(seam, gauge, counts) }
+  claim (result is not none)
+    == (sewing.is_made(seam.edge, counts) and sewing.is_made(seam.to, counts))
 
   // The lengths that are shown are right, and someone who subtracts them gets the same verdict.
   claim if result is some(joined) {
-    if fit.is_shaped(seam) {
-      fit.rounds_to(joined.edge.mm, seam.edge, gauge, counts)
-        and fit.rounds_to(joined.to.mm, seam.to, gauge, counts)
+    if sewing.is_shaped(seam) {
+      sewing.rounds_to(joined.edge.mm, seam.edge, gauge, counts)
+        and sewing.rounds_to(joined.to.mm, seam.to, gauge, counts)
     } else {
-      fit.measures(joined.edge.mm, seam.edge, gauge, counts)
-        and fit.measures(joined.to.mm, seam.to, gauge, counts)
+      sewing.measures(joined.edge.mm, seam.edge, gauge, counts)
+        and sewing.measures(joined.to.mm, seam.to, gauge, counts)
     }
   }
 
@@ -37,10 +38,10 @@ pub fn join(seam: Seam, gauge: Gauge, counts: [Count]) -> Join? {
 
   // Only `mm` takes in a slope.
   claim if result is some(joined) {
-    joined.edge.stitches == fit.stitches_along(seam.edge, counts)
-      and joined.edge.rows == fit.rows_along(seam.edge, counts)
-      and joined.to.stitches == fit.stitches_along(seam.to, counts)
-      and joined.to.rows == fit.rows_along(seam.to, counts)
+    joined.edge.stitches == sewing.stitches_along(seam.edge, counts)
+      and joined.edge.rows == sewing.rows_along(seam.edge, counts)
+      and joined.to.stitches == sewing.stitches_along(seam.to, counts)
+      and joined.to.rows == sewing.rows_along(seam.to, counts)
   }
 
   (edge, to) = (try span(seam.edge, gauge, counts), try span(seam.to, gauge, counts))
@@ -64,15 +65,17 @@ pub fn join(seam: Seam, gauge: Gauge, counts: [Count]) -> Join? {
   matches = (edge_length.mm.units - to_length.mm.units).abs() <= 10 * seam.ease_mm
 
   // Subtracting the lengths that are shown gives the right verdict on both kinds of seam.
-  prove if fit.is_shaped(seam) {
-    edge_length.mm.units == fit.nearest_tenths(seam.edge, gauge, counts)
-      and to_length.mm.units == fit.nearest_tenths(seam.to, gauge, counts)
+  prove if sewing.is_shaped(seam) {
+    edge_length.mm.units == sewing.nearest_tenths(seam.edge, gauge, counts)
+      and to_length.mm.units == sewing.nearest_tenths(seam.to, gauge, counts)
   } by {
     rounds_half_up(edge.scaled_mm, scale(gauge))
     rounds_half_up(to.scaled_mm, scale(gauge))
   }
 
-  prove if not fit.is_shaped(seam) { matches == (longer_by.abs() <= seam.ease_mm * scale(gauge)) }
+  prove if not sewing.is_shaped(seam) {
+    matches == (longer_by.abs() <= seam.ease_mm * scale(gauge))
+  }
 
   Join { seam: seam.id, edge: edge_length, to: to_length, matches }
 }
@@ -112,23 +115,23 @@ pub fn mismatch(seam: Seam, joined: Join) -> Problem? {
 }
 
 fn span(edge: Edge, gauge: Gauge, counts: [Count]) -> Span? {
-  claim (result is not none) == fit.is_made(edge, counts)
+  claim (result is not none) == sewing.is_made(edge, counts)
   claim if result is some(total) {
-    total.stitches == fit.stitches_along(edge, counts)
-      and total.rows == fit.rows_along(edge, counts)
-      and total.scaled_mm == fit.ticks_along(edge, gauge, counts)
+    total.stitches == sewing.stitches_along(edge, counts)
+      and total.rows == sewing.rows_along(edge, counts)
+      and total.scaled_mm == sewing.ticks_along(edge, gauge, counts)
   }
 
-  claim if result is some(total) and fit.is_plain(edge) {
+  claim if result is some(total) and sewing.is_plain(edge) {
     total.scaled_mm == total.stitches * stitch_width(gauge) + total.rows * row_height(gauge)
   }
 
   var total = Span { stitches: 0, rows: 0, scaled_mm: 0 }
   for at, entry in edge {
-    invariant total.stitches == fit.stitches_along(edge[..at], counts)
-    invariant total.rows == fit.rows_along(edge[..at], counts)
-    invariant total.scaled_mm == fit.ticks_along(edge[..at], gauge, counts)
-    invariant if fit.is_plain(edge) {
+    invariant total.stitches == sewing.stitches_along(edge[..at], counts)
+    invariant total.rows == sewing.rows_along(edge[..at], counts)
+    invariant total.scaled_mm == sewing.ticks_along(edge[..at], gauge, counts)
+    invariant if sewing.is_plain(edge) {
       total.scaled_mm == total.stitches * stitch_width(gauge) + total.rows * row_height(gauge)
     }
 
@@ -151,7 +154,7 @@ fn span(edge: Edge, gauge: Gauge, counts: [Count]) -> Span? {
 
 // The straight line from where an instruction starts to where it ends.
 fn slope(part: ShapedPart, gauge: Gauge, count: Count) -> Int {
-  claim result == fit.ticks_in(:shaped(part), gauge, count)
+  claim result == sewing.ticks_in(:shaped(part), gauge, count)
 
   // A slope can't hide length: it's no shorter than its rows, and no longer than its rows and its
   // shaping laid end to end.
@@ -180,7 +183,7 @@ fn row_height(gauge: Gauge) -> Int { gauge.mm * gauge.stitches * fineness }
 
 // Rounds down. The squares can be too large for `Int.isqrt`.
 fn hypotenuse(width: Size, height: Size) -> Int {
-  claim result == fit.root(width * width + height * height)
+  claim result == sewing.root(width * width + height * height)
   claim height <= result <= width + height
 
   square = i128(width) * width + i128(height) * height

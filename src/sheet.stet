@@ -7,6 +7,7 @@ import ./misfit
 import ./pattern { Number, Pattern, Piece, Printed, Seam }
 import ./review { Review }
 import ./seams { Join }
+import ./sewing
 
 pub type Verdict = sound | disputed | failing
 
@@ -29,7 +30,7 @@ pub fn work_out(stored: Pattern, size: Size, review: Review) -> Sheet {
   claim (result.first_failure is none)
     == ((every at, piece in result.pieces { fit.all_fits(piece, result.knitted[at].counts) })
       and every seam in stored.seams {
-        fit.is_sewn(seam, stored.gauge, all_counts(result.knitted))
+        sewing.is_sewn(seam, stored.gauge, all_counts(result.knitted))
       })
 
   claim (result.verdict is :failing) == (result.first_failure is not none)
