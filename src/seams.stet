@@ -1,4 +1,5 @@
-// Measures the edges that are sewn together, in one size.
+// Measures the edges that are sewn together, in one size. Lengths are counted in whole ticks, which
+// are tiny parts of a millimetre, and are only rounded to tenths at the end.
 import json { Json }
 import ./chart { Count }
 import ./failure { Millimetres, Problem }
@@ -6,8 +7,8 @@ import ./pattern { Edge, Gauge, Name, Seam, ShapedPart }
 import ./sewing
 
 // An edge runs along the stitches that are cast on or bound off, and up the side of other rows.
-// Only `scaled_mm` takes in the slope of a shaped part.
-pub data Span { stitches: Size, rows: Size, scaled_mm: Size }
+// Only `ticks` takes in the slope of a shaped part.
+pub data Span { stitches: Size, rows: Size, ticks: Size }
 
 // `mm` is rounded so that the two of a seam differ by more than its ease just when it doesn't
 // match.
@@ -45,15 +46,15 @@ pub fn join(seam: Seam, gauge: Gauge, counts: [Count]) -> Join? {
   }
 
   (edge, to) = (try span(seam.edge, gauge, counts), try span(seam.to, gauge, counts))
-  longer_by = edge.scaled_mm - to.scaled_mm
+  longer_by = edge.ticks - to.ticks
 
-  proof rounding_keeps_ease(edge.scaled_mm, to.scaled_mm, seam.ease_mm, scale(gauge))
-  proof rounding_keeps_ease(to.scaled_mm, edge.scaled_mm, seam.ease_mm, scale(gauge))
+  proof rounding_keeps_ease(edge.ticks, to.ticks, seam.ease_mm, ticks_per_mm(gauge))
+  proof rounding_keeps_ease(to.ticks, edge.ticks, seam.ease_mm, ticks_per_mm(gauge))
 
   // A slope is seldom exact, so its seam goes by the nearest tenths. Other seams go by their exact
   // lengths, which are rounded apart if they differ, or they might seem to be within their ease.
   (edge_rounding, to_rounding): (Round, Round) = if has_shaped_part(seam)
-      or longer_by.abs() <= seam.ease_mm * scale(gauge) {
+      or longer_by.abs() <= seam.ease_mm * ticks_per_mm(gauge) {
     (:half_up, :half_up)
   } else if longer_by > 0 {
     (:ceiling, :floor)
@@ -69,12 +70,12 @@ pub fn join(seam: Seam, gauge: Gauge, counts: [Count]) -> Join? {
     edge_length.mm.units == sewing.nearest_tenths(seam.edge, gauge, counts)
       and to_length.mm.units == sewing.nearest_tenths(seam.to, gauge, counts)
   } by {
-    rounds_half_up(edge.scaled_mm, scale(gauge))
-    rounds_half_up(to.scaled_mm, scale(gauge))
+    rounds_half_up(edge.ticks, ticks_per_mm(gauge))
+    rounds_half_up(to.ticks, ticks_per_mm(gauge))
   }
 
   prove if not sewing.is_shaped(seam) {
-    matches == (longer_by.abs() <= seam.ease_mm * scale(gauge))
+    matches == (longer_by.abs() <= seam.ease_mm * ticks_per_mm(gauge))
   }
 
   Join { seam: seam.id, edge: edge_length, to: to_length, matches }
@@ -102,11 +103,11 @@ proof fn rounding_keeps_ease(one: Int, other: Int, ease_mm: Int, per_mm: Int) {
   }
 }
 
-proof fn rounds_half_up(length: Int, per_mm: Int) {
-  require length >= 0, per_mm >= 1
+proof fn rounds_half_up(ticks: Int, per_mm: Int) {
+  require ticks >= 0, per_mm >= 1
 
-  claim if length.mul_div(10, per_mm, :half_up) is some(tenths) {
-    tenths == (20 * length + per_mm) / (2 * per_mm)
+  claim if ticks.mul_div(10, per_mm, :half_up) is some(tenths) {
+    tenths == (20 * ticks + per_mm) / (2 * per_mm)
   }
 }
 
@@ -119,20 +120,20 @@ fn span(edge: Edge, gauge: Gauge, counts: [Count]) -> Span? {
   claim if result is some(total) {
     total.stitches == sewing.stitches_along(edge, counts)
       and total.rows == sewing.rows_along(edge, counts)
-      and total.scaled_mm == sewing.ticks_along(edge, gauge, counts)
+      and total.ticks == sewing.ticks_along(edge, gauge, counts)
   }
 
   claim if result is some(total) and sewing.is_plain(edge) {
-    total.scaled_mm == total.stitches * stitch_width(gauge) + total.rows * row_height(gauge)
+    total.ticks == total.stitches * ticks_per_stitch(gauge) + total.rows * ticks_per_row(gauge)
   }
 
-  var total = Span { stitches: 0, rows: 0, scaled_mm: 0 }
+  var total = Span { stitches: 0, rows: 0, ticks: 0 }
   for at, entry in edge {
     invariant total.stitches == sewing.stitches_along(edge[..at], counts)
     invariant total.rows == sewing.rows_along(edge[..at], counts)
-    invariant total.scaled_mm == sewing.ticks_along(edge[..at], gauge, counts)
+    invariant total.ticks == sewing.ticks_along(edge[..at], gauge, counts)
     invariant if sewing.is_plain(edge) {
-      total.scaled_mm == total.stitches * stitch_width(gauge) + total.rows * row_height(gauge)
+      total.ticks == total.stitches * ticks_per_stitch(gauge) + total.rows * ticks_per_row(gauge)
     }
 
     id = entry.instruction()
@@ -143,8 +144,8 @@ fn span(edge: Edge, gauge: Gauge, counts: [Count]) -> Span? {
     stitches = if count.rows == 0 { changed } else { 0 }
     total.stitches += stitches
     total.rows += count.rows
-    total.scaled_mm += match entry {
-      :plain(_) => stitches * stitch_width(gauge) + count.rows * row_height(gauge)
+    total.ticks += match entry {
+      :plain(_) => stitches * ticks_per_stitch(gauge) + count.rows * ticks_per_row(gauge)
       :shaped(part) => slope(part, gauge, count)
     }
   }
@@ -152,34 +153,36 @@ fn span(edge: Edge, gauge: Gauge, counts: [Count]) -> Span? {
   total
 }
 
-// The straight line from where an instruction starts to where it ends.
+// The ticks in the straight line from where an instruction starts to where it ends.
 fn slope(part: ShapedPart, gauge: Gauge, count: Count) -> Int {
   claim result == sewing.ticks_in(:shaped(part), gauge, count)
 
   // A slope can't hide length: it's no shorter than its rows, and no longer than its rows and its
   // shaping laid end to end.
-  claim result >= count.rows * row_height(gauge)
+  claim result >= count.rows * ticks_per_row(gauge)
   claim result
-    <= count.rows * row_height(gauge) + (count.leaves - count.starts).abs() * stitch_width(gauge)
+    <= count.rows * ticks_per_row(gauge)
+      + (count.leaves - count.starts).abs() * ticks_per_stitch(gauge)
 
-  changed = (count.leaves - count.starts).abs() * stitch_width(gauge)
+  changed = (count.leaves - count.starts).abs() * ticks_per_stitch(gauge)
   width = match part.shaped {
     :this_end => changed
     :both_ends => changed / 2
   }
 
-  hypotenuse(width, count.rows * row_height(gauge))
+  hypotenuse(width, count.rows * ticks_per_row(gauge))
 }
 
-// Lengths are multiplied by this. That makes a row and half a stitch whole numbers, so that only a
-// slope can be inexact, and then an edge of 50 slopes is out by less than 0.0005 mm.
-fn scale(gauge: Gauge) -> Int { gauge.stitches * gauge.rows * fineness }
+// A row and half a stitch are whole numbers of ticks, so only a slope can be inexact, and then an
+// edge of 50 slopes is out by less than 0.0005 mm. sewing.stet defines the same tick for the
+// claims.
+fn ticks_per_mm(gauge: Gauge) -> Int { gauge.stitches * gauge.rows * min_ticks_per_mm }
 
-const fineness = 100_000
+const min_ticks_per_mm = 100_000
 
-fn stitch_width(gauge: Gauge) -> Int { gauge.mm * gauge.rows * fineness }
+fn ticks_per_stitch(gauge: Gauge) -> Int { gauge.mm * gauge.rows * min_ticks_per_mm }
 
-fn row_height(gauge: Gauge) -> Int { gauge.mm * gauge.stitches * fineness }
+fn ticks_per_row(gauge: Gauge) -> Int { gauge.mm * gauge.stitches * min_ticks_per_mm }
 
 // Rounds down. The squares can be too large for `Int.isqrt`.
 fn hypotenuse(width: Size, height: Size) -> Int {
@@ -199,6 +202,6 @@ fn hypotenuse(width: Size, height: Size) -> Int {
 }
 
 fn Span.length(self, gauge: Gauge, rounding: Round) -> Length {
-  tenths = @scaled_mm.mul_div(10, scale(gauge), rounding) else panic("an edge is short")
+  tenths = @ticks.mul_div(10, ticks_per_mm(gauge), rounding) else panic("an edge is short")
   Length { stitches: @stitches, rows: @rows, mm: Millimetres.units(tenths) }
 }

@@ -72,7 +72,7 @@ test "rows that land on a tie match themselves, however they're split into shape
   expect join(seam, Gauge { stitches: 30, rows: 48 }, [row])?.matches == true
 }
 
-// A slow model of an edge's length in floats, written from the ticket.
+// A slow model of an edge's length in floats, written from "Shaped edges" in README.md.
 fn modelled_mm(parts: [Part], gauge: Gauge) -> F64 {
   var total = 0.0
   for part in parts {

@@ -58,8 +58,8 @@ spec fn match_exactly(seam: Seam, gauge: Gauge, counts: [Count]) -> Bool {
 pub spec fn measures(shown: Millimetres, edge: [Entry], gauge: Gauge, counts: [Count]) -> Bool {
   across = stitches_along(edge, counts) * gauge.rows
   up = rows_along(edge, counts) * gauge.stitches
-  scale = gauge.stitches * gauge.rows
-  (shown.units - 1) * scale < 10 * (across + up) * gauge.mm < (shown.units + 1) * scale
+  denominator = gauge.stitches * gauge.rows
+  (shown.units - 1) * denominator < 10 * (across + up) * gauge.mm < (shown.units + 1) * denominator
 }
 
 // A slope has no exact length, so it's counted in whole ticks, of which a millimetre has this many.
