@@ -25,7 +25,6 @@ None.
 - Casting on and binding off are listed among a size's `rows`, but add no height.
 - A shaped part that a size skips adds nothing, but its seam's edges are still rounded before they're compared.
 - In a seam with no shaped part, lengths are shown to 0.1 mm. If they don't match, the longer is rounded up and the shorter down.
-- The master and a size's view show each entry of an edge in the form in which it was sent.
 - A seam names whole instructions, and not the rows in a group. Repeats don't nest. The gauge and the ease are the same for all sizes, and can't be corrected.
 - A revision counts as one even if nothing in it changes. Earlier revisions aren't kept.
 - A revision is refused with 404 for anyone but the designer, then as a new pattern would be, and then with 409, for its `revision` before its `stamp`. A correction or a decision gets the 409 for a stale `revision` even if its number is no longer printed.
@@ -34,16 +33,14 @@ None.
 - Renaming a size leaves it out. The 409 for leaving out sizes that are in use names one of them in `field`. A deleted account isn't a knitter.
 - To a revision, a row in a group counts as `work`, and a withdrawn correction doesn't count at all.
 - What one revision sets aside is listed in the order that `competing` had, where a repeat's group comes before its `times` or `until`.
-- A correction is folded in at once, unless it disagrees with another correction to the same number, or with the designer's decision about it. Then they compete, and the number is the designer's own. There's no majority vote.
-- A size whose corrections compete isn't sound. It's "disputed", even if its numbers work.
-- Only a number that the designer printed can be corrected. A correction that equals the printed number is a vote for it.
-- A decision stands until the designer makes another, or a revision sets it aside. A later correction that differs competes with it. An id in `settles` that's no longer there is ignored.
+- A correction that equals the printed number is a vote for it, and competes with one that doesn't.
+- An id in `settles` that's no longer there is ignored.
 - The knitters of a size see each other's corrections to it, with their names.
-- Anyone may join, and nothing limits how often a member calls. One account can store some 400 MB, a correction rewrites up to 800 KB, a revision up to 17 MB, and a pattern of a few KB can have a reply of 28 MB.
-- A designer may give any member a size, themselves included, except an old account whose name is like an email address. The member doesn't have to agree, and can be given it again after they leave. A member has one size in a pattern.
+- Nothing limits how often a member calls. One account can store some 400 MB, a correction rewrites up to 800 KB, a revision up to 17 MB, and a pattern of a few KB can have a reply of 28 MB.
+- A designer may give themselves a size. A member has one size in a pattern, and can be given it again after they leave.
 - Corrections and their notes stay when their knitter leaves, changes size or deletes their account, so the master doesn't change. A deleted account's name is no longer shown, and its patterns are deleted within a few seconds.
-- A knitter who has left or changed size can no longer withdraw a correction, and it still counts. The designer can only close it by a decision on that number.
+- A correction still counts after its knitter has left or changed size. The designer can only close it by a decision on that number.
 - A pattern has at most 1 MiB, 20 sizes, 20 pieces, 500 instructions, 50 in a group, 50 seams and 50 entries in an edge, shaped or not. Numbers are 0 to 10,000, and a gauge's 1 to 1,000. A name or an id has at most 40 bytes and no slash, a title 200, a text 1,000 and a note 500.
 - A size's name goes in a URL, so it has no control character and no slash: "S/M" has to be "S-M". Nor can it be "." or "..", or have one of those as a part between backslashes or semicolons, or be just U+FFFD. A size that was stored with that name can't be opened, and every revision of its pattern gets 400 unless it renames that size or leaves it out.
 - A size fails if a piece has over 10,000 stitches on the needle, or over 5,000 rows.
-- A designer has at most 100 patterns, a pattern 200 knitters, a size 1,000 corrections, and a knitter 250 of those, counting any that are set aside. A size has at most 1,000 decisions set aside. More gets 409.
+- A knitter has at most 250 corrections to a size, counting any that are set aside. More gets 409, as does passing README.md's limits on patterns, knitters, corrections or decisions set aside.
