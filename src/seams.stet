@@ -65,7 +65,8 @@ pub fn join(seam: Seam, gauge: Gauge, counts: [Count]) -> Join? {
   (edge_length, to_length) = (edge.length(gauge, edge_rounding), to.length(gauge, to_rounding))
   matches = (edge_length.mm.units - to_length.mm.units).abs() <= 10 * seam.ease_mm
 
-  // Subtracting the lengths that are shown gives the right verdict on both kinds of seam.
+  // Subtracting the lengths that are shown gives the right verdict on both kinds of seam. A shaped
+  // one shows the nearest tenths, which are what it goes by.
   prove if sewing.is_shaped(seam) {
     edge_length.mm.units == sewing.nearest_tenths(seam.edge, gauge, counts)
       and to_length.mm.units == sewing.nearest_tenths(seam.to, gauge, counts)
@@ -74,6 +75,7 @@ pub fn join(seam: Seam, gauge: Gauge, counts: [Count]) -> Join? {
     rounds_half_up(to.ticks, ticks_per_mm(gauge))
   }
 
+  // Any other is rounded so that it gets the verdict of its exact lengths.
   prove if not sewing.is_shaped(seam) {
     matches == (longer_by.abs() <= seam.ease_mm * ticks_per_mm(gauge))
   }
